@@ -1,0 +1,14 @@
+# Notes
+
+## Open questions
+- SPEC.md counts an endless loop as a failure, but doesn't say what follows if the loop is in the
+  golfer's own program. That program has no answer to match, so it's refused, and the input is named.
+
+## What must always hold
+1. A program that it shows as a winner is strictly shorter than mine.
+2. A winner gives the same answer as mine on every input, and never by being cut off.
+3. Any bytes at all can be run. Nothing crashes or hangs, and an endless loop is cut off and counts
+   as a failure.
+4. The same program, seed and budget give the same result, however many cores there are.
+5. It tries millions of candidates in seconds, and allocates nothing for each one.
+6. If it finds nothing, it says so.
