@@ -44,7 +44,7 @@ pub const register_y: u8 = 0xe
 pub const register_z: u8 = 0xf
 
 const first_jump: u8 = 0xb0
-const first_without_operand: u8 = 0xf0
+pub const first_without_operand: u8 = 0xf0
 
 pub inline fn operation(instruction: u8) -> Operation {
   Operation.all[

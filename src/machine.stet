@@ -11,6 +11,7 @@ pub const max_laps: u8 = 255
 
 type Registers { a: u8, x: u8, y: u8, z: u8 = 0, carry: u8 = 0 }
 
+pub inline fn input_of(first: u8, second: u8) -> Input { u16(first) + 256 * u16(second) }
 pub inline fn first_byte(input: Input) -> u8 { u8(input & 0xff) }
 pub inline fn second_byte(input: Input) -> u8 { u8(input >> 8) }
 

@@ -1,6 +1,4 @@
-fn run_on(program: [u8], first: u8, second: u8 = 0) -> u8? {
-  run(program, u16(first) + 256 * u16(second))
-}
+fn run_on(program: [u8], first: u8, second: u8 = 0) -> u8? { run(program, input_of(first, second)) }
 
 // Returns the accumulator and the carry after one instruction, given the same before it.
 fn effect(instruction: u8, a: u8, y: u8, carry: u8) -> (u8?, u8?) {
