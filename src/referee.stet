@@ -1,0 +1,75 @@
+// The rules of the match. The search only proposes programs, and this module decides who won, by
+// the plain machine alone.
+import ./machine { Input }
+
+// How many input bytes a program takes. Those that it doesn't take are 0.
+pub type Arity = Int where 0 <= it <= 2
+
+pub type CutOff { pub input: Input }
+
+// The golfer's program, with its answer to every input.
+pub type Challenge {
+  pub readonly program: List<u8>,
+  pub readonly arity: Arity,
+  pub readonly answers: List<u8>,
+}
+  claim @answers.size == input_count(@arity)
+  claim every input: Input {
+    if input < @answers.size { machine.run(@program, input) == @answers[input] }
+  }
+
+// Proof of a win. Only Challenge.judge can make one.
+pub type Victory {
+  pub readonly loser: List<u8>,
+  pub readonly winner: List<u8>,
+  pub readonly arity: Arity,
+}
+  claim beats(@winner, @loser, @arity)
+
+pub spec fn is_possible(input: Input, arity: Arity) -> Bool {
+  (arity >= 1 or input % 256 == 0) and (arity == 2 or input / 256 == 0)
+}
+
+pub spec fn beats(rival: List<u8>, original: List<u8>, arity: Arity) -> Bool {
+  rival.size < original.size and every input: Input {
+    if is_possible(input, arity) {
+      machine.run(rival, input) is not none
+        and machine.run(rival, input) == machine.run(original, input)
+    }
+  }
+}
+
+table input_count(arity: Arity) -> Int {
+  0    => 1
+  1    => 256
+  else => 65_536
+}
+
+// Fails if the program is cut off on any input, since it then has no answer to match.
+pub fn Challenge.new(program: [u8], arity: Arity) -> Challenge {
+  claim if succeeds { result.program == program and result.arity == arity }
+  claim if fails CutOff(e) {
+    is_possible(e.input, arity) and machine.run(program, e.input) is none
+  }
+
+  var answers = List<u8>()
+  for input in 0..input_count(arity) {
+    answers.push(machine.run(program, u16(input)) else fail CutOff { input: u16(input) })
+  }
+
+  Challenge { program, arity, answers }
+}
+
+pub fn Challenge.judge(self, rival: List<u8>) -> Victory? {
+  claim (result is not none) == beats(rival, @program, @arity)
+  claim if result is some(victory) {
+    victory.winner == rival and victory.loser == @program and victory.arity == @arity
+  }
+
+  if rival.size >= @program.size { return none }
+  for input, answer in @answers {
+    if machine.run(rival, u16(input)) != answer { return none }
+  }
+
+  Victory { loser: @program, winner: rival, arity: @arity }
+}
