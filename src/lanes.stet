@@ -1,0 +1,205 @@
+// The search's interpreter, which runs a program on 32 inputs at once, one in each vector lane.
+//
+// The lanes share one position in the program. When a jump splits them, those that are further
+// ahead wait, and the others run until they catch up.
+import arrays
+import ./instructions {
+  distance, is_jump, operand, operation, register_a, register_x, register_y, register_z,
+}
+
+pub const lane_count = 32
+
+pub type Lane = Int where 0 <= it < lane_count
+pub type Row = [u8; lane_count]
+
+// A bit for each lane.
+type Lanes = u32
+
+// As soon as one lane is cut off, the others are abandoned.
+pub type Outcome = answers(Row) | cut_off(Lane)
+
+// Scratch space, which is reused for every run.
+pub type Runner {
+  operands: [Row; 16],   // The value of each operand digit, including the registers.
+  waiting: List<Lanes>,  // The lanes that wait at each instruction. There are none between runs.
+}
+
+pub fn Runner.new(max_program_size: Size) -> Runner {
+  Runner {
+    operands: arrays.filled_by(digit => [u8(digit); lane_count]),
+    waiting: List.filled(max_program_size, Lanes(0)),
+  }
+}
+
+// With machine.max_laps, this gives what machine.run does in each lane.
+pub simd fn Runner.run(edit self, program: [u8], x: Row, y: Row, max_laps: u8) -> Outcome {
+  require program.size <= @waiting.size
+
+  var a = x, carry = [u8(0); lane_count], laps = [u8(0); lane_count]
+  @operands[register_x] = x
+  @operands[register_y] = y
+  @operands[register_z] = [0; lane_count]
+
+  // `running` and `mask` say the same thing, as bits and as a row.
+  var running = Lanes.max_value(), mask = [u8(0xff); lane_count], at = 0
+  while at < program.size {
+    if @waiting[at] != 0 {
+      running |= replace(edit @waiting[at], 0)
+      mask = mask_of(running)
+    }
+
+    instruction = program[at]
+    next = at + 1
+    if not is_jump(instruction) and operation(instruction) is not :halt {
+      execute(instruction, mask, edit a, edit carry, edit @operands)
+      at = next
+      continue
+    }
+
+    leaving = running & lanes_that_leave(instruction, a, carry)
+    target = if is_jump(instruction) { at + distance(instruction) } else { program.size }
+    if leaving == 0 {
+      at = next
+    } else if 0 <= target < at {
+      if leaving != running {
+        if next < program.size { @waiting[next] |= running & ~leaving }
+        running = leaving
+        mask = mask_of(running)
+      }
+
+      spent = running & lanes_equal_to(laps, max_laps)
+      if spent != 0 {
+        @waiting[..program.size].fill(0)
+        return :cut_off(spent.trailing_zeros())
+      }
+
+      for k in 0..lane_count { laps[k] +%= mask[k] & 1 }
+      at = target
+    } else {
+      if 0 <= target < program.size { @waiting[target] |= leaving }
+      running &= ~leaving
+      mask = mask_of(running)
+      at = next
+    }
+  }
+
+  :answers(a)
+}
+
+// Returns the lanes that would take this jump, or all of them for a halt.
+inline fn lanes_that_leave(instruction: u8, a: Row, carry: Row) -> Lanes {
+  match operation(instruction) {
+    :jump_if_zero => lanes_equal_to(a, 0)
+    :jump_if_not_zero => ~lanes_equal_to(a, 0)
+    :jump_if_carry => lanes_equal_to(carry, 1)
+    else => Lanes.max_value()
+  }
+}
+
+// Changes only the lanes in the mask.
+inline fn execute(
+  instruction: u8,
+  mask: Row,
+  edit a: Row,
+  edit carry: Row,
+  edit operands: [Row; 16],
+) {
+  operands[register_a] = a
+  value = copy operands[operand(instruction)]
+  var out = a, carry_out = carry
+  match operation(instruction) {
+    :load => out = value
+    :add => (out, carry_out) = sum(a, value, [0; lane_count])
+    :add_with_carry => (out, carry_out) = sum(a, value, carry)
+    :subtract => (out, carry_out) = difference(a, value, [0; lane_count])
+    :subtract_with_carry => (out, carry_out) = difference(a, value, carry)
+    :multiply => out = row(k => a[k] *% value[k])
+    :bit_and => out = row(k => a[k] & value[k])
+    :bit_or => out = row(k => a[k] | value[k])
+    :bit_xor => out = row(k => a[k] ^ value[k])
+    :shift_left => out = row(k => shifted_left(a[k], value[k]))
+    :shift_right => out = row(k => shifted_right(a[k], value[k]))
+    :jump | :jump_if_zero | :jump_if_not_zero | :jump_if_carry | :halt => {}
+    :invert => out = row(k => ~a[k])
+    :negate => out = row(k => 0 -% a[k])
+    :swap_digits => out = row(k => (a[k] <<% 4) | (a[k] >> 4))
+    :halve => (out, carry_out) = one_bit_right(a, [0; lane_count])
+    :halve_signed => (out, carry_out) = one_bit_right(a, row(k => a[k] >> 7))
+    :rotate_left => (out, carry_out) = one_bit_left(a, row(k => a[k] >> 7))
+    :rotate_right => (out, carry_out) = one_bit_right(a, row(k => a[k] & 1))
+    :rotate_left_by_carry => (out, carry_out) = one_bit_left(a, carry)
+    :rotate_right_by_carry => (out, carry_out) = one_bit_right(a, carry)
+    :store_x => set_where(mask, edit operands[register_x], a)
+    :store_y => set_where(mask, edit operands[register_y], a)
+    :store_z => set_where(mask, edit operands[register_z], a)
+    :exchange_x => out = exchange_where(mask, edit operands[register_x], a)
+    :exchange_y => out = exchange_where(mask, edit operands[register_y], a)
+    :exchange_z => out = exchange_where(mask, edit operands[register_z], a)
+  }
+
+  set_where(mask, edit a, out)
+  set_where(mask, edit carry, carry_out)
+}
+
+// This and the next three return a result and its carry.
+inline fn sum(a: Row, b: Row, carry: Row) -> (Row, Row) {
+  out = row(k => a[k] +% b[k] +% carry[k])
+  (out, row(k => ((a[k] & b[k]) | ((a[k] | b[k]) & ~out[k])) >> 7))
+}
+
+inline fn difference(a: Row, b: Row, borrow: Row) -> (Row, Row) {
+  out = row(k => a[k] -% b[k] -% borrow[k])
+  (out, row(k => ((~a[k] & b[k]) | ((~a[k] | b[k]) & out[k])) >> 7))
+}
+
+inline fn one_bit_left(a: Row, entering: Row) -> (Row, Row) {
+  (row(k => (a[k] <<% 1) | entering[k]), row(k => a[k] >> 7))
+}
+
+inline fn one_bit_right(a: Row, entering: Row) -> (Row, Row) {
+  (row(k => (a[k] >> 1) | (entering[k] <<% 7)), row(k => a[k] & 1))
+}
+
+// Vectors can't shift each byte by its own count, so these two go by the count's bits.
+inline fn shifted_left(value: u8, count: u8) -> u8 {
+  var out = if count < 8 { value } else { 0 }
+  out = if count & 4 != 0 { out <<% 4 } else { out }
+  out = if count & 2 != 0 { out <<% 2 } else { out }
+  if count & 1 != 0 { out <<% 1 } else { out }
+}
+
+inline fn shifted_right(value: u8, count: u8) -> u8 {
+  var out = if count < 8 { value } else { 0 }
+  out = if count & 4 != 0 { out >> 4 } else { out }
+  out = if count & 2 != 0 { out >> 2 } else { out }
+  if count & 1 != 0 { out >> 1 } else { out }
+}
+
+inline fn set_where(mask: Row, edit register: Row, value: Row) {
+  register = row(k => (value[k] & mask[k]) | (register[k] & ~mask[k]))
+}
+
+inline fn exchange_where(mask: Row, edit register: Row, value: Row) -> Row {
+  previous = copy register
+  set_where(mask, edit register, value)
+  previous
+}
+
+inline fn lanes_equal_to(values: Row, wanted: u8) -> Lanes {
+  var found: Lanes = 0
+  for k in 0..lane_count {
+    found |= if values[k] == wanted { u32(1) << k } else { 0 }
+  }
+
+  found
+}
+
+inline fn mask_of(lanes: Lanes) -> Row {
+  row(k => if (lanes >> k) & 1 == 1 { 0xff } else { 0 })
+}
+
+pub inline fn row(value_in: fn(Lane) -> u8) -> Row {
+  var out = [u8(0); lane_count]
+  for k in 0..lane_count { out[k] = value_in(k) }
+  out
+}
