@@ -43,6 +43,8 @@ pub const register_x: u8 = 0xd
 pub const register_y: u8 = 0xe
 pub const register_z: u8 = 0xf
 
+pub const max_distance = 8
+
 const first_jump: u8 = 0xb0
 pub const first_without_operand: u8 = 0xf0
 
@@ -58,8 +60,19 @@ pub inline fn is_jump(instruction: u8) -> Bool { first_jump <= instruction < fir
 
 // Returns how far a jump goes, counted from the jump itself.
 pub inline fn distance(jump: u8) -> Int {
-  claim -8 <= result <= 8 and result != 0
+  claim -max_distance <= result <= max_distance and result != 0
 
   digit = Int(operand(jump))
   if digit < 8 { digit + 1 } else { digit - 16 }
+}
+
+// Returns the same kind of jump over another distance, or none if one byte can't say it.
+pub inline fn with_distance(jump: u8, wanted: Int) -> u8? {
+  if wanted == 0 or not (-max_distance <= wanted <= max_distance) { return none }
+  with_operand(jump, u8(if wanted > 0 { wanted - 1 } else { wanted + 16 }))
+}
+
+// Returns the instruction with the low hex digit of `other`.
+pub inline fn with_operand(instruction: u8, other: u8) -> u8 {
+  (instruction & 0xf0) | operand(other)
 }

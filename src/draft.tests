@@ -1,0 +1,57 @@
+import random
+
+fn draft_of(program: [u8], capacity: Size) -> Draft {
+  var draft = Draft.new(capacity)
+  draft.set(program)
+  draft
+}
+
+test "jumps keep their targets when an instruction is inserted or deleted between" {
+  // jz +4, sub 1, not, jnz -2
+  var draft = draft_of([0xc3, 0x31, 0xf1, 0xde], 5)
+  draft.delete(2)
+  expect draft.program() == [0xc2, 0x31, 0xdf]
+  draft.insert(2, 0xf1)
+  expect draft.program() == [0xc3, 0x31, 0xf1, 0xde]
+  draft.insert(0, 0xf2)
+  expect draft.program() == [0xf2, 0xc3, 0x31, 0xf1, 0xde]
+}
+
+test "the longest jumps are kept on target too" {
+  filler = List.filled(7, u8(0x11))
+  var draft = draft_of(concat([[0xc7], filler, [0xd8]]), 9)
+  draft.delete(each(1, 7))
+  expect draft.program() == concat([[0xc6], filler[1..], [0xd9]])
+}
+
+test "a jump that can't follow its target is left alone" {
+  var draft = draft_of([0xc7, 0x11], 3)
+  draft.insert(1, 0xf1)
+  expect draft.program() == [0xc7, 0xf1, 0x11]
+}
+
+test "one edit can change, insert, delete or swap" {
+  var rng = random.new(1), seen = Set<List<u8>>()
+  for _ in 0..5000 {
+    var draft = draft_of([0x11, 0x22, 0x33], 4)
+    draft.mutate(edit rng)
+    seen.add(copy draft.program())
+  }
+
+  expect seen.has([0x11, 0xf1, 0x33]) and seen.has([0x11, 0x22, 0x33, 0xf1])
+  expect seen.has([0x11, 0x33]) and seen.has([0x33, 0x22, 0x11])
+}
+
+test "every instruction can be drawn" { expect Set.of(instruction_pool).size == 256 }
+
+test "an edit changes the size by one at most, and stays in the buffer" (
+  program: List<u8>,
+  seed: u64,
+) {
+  var rng = random.new(seed), draft = draft_of(program, max(program.size, 1))
+  for _ in 0..50 {
+    before = draft.size
+    draft.mutate(edit rng)
+    expect (draft.size - before).abs() <= 1 and draft.buffer.size == max(program.size, 1)
+  }
+}
