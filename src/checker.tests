@@ -1,0 +1,64 @@
+import random
+
+// Answers 1 if x is 11 and y is 7, and otherwise 0.
+const needle: List<u8> = [0x8b, 0xfc, 0x0e, 0x87, 0x7f, 0x31, 0x00, 0x20]
+
+fn checker_for(challenge: Challenge) -> Checker {
+  var rng = random.new(1)
+  Checker.new(challenge, 8, edit rng)
+}
+
+test "the score is the number of wrong output bits" {
+  var checker = checker_for(Challenge.new([0x00], 1))
+  expect checker.wrong_bits([0x8c], 255, 1000) == 0                     // xor a
+  expect checker.wrong_bits([0x0b], 255, 1000) == 3 * lane_count        // ld 11
+  expect checker.wrong_bits([0x00, 0xf1], 255, 1000) == 8 * lane_count  // ld 0, not
+}
+
+test "an endless loop fails both checks" {
+  challenge = Challenge.new([0x00], 1)
+  var checker = checker_for(challenge)
+  expect checker.wrong_bits([0x00, 0xbf], 255, 1000) == 8 * lane_count
+  expect not checker.passes_every_input(challenge, [0x00, 0xbf])
+}
+
+test "an input that fails the full check joins the quick tests" {
+  challenge = Challenge.new(needle, 2)
+  var checker = checker_for(challenge)
+  expect checker.wrong_bits([0x00], 255, 1000) == 0
+  expect not checker.passes_every_input(challenge, [0x00])
+  expect checker.wrong_bits([0x00], 255, 1000) == 1
+  expect checker.passes_every_input(challenge, needle)
+}
+
+test "the quick tests keep every input that has failed" {
+  challenge = Challenge.new([0x00], 1)
+  var checker = checker_for(challenge)
+
+  var caught = List<List<u8>>()
+  for high in 0..12 {
+    for low in 0..12 {
+      // This is wrong only where x is 16 * high + low.
+      rival: List<u8> = [0x80 + u8(low), 0xf3, 0x80 + u8(high), 0x31, 0x00, 0x20]
+      if checker.wrong_bits(rival, 255, 0) > 0 { continue }
+      expect not checker.passes_every_input(challenge, rival)
+      caught.push(rival)
+    }
+  }
+
+  expect caught.size > 2 * lane_count
+  for rival in caught { expect checker.wrong_bits(rival, 255, 0) > 0 }
+}
+
+test "the full check agrees with the referee" (rival: [u8; 2], takes_input: Bool) {
+  challenge = Challenge.new([0x11, 0x31, 0xb0], if takes_input { 1 } else { 0 })
+  var checker = checker_for(challenge)
+  expect checker.passes_every_input(challenge, rival)
+    == (challenge.judge(copy rival[..]) is not none)
+}
+
+test "the full check reaches the last input" {
+  challenge = Challenge.new([0x6e, 0x11, 0x00, 0x20], 2)
+  var checker = checker_for(challenge)
+  expect checker.failing_input(challenge, [0x00]) == 0xffff
+}
