@@ -1,0 +1,117 @@
+// One thread's share of the search: short random walks, with Metropolis acceptance.
+import random { Rng }
+import ./checker { Checker }
+import ./draft { Draft }
+import ./machine
+import ./referee { Challenge }
+
+// A candidate may be this much longer than the golfer's program, on its way to being shorter.
+const spare_bytes = 3
+
+// A candidate's cost is its wrong bits and its bytes, each at a price. Temperatures are in the same
+// unit. No one setting suits every program, so each walk draws its own.
+const bit_cost = 64
+const temperatures = [16, 32, 64, 128, 256]
+const walk_lengths = [1000, 2000, 4000, 8000, 16_000, 32_000]
+
+// Most long loops are endless, and waiting for them all would take most of the time.
+const hasty_laps: u8 = 16
+
+// Evenly spaced values of -ln(u) for u between 0 and 1, times slack_scale.
+const slack_scale = 256
+
+const slacks: List<Int> = List.filled_by(1024, i => {
+  u = (F64(i) + 0.5) / 1024.0
+  (-u.ln() * F64(slack_scale)).to_int() else panic("u is above 0")
+})
+
+data Walk { tries: Int, temperature: Int, byte_cost: Int, max_laps: u8 }
+
+pub type Hunter {
+  rng: Rng,
+  checker: Checker,
+  pub readonly best: Draft,  // The shortest program that has passed on every input.
+  current: Draft,
+  candidate: Draft,
+}
+
+pub fn Hunter.new(challenge: Challenge, seed: u64, index: Int) -> Hunter {
+  capacity = challenge.program.size + spare_bytes
+  var rng = random.stream(seed, index)
+  checker = Checker.new(challenge, capacity, edit rng)
+  empty = Draft.new(capacity)
+  Hunter { rng, checker, best: empty, current: empty, candidate: empty }
+}
+
+// Tries this many candidates to improve on `best`, which has to give the challenge's answers. Only
+// a patient hunt is sure to wait for a candidate's long loops.
+pub fn Hunter.hunt(edit self, challenge: Challenge, best: [u8], tries: Int, is_patient: Bool) {
+  claim never allocates
+
+  @best.set(best)
+  var left = tries
+  while left > 0 {
+    // A walk from the best program finds small savings, and one from nothing finds new ideas.
+    if @rng.below(5) < 2 { @current.set([]) } else { @current.set(@best.program()) }
+    walk = @plan_walk(left, is_patient)
+    @walk(challenge, walk)
+    left -= walk.tries
+  }
+}
+
+fn Hunter.plan_walk(edit self, max_tries: Int, is_patient: Bool) -> Walk {
+  temperature = temperatures[@rng.below(temperatures.size)]
+  needs_laps = @current.size > 0 and @checker.wrong_bits(@current.program(), hasty_laps, 0) > 0
+  Walk {
+    tries: min(walk_lengths[@rng.below(walk_lengths.size)], max_tries),
+    temperature,
+    byte_cost: temperature >> @rng.below(3),
+    max_laps: if is_patient or needs_laps { machine.max_laps } else { hasty_laps },
+  }
+}
+
+fn Hunter.walk(edit self, challenge: Challenge, walk: Walk) {
+  var cost = @current_cost(walk)
+  for _ in 0..walk.tries {
+    @propose()
+
+    // Drawing the highest acceptable cost first lets most candidates be dropped partway through.
+    ceiling = cost + slack(walk.temperature, edit @rng)
+    length_cost = @candidate.size * walk.byte_cost
+    if length_cost > ceiling { continue }
+    limit = (ceiling - length_cost) / bit_cost
+    wrong_bits = @checker.wrong_bits(@candidate.program(), walk.max_laps, limit)
+    if wrong_bits > limit { continue }
+
+    if wrong_bits == 0 and @candidate.size < @best.size {
+      if not @checker.passes_every_input(challenge, @candidate.program()) {
+        cost = @current_cost(walk)  // There's a new quick test.
+        continue
+      }
+
+      @best.set(@candidate.program())
+    }
+
+    swap(edit @current, edit @candidate)
+    cost = wrong_bits * bit_cost + length_cost
+  }
+}
+
+fn Hunter.propose(edit self) {
+  @candidate.set(@current.program())
+  @candidate.mutate(edit @rng)
+
+  // Some savings need several edits at once, as when two instructions undo each other.
+  while @rng.below(4) == 0 { @candidate.mutate(edit @rng) }
+}
+
+fn Hunter.current_cost(edit self, walk: Walk) -> Int {
+  wrong_bits = @checker.wrong_bits(@current.program(), walk.max_laps, Int.max_value())
+  wrong_bits * bit_cost + @current.size * walk.byte_cost
+}
+
+// Returns how much worse the next candidate may be. It's d or more with probability
+// exp(-d / temperature), which is the Metropolis rule.
+inline fn slack(temperature: Int, edit rng: Rng) -> Int {
+  slacks[rng.below(slacks.size)] * temperature / slack_scale
+}

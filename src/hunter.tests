@@ -1,0 +1,39 @@
+fn best_after(program: [u8], arity: referee.Arity, tries: Int) -> List<u8> {
+  challenge = Challenge.new(program, arity)
+  var hunter = Hunter.new(challenge, 1, 0)
+  hunter.hunt(challenge, program, tries, false)
+  copy hunter.best.program()
+}
+
+test "it finds a shorter program" {
+  expect best_after([0xf1, 0x11], 1, 10_000) == [0xf2]  // not and add 1 are neg.
+}
+
+test "with no tries, the best program is the one that it was given" {
+  expect best_after([0xf1, 0x11], 1, 0) == [0xf1, 0x11]
+}
+
+test "a program that only passes the quick tests isn't kept" {
+  // This answers 1 if x is 11 and y is 7, and otherwise 0, so `ld 0` looks right at first.
+  needle: List<u8> = [0x8b, 0xfc, 0x0e, 0x87, 0x7f, 0x31, 0x00, 0x20]
+  expect Challenge.new(best_after(needle, 2, 10_000), 2).answers == Challenge.new(needle, 2).answers
+}
+
+test "a worse candidate survives with the Metropolis probability" {
+  temperature = each(temperatures)
+  var rng = random.new(1)
+  draws = List.filled_by(20_000, _ => slack(temperature, edit rng))
+  for worse_by in [0, temperature / 2, temperature, 3 * temperature] {
+    share = F64(draws.count(draw => draw >= worse_by)) / F64(draws.size)
+    expect (share - (-F64(worse_by) / F64(temperature)).exp()).abs() < 0.015
+  }
+}
+
+test "a hot walk wanders to wrong programs, and a frozen one doesn't" {
+  (temperature, wanders) = each((10_000, true), (0, false))
+  challenge = Challenge.new([0xf2], 1)
+  var hunter = Hunter.new(challenge, 1, 0)
+  hunter.current.set(challenge.program)
+  hunter.walk(challenge, Walk { tries: 500, temperature, byte_cost: 1, max_laps: hasty_laps })
+  expect (hunter.checker.wrong_bits(hunter.current.program(), hasty_laps, 0) > 0) == wanders
+}
