@@ -1,0 +1,48 @@
+import ./machine
+
+// The average of x and y, as (x and y) + (x xor y) / 2.
+const average: List<u8> = [0x6e, 0xfc, 0x0d, 0x8e, 0xa1, 0x1f]
+
+// The parity of x, which has many answers of the same size.
+const parity: List<u8> = [0xa4, 0x8d, 0xfa, 0xa2, 0x8d, 0xfa, 0xa1, 0x8d, 0x61, 0x10, 0x10]
+
+fn winner(program: [u8], arity: referee.Arity, seed: u64, budget: Budget) -> List<u8>? {
+  search(Challenge.new(program, arity), seed, budget).victory?.winner
+}
+
+test "it finds a program that's nothing like the golfer's" {
+  found = winner(average, 2, 1, 200_000) else panic("no winner")
+  expect found.size == 2 and machine.run(found, machine.input_of(255, 253)) == 254
+}
+
+test "it finds nothing where there's nothing to find" {
+  expect search(Challenge.new([0xf2], 1), 1, 5000) == Outcome { victory: none, tried: 5000 }
+  expect search(Challenge.new([], 1), 1, 5000) == Outcome { victory: none, tried: 0 }
+}
+
+test "it stops after the round that reaches the empty program" {
+  outcome = search(Challenge.new([0xf1, 0xf1], 1), 1, Int.max_value())
+  expect outcome.victory?.winner == [] and outcome.tried == round_size
+}
+
+test "the seed and the budget decide the result" {
+  results = List.filled_by(4, seed => winner(parity, 1, u64(seed), 10_000))
+  expect results == List.filled_by(4, seed => winner(parity, 1, u64(seed), 10_000))
+  expect results.any(result => result != results[0])
+}
+
+test "the hunters spend exactly the budget" (tries: u32) {
+  expect List.filled_by(hunter_count, index => share(tries, index)).sum() == tries
+}
+
+test "whatever the program, a winner is shorter and has the same answers" (
+  program: List<u8>,
+  seed: u64,
+) {
+  challenge = Challenge.new(program, 1) catch _ { return }
+  victory = search(challenge, seed, 400).victory else return
+  expect victory.winner.size < program.size
+  for x in 0..256 {
+    expect machine.run(victory.winner, u16(x)) == machine.run(program, u16(x))
+  }
+}
