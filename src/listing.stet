@@ -27,7 +27,7 @@ pub fn assembly(instruction: u8) -> Text {
 
 // Returns a title with the program's size and hex, and then a line for each instruction.
 pub fn listing(title: Str, program: [u8]) -> Text {
-  var text = "{title}, {program.size.with_noun("byte", "bytes")}"
+  var text = "{title}, {program.size.with_noun("byte")}"
   text.add(if program.is_empty() { "\n" } else { ": {codec.hex(program)}\n" })
   for instruction in program {
     text.add("  {instruction.hex(2)}  {assembly(instruction)}\n")

@@ -4,6 +4,9 @@ import io
 import system
 import ./listing
 import ./machine
+import ./referee { Arity, Challenge }
+import ./search { Budget }
+import ./taunts
 
 // A code golf opponent for a tiny accumulator machine. Give a program as HEX, or by --file.
 data Options {
@@ -12,7 +15,14 @@ data Options {
 }
 
 type Command =
-  | run(hex: Text?, Run)  // list a program, and run it once
+  | beat(hex: Text?, Beat)  // hunt for a shorter program with the same answers
+  | run(hex: Text?, Run)    // list a program, and run it once
+
+data Beat {
+  inputs: Arity = 2,            // how many input bytes the program takes
+  seed: u64 = 1,                // where the random choices start
+  budget: Budget = 20_000_000,  // how many candidates to try
+}
 
 data Run {
   x: u8 = 0,  // the first input byte
@@ -20,6 +30,11 @@ data Run {
 }
 
 Options is cli.Cli { file as "-f --file FILE", command as "COMMAND" }
+
+Beat is cli.Cli {
+  inputs as "-i --inputs", seed as "-s --seed", budget as "-b --budget"
+}
+
 Run is cli.Cli { x as "-x", y as "-y" }
 
 type Failure = bad_program(Text) | cut_off(machine.Input)
@@ -35,6 +50,22 @@ fn read_program(hex: Text?, file: cli.FileOrDash?) -> List<u8> {
   }
 }
 
+fn play(program: [u8], options: Beat) -> Text {
+  challenge = Challenge.new(program, options.inputs) catch e { fail Failure.cut_off(e.input) }
+  outcome = search.search(challenge, options.seed, options.budget)
+  yours = listing.listing("Yours", program)
+  effort = "I tried {outcome.tried.with_noun("candidate")} with seed {options.seed}"
+  victory = outcome.victory else {
+    concession = taunts.concede(program, options.seed)
+    return "{yours}\n{effort}, and found nothing shorter.\n{concession}\n"
+  }
+
+  mine = listing.listing("Mine", victory.winner)
+  inputs = challenge.answers.size.with_commas()
+  checked = "Mine matches yours on {inputs} of {inputs} inputs."
+  "{yours}\n{mine}\n{effort}.\n{checked}\n{taunts.gloat(victory, options.seed)}\n"
+}
+
 fn run_once(program: [u8], options: Run) -> Text {
   input = machine.input_of(options.x, options.y)
   answer = machine.run(program, input) else fail Failure.cut_off(input)
@@ -43,6 +74,7 @@ fn run_once(program: [u8], options: Run) -> Text {
 
 fn respond(options: Options) -> Text {
   match options.command {
+    :beat(hex, beat) => play(read_program(hex, options.file), beat)
     :run(hex, run) => run_once(read_program(hex, options.file), run)
   }
 }

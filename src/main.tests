@@ -16,6 +16,41 @@ test "run lists a program and prints its answer" with scenarios {
   })
 }
 
+test "beat shows its winner and gloats" with scenarios {
+  with_tool(() => {
+    stdout = """
+      Yours, 2 bytes: f111
+        f1  not
+        11  add 1
+
+      Mine, 1 byte: f2
+        f2  neg
+
+      I tried 10,000 candidates with seed 7.
+      Mine matches yours on 256 of 256 inputs.
+      One byte. I'd say it was close, but I don't like to lie to beginners.
+
+      """
+    expect run_command("beat f111 --inputs 1 --seed 7 --budget 10000") == CommandResult { stdout }
+  })
+}
+
+test "beat concedes if it finds nothing" with scenarios {
+  with_tool(() => {
+    stdout = """
+      Yours, 1 byte: 7e
+        7e  or y
+
+      I tried 1,000 candidates with seed 1, and found nothing shorter.
+      You win this hole. The seed was in my eyes.
+
+      """
+    expect run_command("beat -f either -b 1000") == CommandResult { stdout }
+    expect run_command("beat f1f1 -i 1 -b 0").stdout.contains("0 candidates with seed 1, and found")
+    expect run_command("beat '' -i 0").stdout.contains("I concede")
+  })
+}
+
 test "a program can be raw bytes, in a file or on standard input" with scenarios {
   with_tool(() => {
     expected = CommandResult { stdout: "Yours, 1 byte: 7e\n  7e  or y\n\nAnswer: 7\n" }
@@ -28,6 +63,8 @@ test "a program that's cut off is refused" with scenarios {
   with_tool(() => {
     expect run_command("run 11bf -x 1 -y 2")
       == refusal(1, "your program was cut off on x=1 y=2. Come back when it can finish.")
+    expect run_command("beat 0edf")
+      == refusal(1, "your program was cut off on x=0 y=1. Come back when it can finish.")
   })
 }
 
@@ -39,5 +76,7 @@ test "a bad command line is refused" with scenarios {
       == refusal(2, "give one program, either as HEX or by --file")
     expect run_command("run -f missing") == refusal(2, "\"missing\": no such file or folder")
     expect run_command("run 11 -x 256").exit_code == 2
+    expect run_command("beat 11 -i 3") == refusal(2, "--inputs must be 0 to 2 (see --help)")
+    expect run_command("beat 11 -b -1") == refusal(2, "--budget: can't be negative (see --help)")
   })
 }
