@@ -14,6 +14,10 @@ const bit_cost = 64
 const temperatures = [16, 32, 64, 128, 256]
 const walk_lengths = [1000, 2000, 4000, 8000, 16_000, 32_000]
 
+// In quarters of the temperature. Cheap bytes let a walk try out spare instructions. But a long
+// program gains those faster than it loses them, so some walks have to be strict.
+const byte_prices = [1, 2, 4, 24]
+
 // Most long loops are endless, and waiting for them all would take most of the time.
 const hasty_laps: u8 = 16
 
@@ -65,7 +69,7 @@ fn Hunter.plan_walk(edit self, max_tries: Int, is_patient: Bool) -> Walk {
   Walk {
     tries: min(walk_lengths[@rng.below(walk_lengths.size)], max_tries),
     temperature,
-    byte_cost: temperature >> @rng.below(3),
+    byte_cost: temperature * byte_prices[@rng.below(byte_prices.size)] / 4,
     max_laps: if is_patient or needs_laps { machine.max_laps } else { hasty_laps },
   }
 }

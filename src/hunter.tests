@@ -37,3 +37,14 @@ test "a hot walk wanders to wrong programs, and a frozen one doesn't" {
   hunter.walk(challenge, Walk { tries: 500, temperature, byte_cost: 1, max_laps: hasty_laps })
   expect (hunter.checker.wrong_bits(hunter.current.program(), hasty_laps, 0) > 0) == wanders
 }
+
+test "it finds the one spare byte in a long program" {
+  // The rounds mix x and y so well that only the `add 0` in the middle can easily go.
+  var rng = random.new(1), rounds = List<u8>()
+  for _ in 0..30 {
+    rounds.extend([0x1e, 0xf6, 0x80 + u8(rng.between(1, 11)), 0xfe])
+  }
+
+  program = rounds[..60] + [0x10] + rounds[60..]
+  expect best_after(program, 1, 100_000).size < program.size
+}
