@@ -1,5 +1,5 @@
 #!/usr/bin/env python3
-"""Plays full-size matches against the built program, $PROGRAM, and checks each winner on every
+"""Plays matches against the built program, $PROGRAM, and checks each winner on every
 input with a second interpreter, which follows README.md."""
 import os
 import random
@@ -53,19 +53,19 @@ def expect_win(program, inputs, max_size, rule, *options):
         assert run(winner, x, y) == rule(x, y), (x, y, output)
 
 
-# These take the default budget.
+# The first takes the default budget. The rest take less, to suit a development build too.
 expect_win(bytes.fromhex("6efc0d8ea11f"), 2, 2, lambda x, y: (x + y) // 2)
-expect_win(bytes.fromhex("0ec631fb0f1dfcb90f"), 2, 1, lambda x, y: x * y % 256)
-expect_win(bytes.fromhex("f4ff20ff" * 8 + "0f"), 1, 6, lambda x, y: bin(x).count("1"))
+expect_win(bytes.fromhex("0ec631fb0f1dfcb90f"), 2, 1, lambda x, y: x * y % 256, "-b", "400000")
+expect_win(bytes.fromhex("f4ff20ff" * 8 + "0f"), 1, 6, lambda x, y: bin(x).count("1"), "-b", "4000000")
 
 # A long program, made of instructions that mix the registers.
 rng = random.Random(1)
 long = bytes(rng.choices(bytes.fromhex("1e8df6fe2ffd5bff13"), k=2000))
-expect_win(long, 1, 1999, lambda x, y: run(long, x, y), "--budget", "500000")
+expect_win(long, 1, 1999, lambda x, y: run(long, x, y), "-b", "100000")
 
 # Several rounds give the same result on one core as on all of them.
 reverse = bytes.fromhex("f4fff8ff" * 8 + "0f")
-options = ["--inputs", "1", "--seed", "5", "--budget", "4000001"]
+options = ["--inputs", "1", "--seed", "5", "--budget", "1200001"]
 one_core = lambda: os.sched_setaffinity(0, [min(os.sched_getaffinity(0))])
 can_pin = hasattr(os, "sched_setaffinity")
 assert beat(reverse, *options) == beat(reverse, *options, preexec_fn=one_core if can_pin else None)
