@@ -12,3 +12,10 @@
 4. The same program, seed and budget give the same result, however many cores there are.
 5. It tries millions of candidates in seconds, and allocates nothing for each one.
 6. If it finds nothing, it says so.
+
+## Other rules
+- The search stops before its budget is spent only when it reaches the empty program, and then at
+  the end of that round. The count that it prints is what it really tried.
+- Most of the time the search gives up on a candidate after 16 jumps back, unless the program that
+  it started from needs more. So a winner with a long loop may take a larger budget to find.
+- The remark depends on the size of the win, the seed and the golfer's program.
