@@ -2,7 +2,6 @@
 //
 // The lanes share one position in the program. When a jump splits them, those that are further
 // ahead wait, and the others run until they catch up.
-import arrays
 import ./instructions {
   distance, is_jump, operand, operation, register_a, register_x, register_y, register_z,
 }
@@ -25,10 +24,9 @@ pub type Runner {
 }
 
 pub fn Runner.new(max_program_size: Size) -> Runner {
-  Runner {
-    operands: arrays.filled_by(digit => [u8(digit); lane_count]),
-    waiting: List.filled(max_program_size, Lanes(0)),
-  }
+  var operands = [[u8(0); lane_count]; 16]
+  for digit in 0..register_a { operands[digit] = [u8(digit); lane_count] }
+  Runner { operands, waiting: List.filled(max_program_size, Lanes(0)) }
 }
 
 // With machine.max_laps, this gives what machine.run does in each lane.
