@@ -1,3 +1,5 @@
+import ./plain
+
 fn best_after(program: [u8], arity: referee.Arity, tries: Int) -> List<u8> {
   challenge = Challenge.new(program, arity)
   var hunter = Hunter.new(challenge, 1, 0)
@@ -47,4 +49,28 @@ test "it finds the one spare byte in a long program" {
 
   program = rounds[..60] + [0x10] + rounds[60..]
   expect best_after(program, 1, 100_000).size < program.size
+}
+
+// One different step would send the walks apart, so it's enough to compare where they end.
+fn expect_plain_steps(challenge: Challenge, seed: u64, hunts: Int, tries: Int) {
+  var hunter = Hunter.new(challenge, seed, 3), model = plain.Hunter.new(challenge, seed, 3)
+  var best = copy challenge.program
+  for hunt in 0..hunts {
+    hunter.hunt(challenge, best, tries, hunt % 4 == 3)
+    model.hunt(challenge, best, tries, hunt % 4 == 3)
+    expect hunter.current.program() == model.current and hunter.best.program() == model.best
+    best = model.best
+  }
+}
+
+test "on real programs, it takes the plain hunter's steps" {
+  (program, arity) = each(plain.samples)
+  expect_plain_steps(Challenge.new(program, arity), 1, 8, 300)
+}
+
+test "on random programs, it takes the plain hunter's steps" (seed: u64) {
+  var rng = random.new(seed)
+  program = plain.any_program(edit rng, [8, 40, 80][rng.below(3)])
+  challenge = Challenge.new(program, min(rng.below(8), 1)) catch _ { return }
+  expect_plain_steps(challenge, seed, 4, 50)
 }

@@ -1,4 +1,5 @@
 import ./machine
+import ./plain
 
 // The average of x and y, as (x and y) + (x xor y) / 2.
 const average: List<u8> = [0x6e, 0xfc, 0x0d, 0x8e, 0xa1, 0x1f]
@@ -45,4 +46,9 @@ test "whatever the program, a winner is shorter and has the same answers" (
   for x in 0..256 {
     expect machine.run(victory.winner, u16(x)) == machine.run(program, u16(x))
   }
+}
+
+test "it finds what the plain search does" {
+  (best, _) = plain.search(Challenge.new(parity, 1), 5, 4003, round_size)
+  expect winner(parity, 1, 5, 4003) == best
 }
