@@ -1,15 +1,28 @@
 // Tries candidates against a challenge: first on a few quick tests, and then on every input.
+import masks
 import random { Rng }
 import ./lanes { Lane, Row, Runner, lane_count, row }
 import ./machine { Input }
 import ./referee { Challenge }
+import ./sweep { Lanes, Rows, Snapshot, mask }
 
 // A test in each lane.
 type Batch { x: Row, y: Row, answers: Row }
 
 // The first `count` lanes of the batches are the quick tests. The lanes after them hold random
 // tests until a failing input takes their place, so a batch that's partly in use is run whole.
-pub type Checker { runner: Runner, batches: List<Batch>, count: Size }
+pub type Checker {
+  rows: Rows,
+  trail: [Snapshot; trail_size],  // The first batch, at each step of the program that's followed.
+  runner: Runner,
+  batches: List<Batch>,
+  count: Size,
+}
+
+const trail_size = 33
+
+// How many bytes at the start of a program are known to be those of the one that's followed.
+pub type Shared = Int where 0 <= it < trail_size
 
 const bits_in_batch = 8 * lane_count
 
@@ -23,16 +36,61 @@ pub fn Checker.new(challenge: Challenge, max_program_size: Size, edit rng: Rng) 
   batch_count = (starting_count + input_count).ceil_div(lane_count)
   var batches = List.filled_by(batch_count, _ => batch_of(challenge, _ => rng.below(input_count)))
   for lane, corner in corners { batches[0].set(lane, challenge, Int(corner) % input_count) }
-  Checker { runner: Runner.new(max_program_size), batches, count: starting_count }
+  trail = [sweep.start(batches[0].x, batches[0].y); trail_size]
+  Checker {
+    rows: sweep.starting_rows,
+    trail,
+    runner: Runner.new(max_program_size),
+    batches,
+    count: starting_count,
+  }
 }
 
-// Counts the wrong output bits in the quick tests, and stops early once they're over `limit`. If a
-// test is cut off, every bit of its batch counts as wrong.
-pub simd fn Checker.wrong_bits(edit self, program: [u8], max_laps: u8, limit: Int) -> Int {
+// Remembers how a program starts, so that a candidate can be run from its first different byte.
+pub inline fn Checker.follow(edit self, program: [u8], shared: Shared) {
+  var state = @trail[shared].resume(edit @rows)
+  for at in shared..min(program.size, trail_size - 1) {
+    state.step(program[at], edit @rows)
+    @trail[at + 1] = state.snapshot(@rows)
+  }
+}
+
+// Counts the wrong output bits in the quick tests, and may stop early once they're over `limit`. If
+// a test is cut off, every bit of its batch counts as wrong.
+pub inline fn Checker.wrong_bits(
+  edit self,
+  program: [u8],
+  max_laps: u8,
+  limit: Int,
+  shared: Shared = 0,
+) -> Int {
+  if program.size > sweep.max_size { return @wrong_bits_from(0, program, max_laps, limit) }
+  var state = @trail[shared].resume(edit @rows)
+  for at in shared..program.size { state.step(program[at], edit @rows) }
+
+  size = u8(program.size)
+  unfinished = row(k => mask(state.wait[k] +% size < size))
+  var wrong = wrong_in_finished(state.a, @batches[0].answers, unfinished)
+  if wrong > limit { return wrong }
+  if has_any(unfinished) {
+    wrong = finish(program, state, edit @rows, @batches[0].answers, max_laps, limit)
+  }
+
+  if @count <= lane_count or wrong > limit { return wrong }
+  wrong + @wrong_bits_from(1, program, max_laps, limit - wrong)
+}
+
+simd fn Checker.wrong_bits_from(
+  edit self,
+  first_batch: Size,
+  program: [u8],
+  max_laps: u8,
+  limit: Int,
+) -> Int {
   var wrong = 0
-  for batch in @batches[..@count.ceil_div(lane_count)] {
+  for batch in @batches[first_batch..@count.ceil_div(lane_count)] {
     wrong += match @runner.run(program, batch.x, batch.y, max_laps) {
-      :answers(answers) => differing_bits(answers, batch.answers)
+      :answers(answers) => wrong_in_finished(answers, batch.answers, [0; lane_count])
       :cut_off(_) => bits_in_batch
     }
 
@@ -42,11 +100,43 @@ pub simd fn Checker.wrong_bits(edit self, program: [u8], max_laps: u8, limit: In
   wrong
 }
 
-// Runs a program that has passed the quick tests on every input. If one fails, it joins them.
+// Goes on after the first sweep, until the lanes have finished or their score is known.
+simd fn finish(
+  program: [u8],
+  swept: Lanes,
+  edit rows: Rows,
+  answers: Row,
+  max_laps: u8,
+  limit: Int,
+) -> Int {
+  size = u8(program.size)
+  var state = swept, earlier = state.snapshot(rows)
+  for lap in 1..=Int(max_laps) {
+    var first = size
+    for k in 0..lane_count { first = min(first, state.wait[k] +% size) }
+    for k in 0..lane_count { state.wait[k] +%= size -% first }
+    for at in Int(first)..program.size { state.step(program[at], edit rows) }
+
+    unfinished = row(k => mask(state.wait[k] +% size < size))
+    wrong = wrong_in_finished(state.a, answers, unfinished)
+    if wrong > limit or not has_any(unfinished) { return wrong }
+
+    // A lane that's back where it was will never finish.
+    now = state.snapshot(rows)
+    if has_any(row(k => unfinished[k] & mask(now.is_same_in(k, earlier)))) { break }
+    if lap & (lap - 1) == 0 { earlier = now }
+  }
+
+  bits_in_batch
+}
+
+// Runs a program that has passed the quick tests on every input. If one fails, it joins them, and
+// no program is being followed any more.
 pub fn Checker.passes_every_input(edit self, challenge: Challenge, program: [u8]) -> Bool {
   input = @failing_input(challenge, program) else return true
   @batches[@count / lane_count].set(@count % lane_count, challenge, input)
   @count += 1
+  @trail[0] = sweep.start(@batches[0].x, @batches[0].y)
   false
 }
 
@@ -78,9 +168,11 @@ inline fn Batch.set(edit self, lane: Lane, challenge: Challenge, input: Int) {
   @answers[lane] = challenge.answers[input]
 }
 
-inline fn differing_bits(a: Row, b: Row) -> Int {
-  different = row(k => a[k] ^ b[k])
+inline fn wrong_in_finished(answers: Row, wanted: Row, unfinished: Row) -> Int {
+  wrong = row(k => (answers[k] ^ wanted[k]) & ~unfinished[k])
   var count = 0
-  for at in 0..lane_count by 8 { count += different.load_le64(at).count_ones() }
+  for k in 0..lane_count { count += wrong[k].count_ones() }
   count
 }
+
+inline fn has_any(chosen: Row) -> Bool { masks.bitmask_x32(k => chosen[k] >= 0x80) != 0 }

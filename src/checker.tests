@@ -1,4 +1,5 @@
 import random
+import ./plain
 
 // Answers 1 if x is 11 and y is 7, and otherwise 0.
 const needle: List<u8> = [0x8b, 0xfc, 0x0e, 0x87, 0x7f, 0x31, 0x00, 0x20]
@@ -61,4 +62,40 @@ test "the full check reaches the last input" {
   challenge = Challenge.new([0x6e, 0x11, 0x00, 0x20], 2)
   var checker = checker_for(challenge)
   expect checker.failing_input(challenge, [0x00]) == 0xffff
+}
+
+// Under the limit the score has to be exact. Over it, any score that's over it will do.
+fn expect_runners_score(edit checker: Checker, program: [u8], shared: Shared, edit rng: Rng) {
+  laps = [u8(16), 255][rng.below(2)]
+  exact = checker.wrong_bits_from(0, program, laps, Int.max_value())
+  for limit in [rng.below(exact + 1), exact, rng.below(exact + 1)] {
+    score = checker.wrong_bits(program, laps, limit, shared)
+    expect if exact > limit { limit < score <= exact } else { score == exact }
+  }
+}
+
+test "programs and their edits score as they do on the vector interpreter" (seed: u64) {
+  var rng = random.new(seed), checker = Checker.new(Challenge.new([0x61], 1), 130, edit rng)
+  checker.count = [starting_count, 70][rng.below(2)]
+  var program = plain.any_program(edit rng, [8, 16, 40, 130][rng.below(4)])
+  if rng.below(2) == 0 { program = plain.samples[rng.below(plain.samples.size)].0 }
+  checker.follow(program, 0)
+  for _ in 0..30 {
+    var edited = copy program, shared = 0
+    for _ in 0..=rng.below(3) { plain.mutate(edit edited, 130, edit rng) }
+    while shared < min(edited.size, 32) and edited.get(shared) == program.get(shared) {
+      shared += 1
+    }
+
+    expect_runners_score(edit checker, edited, shared, edit rng)
+  }
+}
+
+test "a loop may take exactly as many laps as are allowed" {
+  var checker = checker_for(Challenge.new([0x00], 0))
+  expect checker.wrong_bits([0x0b, 0x16, 0x31, 0xdf], 16, 1000) == 0  // This counts down from 17.
+  expect checker.wrong_bits([0x0b, 0x17, 0x31, 0xdf], 16, 1000) == bits_in_batch
+  expect checker.wrong_bits([0x0b, 0x17, 0x31, 0xdf], 255, 1000) == 0
+  expect checker.wrong_bits([0x31, 0xdf], 255, 1000) == 0
+  expect checker.wrong_bits([0x31, 0xdf, 0x02, 0x31, 0xdf], 255, 1000) == bits_in_batch
 }

@@ -42,6 +42,16 @@ pub inline fn Draft.set(edit self, program: [u8]) {
   @size = program.size
 }
 
+// Counts the bytes that both programs start with, up to 32.
+pub inline fn Draft.shared_with(self, other: Draft) -> Size {
+  var count = 0
+  while count < min(min(@size, other.size), 32) and @buffer[count] == other.buffer[count] {
+    count += 1
+  }
+
+  count
+}
+
 // Makes one random edit.
 pub fn Draft.mutate(edit self, edit rng: Rng) {
   require @buffer.size > 0

@@ -74,7 +74,7 @@ fn Hunter.plan_walk(edit self, max_tries: Int, is_patient: Bool) -> Walk {
   }
 }
 
-fn Hunter.walk(edit self, challenge: Challenge, walk: Walk) {
+simd fn Hunter.walk(edit self, challenge: Challenge, walk: Walk) {
   var cost = @current_cost(walk)
   for _ in 0..walk.tries {
     @propose()
@@ -84,7 +84,8 @@ fn Hunter.walk(edit self, challenge: Challenge, walk: Walk) {
     length_cost = @candidate.size * walk.byte_cost
     if length_cost > ceiling { continue }
     limit = (ceiling - length_cost) / bit_cost
-    wrong_bits = @checker.wrong_bits(@candidate.program(), walk.max_laps, limit)
+    shared = @candidate.shared_with(@current)
+    wrong_bits = @checker.wrong_bits(@candidate.program(), walk.max_laps, limit, shared)
     if wrong_bits > limit { continue }
 
     if wrong_bits == 0 and @candidate.size < @best.size {
@@ -97,6 +98,7 @@ fn Hunter.walk(edit self, challenge: Challenge, walk: Walk) {
     }
 
     swap(edit @current, edit @candidate)
+    @checker.follow(@current.program(), shared)
     cost = wrong_bits * bit_cost + length_cost
   }
 }
@@ -109,7 +111,8 @@ fn Hunter.propose(edit self) {
   while @rng.below(4) == 0 { @candidate.mutate(edit @rng) }
 }
 
-fn Hunter.current_cost(edit self, walk: Walk) -> Int {
+simd fn Hunter.current_cost(edit self, walk: Walk) -> Int {
+  @checker.follow(@current.program(), 0)
   wrong_bits = @checker.wrong_bits(@current.program(), walk.max_laps, Int.max_value())
   wrong_bits * bit_cost + @current.size * walk.byte_cost
 }

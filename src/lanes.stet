@@ -159,14 +159,14 @@ inline fn one_bit_right(a: Row, entering: Row) -> (Row, Row) {
 }
 
 // Vectors can't shift each byte by its own count, so these two go by the count's bits.
-inline fn shifted_left(value: u8, count: u8) -> u8 {
+pub inline fn shifted_left(value: u8, count: u8) -> u8 {
   var out = if count < 8 { value } else { 0 }
   out = if count & 4 != 0 { out <<% 4 } else { out }
   out = if count & 2 != 0 { out <<% 2 } else { out }
   if count & 1 != 0 { out <<% 1 } else { out }
 }
 
-inline fn shifted_right(value: u8, count: u8) -> u8 {
+pub inline fn shifted_right(value: u8, count: u8) -> u8 {
   var out = if count < 8 { value } else { 0 }
   out = if count & 4 != 0 { out >> 4 } else { out }
   out = if count & 2 != 0 { out >> 2 } else { out }
@@ -200,4 +200,11 @@ pub inline fn row(value_in: fn(Lane) -> u8) -> Row {
   var out = [u8(0); lane_count]
   for k in 0..lane_count { out[k] = value_in(k) }
   out
+}
+
+// Builds a table whose size is in its type, so that an index needs no guard.
+pub fn array<T: Plain, n>(item_at: fn(Int) -> T) -> [T; n] {
+  var items = [item_at(0); n]
+  for at in 1..n { items[at] = item_at(at) }
+  items
 }

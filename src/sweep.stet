@@ -1,0 +1,260 @@
+// The interpreter for the quick tests. A new candidate would defeat the processor's branch
+// prediction, so nearly every instruction is the same formula here, with masks from a table.
+//
+// A sweep goes down the program once, with 32 inputs in vector lanes. A lane that jumps sits out
+// until the sweep reaches its target. If that's behind it, it waits for the next sweep, so the
+// lanes that haven't finished after n sweeps have all jumped back exactly n times.
+import ./instructions {
+  Operation, distance, is_jump, operand, operation, register_a, register_x, register_y, register_z,
+}
+import ./lanes { Row, lane_count, row }
+
+// A lane's position has to fit in a byte, even once it has halted or left by either end.
+pub const max_size = 120
+const halting_distance = max_size
+
+// The rows that an instruction can read. The first sixteen are chosen by its operand's digit.
+const first_distance_row = 16
+const halt_row = 32
+const spare_row = 33  // An instruction that doesn't store anything stores it here.
+
+type RowIndex = u8 where it <= spare_row
+
+pub type Rows = [Row; spare_row + 1]
+
+// What stays in the processor's registers. x, y and z are in the Rows.
+pub data Lanes {
+  a: Row,
+  carry: Row,  // All of a lane's bits are set, or none.
+  wait: Row,   // How far each lane is ahead of the sweep. It wraps for a lane that's behind.
+}
+
+// Everything that a sweep needs to go on from where it was.
+pub data Snapshot { lanes: Lanes, x: Row, y: Row, z: Row }
+
+// The masks in the formula, which is in `step`.
+data Masks<T> {
+  // What's added is (value & ((a & and_a) ^ and_ones)) ^ (a & xor_a) ^ subtract.
+  and_a: T,
+  and_ones: T,
+  xor_a: T,
+  subtract: T,
+  carry_in: T,
+
+  // The flag says whether the sum wrapped or any of these bits are set, or else the opposite.
+  test_a: T,
+  test_carry: T,
+  flag_if_set: T,
+  sets_carry: T,  // Otherwise the flag means a jump.
+}
+
+type MasksIndex = u8 where it < 32
+
+data Decoded {
+  // Whatever is done to `a` alone is the sum of what it makes of each hex digit.
+  low: [u8; 16],
+  high: [u8; 16],
+}
+
+data Route { masks: MasksIndex, source: RowIndex, target: RowIndex, scales_by_register: Bool }
+
+fn masks_of(instruction: u8) -> Masks<u8> {
+  kind = operation(instruction)
+  is_sum = kind is :add | :add_with_carry | :subtract | :subtract_with_carry
+  subtracts = kind is :subtract | :subtract_with_carry
+  goes_right = kind is :halve | :halve_signed | :rotate_right | :rotate_right_by_carry
+  goes_left = kind is :rotate_left | :rotate_left_by_carry
+  Masks {
+    and_a: mask(kind is :bit_and | :bit_or),
+    and_ones: mask(is_sum or kind is :load | :bit_or | :bit_xor or is_exchange(kind)),
+    xor_a: mask(if operand(instruction) == register_a { is_sum } else { kind is :bit_xor }),
+    subtract: mask(subtracts),
+    carry_in: match kind {
+      :add_with_carry | :subtract_with_carry | :rotate_left_by_carry => 0xff
+      :rotate_right_by_carry => 0x80
+      else => 0
+    },
+    test_a: if goes_right {
+      1
+    } else if goes_left {
+      0x80
+    } else {
+      mask(kind is :jump_if_zero | :jump_if_not_zero)
+    },
+    test_carry: mask(kind is :jump_if_carry),
+    flag_if_set: mask(not (subtracts or kind is :jump | :jump_if_zero | :halt)),
+    sets_carry: mask(is_sum or goes_right or goes_left),
+  }
+}
+
+fn is_exchange(kind: Operation) -> Bool { kind is :exchange_x | :exchange_y | :exchange_z }
+
+// Returns the part of an instruction's result that comes from `a` alone.
+fn part_from(a: u8, instruction: u8) -> u8 {
+  digit = operand(instruction)
+  match operation(instruction) {
+    :load | :bit_and => a & mask(digit == register_a)
+    :bit_xor | :exchange_x | :exchange_y | :exchange_z => 0
+    :multiply => a *% digit
+    :shift_left => lanes.shifted_left(a, digit)
+    :shift_right => lanes.shifted_right(a, digit)
+    :invert => ~a
+    :negate => 0 -% a
+    :swap_digits => a.rotate_left(4)
+    :halve | :rotate_right_by_carry => a >> 1
+    :halve_signed => (a >> 1) | (a & 0x80)
+    :rotate_left => a.rotate_left(1)
+    :rotate_right => a.rotate_right(1)
+    :rotate_left_by_carry => a <<% 1
+    else => a
+  }
+}
+
+fn decode(instruction: u8) -> Decoded {
+  var low = [u8(0); 16], high = [u8(0); 16]
+  for digit in 0..16 {
+    low[digit] = part_from(u8(digit), instruction)
+    high[digit] = part_from(u8(16 * digit), instruction) -% part_from(0, instruction)
+  }
+
+  Decoded { low, high }
+}
+
+fn route_of(instruction: u8) -> Route {
+  kind = operation(instruction)
+  digit = operand(instruction)
+  target: u8 = match kind {
+    :store_x | :exchange_x => register_x
+    :store_y | :exchange_y => register_y
+    :store_z | :exchange_z => register_z
+    else => spare_row
+  }
+
+  Route {
+    masks: u8(distinct_masks.find(masks_of(instruction)) else panic("they're all listed")),
+    source: if target != spare_row {
+      target
+    } else if kind is :halt {
+      halt_row
+    } else if is_jump(instruction) {
+      first_distance_row + digit
+    } else {
+      digit
+    },
+    target,
+
+    // `shr a` always gives 0, as a shift by its digit does.
+    scales_by_register: (kind is :multiply | :shift_left and digit >= register_a)
+      or (kind is :shift_right and digit > register_a),
+  }
+}
+
+const distinct_masks: List<Masks<u8>> =
+  Set.of(List.filled_by(256, byte => masks_of(u8(byte)))).keys()
+
+fn spread(masks: Masks<u8>) -> Masks<Row> {
+  Masks {
+    and_a: [masks.and_a; lane_count],
+    and_ones: [masks.and_ones; lane_count],
+    xor_a: [masks.xor_a; lane_count],
+    subtract: [masks.subtract; lane_count],
+    carry_in: [masks.carry_in; lane_count],
+    test_a: [masks.test_a; lane_count],
+    test_carry: [masks.test_carry; lane_count],
+    flag_if_set: [masks.flag_if_set; lane_count],
+    sets_carry: [masks.sets_carry; lane_count],
+  }
+}
+
+const mask_rows: [Masks<Row>; 32] =
+  lanes.array(at => spread(distinct_masks[at % distinct_masks.size]))
+
+const decoded: [Decoded; 256] = lanes.array(byte => decode(u8(byte)))
+const routes: [Route; 256] = lanes.array(byte => route_of(u8(byte)))
+
+// The row for the operand `a` stays 0, since the masks deal with that one. A jump's row has how
+// many instructions it skips.
+pub const starting_rows: Rows = lanes.array(at => {
+  value = if at < register_a {
+    at
+  } else if at < first_distance_row {
+    0
+  } else if at < halt_row {
+    distance(u8(at)) - 1
+  } else {
+    halting_distance - 1
+  }
+
+  [u8.wrap(value); lane_count]
+})
+
+pub inline fn start(x: Row, y: Row) -> Snapshot {
+  zeros = [u8(0); lane_count]
+  Snapshot { lanes: Lanes { a: x, carry: zeros, wait: zeros }, x, y, z: zeros }
+}
+
+pub inline fn Snapshot.resume(self, edit rows: Rows) -> Lanes {
+  rows[register_x] = @x
+  rows[register_y] = @y
+  rows[register_z] = @z
+  @lanes
+}
+
+pub inline fn Lanes.snapshot(self, rows: Rows) -> Snapshot {
+  Snapshot { lanes: self, x: rows[register_x], y: rows[register_y], z: rows[register_z] }
+}
+
+pub inline fn Snapshot.is_same_in(self, k: lanes.Lane, other: Snapshot) -> Bool {
+  (@lanes.a[k] ^ other.lanes.a[k])
+      | (@lanes.carry[k] ^ other.lanes.carry[k])
+      | (@lanes.wait[k] ^ other.lanes.wait[k])
+      | (@x[k] ^ other.x[k])
+      | (@y[k] ^ other.y[k])
+      | (@z[k] ^ other.z[k])
+    == 0
+}
+
+// Runs an instruction in the lanes that the sweep has reached.
+pub inline fn Lanes.step(edit self, instruction: u8, edit rows: Rows) {
+  route = routes[instruction]
+  masks = mask_rows[route.masks]
+  value = copy rows[route.source]
+  (a, carry, wait) = (@a, @carry, @wait)
+  running = row(k => mask(wait[k] == 0))
+
+  (low, high) = (copy decoded[instruction].low, copy decoded[instruction].high)
+  var own = row(k => low[a[k] & 15] +% high[a[k] >> 4])
+  if route.scales_by_register { own = scaled(instruction, a, value) }
+
+  added = row(
+    k => (value[k] & ((a[k] & masks.and_a[k]) ^ masks.and_ones[k]))
+      ^ ((a[k] & masks.xor_a[k]) ^ masks.subtract[k])
+  )
+  sum = row(k => own[k] +% (added[k] -% ((carry[k] & masks.carry_in[k]) ^ masks.subtract[k])))
+  wrapped = row(k => ((own[k] ^ added[k]) & (own[k] ^ sum[k])) ^ added[k])
+  tested =
+    row(k => (wrapped[k] & 0x80) | ((a[k] & masks.test_a[k]) | (carry[k] & masks.test_carry[k])))
+  flag = row(k => mask(tested[k] == 0) ^ masks.flag_if_set[k])
+
+  rows[route.target] = pick(running, a, value)
+  @a = pick(running, sum, a)
+  @carry = pick(row(k => running[k] & masks.sets_carry[k]), flag, carry)
+  @wait = pick(running, row(k => flag[k] & value[k] & ~masks.sets_carry[k]), row(k => wait[k] -% 1))
+}
+
+// Multiplies or shifts by a register, which is too rare and too costly to be in the formula.
+inline fn scaled(instruction: u8, a: Row, value: Row) -> Row {
+  by_a = mask(operand(instruction) == register_a)
+  amount = row(k => value[k] | (a[k] & by_a))
+  if instruction < 0x90 { return row(k => a[k] *% amount[k]) }
+  if instruction < 0xa0 { return row(k => lanes.shifted_left(a[k], amount[k])) }
+  row(k => lanes.shifted_right(a[k], amount[k]))
+}
+
+pub inline fn mask(is_set: Bool) -> u8 {
+  if is_set { 0xff } else { 0 }
+}
+
+pub inline fn pick(chosen: Row, these: Row, others: Row) -> Row {
+  row(k => ((these[k] ^ others[k]) & chosen[k]) ^ others[k])
+}
