@@ -1,10 +1,10 @@
 // Tries candidates against a challenge: first on a few quick tests, and then on every input.
 import masks
-import random { Rng }
-import ./lanes { Lane, Row, Runner, lane_count, row }
+import ./dice { Dice }
+import ./lanes { Lane, Row, Runner, lane_count, mask, row }
 import ./machine { Input }
 import ./referee { Challenge }
-import ./sweep { Lanes, Rows, Snapshot, mask }
+import ./sweep { Lanes, Rows, Snapshot }
 
 // A test in each lane.
 type Batch { x: Row, y: Row, answers: Row }
@@ -30,11 +30,11 @@ const bits_in_batch = 8 * lane_count
 const starting_count = 24
 const corners: List<Input> = [0x0000, 0xffff, 0x0001, 0x0100, 0x8080, 0x7f80]
 
-pub fn Checker.new(challenge: Challenge, max_program_size: Size, edit rng: Rng) -> Checker {
+pub fn Checker.new(challenge: Challenge, max_program_size: Size, edit dice: Dice) -> Checker {
   // Only an input that isn't a quick test yet can fail the full check, so there's room for all.
   input_count = challenge.answers.size
   batch_count = (starting_count + input_count).ceil_div(lane_count)
-  var batches = List.filled_by(batch_count, _ => batch_of(challenge, _ => rng.below(input_count)))
+  var batches = List.filled_by(batch_count, _ => batch_of(challenge, _ => dice.below(input_count)))
   for lane, corner in corners { batches[0].set(lane, challenge, Int(corner) % input_count) }
   trail = [sweep.start(batches[0].x, batches[0].y); trail_size]
   Checker {

@@ -1,12 +1,12 @@
-import random
+import random { Rng }
 import ./plain
 
 // Answers 1 if x is 11 and y is 7, and otherwise 0.
 const needle: List<u8> = [0x8b, 0xfc, 0x0e, 0x87, 0x7f, 0x31, 0x00, 0x20]
 
 fn checker_for(challenge: Challenge) -> Checker {
-  var rng = random.new(1)
-  Checker.new(challenge, 8, edit rng)
+  var dice = Dice.new(1, 0)
+  Checker.new(challenge, 130, edit dice)
 }
 
 test "the score is the number of wrong output bits" {
@@ -75,7 +75,7 @@ fn expect_runners_score(edit checker: Checker, program: [u8], shared: Shared, ed
 }
 
 test "programs and their edits score as they do on the vector interpreter" (seed: u64) {
-  var rng = random.new(seed), checker = Checker.new(Challenge.new([0x61], 1), 130, edit rng)
+  var rng = random.new(seed), checker = checker_for(Challenge.new([0x61], 1))
   checker.count = [starting_count, 70][rng.below(2)]
   var program = plain.any_program(edit rng, [8, 16, 40, 130][rng.below(4)])
   if rng.below(2) == 0 { program = plain.samples[rng.below(plain.samples.size)].0 }

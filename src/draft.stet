@@ -1,11 +1,15 @@
 // A candidate program, and the random edits that the search makes to it.
-import random { Rng }
+import masks
+import ./dice { Dice, after, can_peek, is_surely_fair, scale, top_bits }
 import ./instructions { distance, is_jump, operand, with_distance, with_operand }
+import ./lanes { Row, lane_count, row }
+import ./splice
 
-// The program is the start of a buffer that never grows, so an edit doesn't allocate.
-pub type Draft { buffer: List<u8>, pub readonly size: Size } where size <= buffer.size
+// A short program is in `head`, followed by halts, and is usually edited there. Other edits are
+// made in a buffer that never grows, so no edit allocates, and then its start is copied to `head`.
+pub type Draft { pub readonly head: Row, buffer: List<u8>, pub readonly size: Size }
 
-table Mutation    | weight: Int {
+table Mutation    | weight: Size {
   change          | 4
   change_operand  | 2
   insert          | 3
@@ -15,12 +19,46 @@ table Mutation    | weight: Int {
   merge_neighbors | 3
 }
 
-// To draw from one of these evenly is to draw by weight.
-const mutation_pool: List<Mutation> = Mutation.all.flat_map(kind => List.filled(kind.weight, kind))
+// How a mutation is made in a vector. A swap and a move need more than this.
+data Recipe { kind: splice.Kind, growth: i8, draws_position: Bool, is_rare: Bool }
 
-const instruction_pool: List<u8> = List
-  .filled_by(256, byte => u8(byte))
-  .flat_map(byte => List.filled(instruction_weight(byte), byte))
+// The second half is for the last instruction, which has no neighbor to merge with.
+const recipes: [Recipe; 32] = lanes.array(at => recipe_of(mutation_pool[at % 16], at >= 16))
+
+fn recipe_of(mutation: Mutation, is_last: Bool) -> Recipe {
+  kind: splice.Kind = match mutation {
+    :change | :swap => :change
+    :change_operand => :change_operand
+    :insert | :move => :insert
+    :delete => :delete
+    :merge_neighbors => if is_last { :change } else { :merge }
+  }
+
+  Recipe {
+    kind,
+    growth: if kind is :insert { 1 } else if kind is :delete | :merge { -1 } else { 0 },
+    draws_position: mutation is :insert | :swap | :move,
+    is_rare: mutation is :swap | :move,
+  }
+}
+
+// Some savings need several edits at once, as when two instructions undo each other. So an edit is
+// followed by another if this many random bits are all 0.
+const repeat_bits = 2
+
+const mutation_bits = 4
+
+// To draw from one of these evenly is to draw by weight.
+const mutation_pool: [Mutation; 1 << mutation_bits] = pool_of(Mutation.all, kind => kind.weight)
+
+const instruction_pool: [u8; 501] =
+  pool_of(List.filled_by(256, byte => u8(byte)), instruction_weight)
+
+fn pool_of<T: Plain, n>(items: [T], weight_of: fn(T) -> Size) -> [T; n] {
+  pool = items.flat_map(item => List.filled(weight_of(item), item))
+  if pool.size != n { panic("the weights don't add up to the pool's size") }
+  lanes.array(at => pool[at])
+}
 
 // Short programs are mostly made of registers and ones, which few of the 256 bytes stand for.
 fn instruction_weight(instruction: u8) -> Size {
@@ -30,49 +68,122 @@ fn instruction_weight(instruction: u8) -> Size {
 }
 
 pub fn Draft.new(capacity: Size) -> Draft {
-  Draft { buffer: List.filled(capacity, u8(0)), size: 0 }
+  Draft { head: [instructions.halt; lane_count], buffer: List.filled(capacity, u8(0)), size: 0 }
 }
 
-pub inline fn Draft.program(self) -> [u8] { @buffer[..@size] }
+pub inline fn Draft.program(self) -> [u8] {
+  if @size <= lane_count { @head[..@size] } else { @buffer[..@size] }
+}
 
-pub inline fn Draft.set(edit self, program: [u8]) {
+pub fn Draft.set(edit self, program: [u8]) {
   require program.size <= @buffer.size
 
   @buffer[..program.size].copy_from(program)
   @size = program.size
+  @update_head()
 }
 
-// Counts the bytes that both programs start with, up to 32.
+fn Draft.update_head(edit self) {
+  @head = [instructions.halt; lane_count]
+  @head[..min(@size, lane_count)].copy_from(@buffer[..min(@size, lane_count)])
+}
+
+// Counts the bytes that both programs start with, as far as their heads go.
 pub inline fn Draft.shared_with(self, other: Draft) -> Size {
-  var count = 0
-  while count < min(min(@size, other.size), 32) and @buffer[count] == other.buffer[count] {
-    count += 1
+  different = masks.bitmask_x32(k => @head[k] != other.head[k])
+  min(different.trailing_zeros(), min(@size, other.size))
+}
+
+// Becomes `original`, with one or more random edits.
+pub inline fn Draft.vary(edit self, original: Draft, edit dice: Dice) {
+  if not @vary_in_head(original, edit dice) { @vary_in_buffer(original, edit dice) }
+}
+
+fn Draft.vary_in_buffer(edit self, original: Draft, edit dice: Dice) {
+  @set(original.program())
+  @mutate(edit dice)
+  while dice.bits(repeat_bits) == 0 { @mutate(edit dice) }
+  @update_head()
+}
+
+// Does just what vary_in_buffer would, or else draws nothing and returns false.
+inline fn Draft.vary_in_head(edit self, original: Draft, edit dice: Dice) -> Bool {
+  var place = dice.place(), bytes = original.head, size: Int = original.size
+  loop {
+    if not can_peek(place, 5) or not (0 <= size < lane_count) { return false }
+    if not is_surely_fair(dice.peek(place, 0), instruction_pool.size) { return false }
+    var instruction = instruction_pool[scale(dice.peek(place, 0), instruction_pool.size)]
+    if size == 0 {
+      bytes = row(k => if k == 0 { instruction } else { instructions.halt })
+      size = 1
+      place = after(place, 1)
+    } else {
+      if not is_surely_fair(dice.peek(place, 1), size) { return false }
+      at = scale(dice.peek(place, 1), size)
+      choice = top_bits(dice.peek(place, 2), mutation_bits)
+      recipe = recipes[choice + mutation_pool.size * Int(at + 1 == size)]
+      second = dice.peek(place, 3)
+      if recipe.is_rare or size + recipe.growth > @buffer.size {
+        // The size stays as it is, since an insertion that has no room deletes something first.
+        if not is_surely_fair(second, size) { return false }
+        if mutation_pool[choice] is :swap {
+          bytes = splice.swapped(bytes, at, scale(second, size))
+        } else {
+          @head = bytes
+          if recipe.is_rare { instruction = @head[at] }
+          bytes = splice.apply(
+            splice.apply(bytes, :delete, at, 0),
+            :insert,
+            scale(second, size),
+            instruction,
+          )
+        }
+      } else {
+        if not is_surely_fair(second, size + 1) { return false }
+        gap = scale(second, size + 1)
+        bytes = splice.apply(
+          bytes,
+          recipe.kind,
+          if recipe.draws_position { gap } else { at },
+          instruction,
+        )
+        size += recipe.growth
+      }
+
+      place = after(place, 3 + Int(recipe.draws_position))
+    }
+
+    repeats = top_bits(dice.peek(place, 0), repeat_bits) == 0
+    place = after(place, 1)
+    if not repeats { break }
   }
 
-  count
+  (@head, @size) = (bytes, size)
+  dice.go_to(place)
+  true
 }
 
-// Makes one random edit.
-pub fn Draft.mutate(edit self, edit rng: Rng) {
+// Makes one random edit, in the buffer.
+fn Draft.mutate(edit self, edit dice: Dice) {
   require @buffer.size > 0
 
-  instruction = instruction_pool[rng.below(instruction_pool.size)]
+  instruction = instruction_pool[dice.below(instruction_pool.size)]
   if @size == 0 { return @insert(0, instruction) }
 
-  at = rng.below(@size)
-  match mutation_pool[rng.below(mutation_pool.size)] {
+  at = dice.below(@size)
+  match mutation_pool[dice.bits(mutation_bits)] {
     :change => @buffer[at] = instruction
     :change_operand => @buffer[at] = with_operand(@buffer[at], instruction)
     :insert => {
       if @size == @buffer.size { @delete(at) }
-      @insert(rng.below(@size + 1), instruction)
+      @insert(dice.below(@size + 1), instruction)
     }
     :delete => @delete(at)
-    :swap => @buffer.swap(at, rng.below(@size))
+    :swap => @buffer.swap(at, dice.below(@size))
     :move => {
       moved = @buffer[at]
       @delete(at)
-      @insert(rng.below(@size + 1), moved)
+      @insert(dice.below(@size + 1), moved)
     }
     :merge_neighbors => {
       @buffer[at] = instruction

@@ -1,7 +1,8 @@
 // One thread's share of the search: short random walks, with Metropolis acceptance.
-import random { Rng }
+import ./dice { Dice }
 import ./checker { Checker }
 import ./draft { Draft }
+import ./lanes
 import ./machine
 import ./referee { Challenge }
 
@@ -24,15 +25,19 @@ const hasty_laps: u8 = 16
 // Evenly spaced values of -ln(u) for u between 0 and 1, times slack_scale.
 const slack_scale = 256
 
-const slacks: List<Int> = List.filled_by(1024, i => {
+const slack_bits = 10
+
+const slacks: [u16; 1 << slack_bits] = lanes.array(i => {
   u = (F64(i) + 0.5) / 1024.0
-  (-u.ln() * F64(slack_scale)).to_int() else panic("u is above 0")
+  u16((-u.ln() * F64(slack_scale)).to_int() else panic("u is above 0"))
 })
 
-data Walk { tries: Int, temperature: Int, byte_cost: Int, max_laps: u8 }
+type Price = Int where 0 <= it < 1 << 16
+
+data Walk { tries: Int, temperature: Price, byte_cost: Price, max_laps: u8 }
 
 pub type Hunter {
-  rng: Rng,
+  dice: Dice,
   checker: Checker,
   pub readonly best: Draft,  // The shortest program that has passed on every input.
   current: Draft,
@@ -41,10 +46,10 @@ pub type Hunter {
 
 pub fn Hunter.new(challenge: Challenge, seed: u64, index: Int) -> Hunter {
   capacity = challenge.program.size + spare_bytes
-  var rng = random.stream(seed, index)
-  checker = Checker.new(challenge, capacity, edit rng)
+  var dice = Dice.new(seed, index)
+  checker = Checker.new(challenge, capacity, edit dice)
   empty = Draft.new(capacity)
-  Hunter { rng, checker, best: empty, current: empty, candidate: empty }
+  Hunter { dice, checker, best: empty, current: empty, candidate: empty }
 }
 
 // Tries this many candidates to improve on `best`, which has to give the challenge's answers. Only
@@ -56,7 +61,7 @@ pub fn Hunter.hunt(edit self, challenge: Challenge, best: [u8], tries: Int, is_p
   var left = tries
   while left > 0 {
     // A walk from the best program finds small savings, and one from nothing finds new ideas.
-    if @rng.below(5) < 2 { @current.set([]) } else { @current.set(@best.program()) }
+    if @dice.below(5) < 2 { @current.set([]) } else { @current.set(@best.program()) }
     walk = @plan_walk(left, is_patient)
     @walk(challenge, walk)
     left -= walk.tries
@@ -64,12 +69,12 @@ pub fn Hunter.hunt(edit self, challenge: Challenge, best: [u8], tries: Int, is_p
 }
 
 fn Hunter.plan_walk(edit self, max_tries: Int, is_patient: Bool) -> Walk {
-  temperature = temperatures[@rng.below(temperatures.size)]
+  temperature = temperatures[@dice.below(temperatures.size)]
   needs_laps = @current.size > 0 and @checker.wrong_bits(@current.program(), hasty_laps, 0) > 0
   Walk {
-    tries: min(walk_lengths[@rng.below(walk_lengths.size)], max_tries),
+    tries: min(walk_lengths[@dice.below(walk_lengths.size)], max_tries),
     temperature,
-    byte_cost: temperature * byte_prices[@rng.below(byte_prices.size)] / 4,
+    byte_cost: temperature * byte_prices[@dice.below(byte_prices.size)] / 4,
     max_laps: if is_patient or needs_laps { machine.max_laps } else { hasty_laps },
   }
 }
@@ -77,10 +82,10 @@ fn Hunter.plan_walk(edit self, max_tries: Int, is_patient: Bool) -> Walk {
 simd fn Hunter.walk(edit self, challenge: Challenge, walk: Walk) {
   var cost = @current_cost(walk)
   for _ in 0..walk.tries {
-    @propose()
+    @candidate.vary(@current, edit @dice)
 
     // Drawing the highest acceptable cost first lets most candidates be dropped partway through.
-    ceiling = cost + slack(walk.temperature, edit @rng)
+    ceiling = cost + slack(walk.temperature, edit @dice)
     length_cost = @candidate.size * walk.byte_cost
     if length_cost > ceiling { continue }
     limit = (ceiling - length_cost) / bit_cost
@@ -103,14 +108,6 @@ simd fn Hunter.walk(edit self, challenge: Challenge, walk: Walk) {
   }
 }
 
-fn Hunter.propose(edit self) {
-  @candidate.set(@current.program())
-  @candidate.mutate(edit @rng)
-
-  // Some savings need several edits at once, as when two instructions undo each other.
-  while @rng.below(4) == 0 { @candidate.mutate(edit @rng) }
-}
-
 simd fn Hunter.current_cost(edit self, walk: Walk) -> Int {
   @checker.follow(@current.program(), 0)
   wrong_bits = @checker.wrong_bits(@current.program(), walk.max_laps, Int.max_value())
@@ -119,6 +116,6 @@ simd fn Hunter.current_cost(edit self, walk: Walk) -> Int {
 
 // Returns how much worse the next candidate may be. It's d or more with probability
 // exp(-d / temperature), which is the Metropolis rule.
-inline fn slack(temperature: Int, edit rng: Rng) -> Int {
-  slacks[rng.below(slacks.size)] * temperature / slack_scale
+inline fn slack(temperature: Price, edit dice: Dice) -> Int {
+  slacks[dice.bits(slack_bits)] * temperature / slack_scale
 }

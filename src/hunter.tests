@@ -1,3 +1,4 @@
+import random
 import ./plain
 
 fn best_after(program: [u8], arity: referee.Arity, tries: Int) -> List<u8> {
@@ -23,8 +24,8 @@ test "a program that only passes the quick tests isn't kept" {
 
 test "a worse candidate survives with the Metropolis probability" {
   temperature = each(temperatures)
-  var rng = random.new(1)
-  draws = List.filled_by(20_000, _ => slack(temperature, edit rng))
+  var dice = Dice.new(1, 0)
+  draws = List.filled_by(20_000, _ => slack(temperature, edit dice))
   for worse_by in [0, temperature / 2, temperature, 3 * temperature] {
     share = F64(draws.count(draw => draw >= worse_by)) / F64(draws.size)
     expect (share - (-F64(worse_by) / F64(temperature)).exp()).abs() < 0.015

@@ -45,6 +45,8 @@ pub const register_z: u8 = 0xf
 
 pub const max_distance = 8
 
+pub const halt: u8 = 0xf0
+
 const first_jump: u8 = 0xb0
 pub const first_without_operand: u8 = 0xf0
 

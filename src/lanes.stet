@@ -38,18 +38,18 @@ pub simd fn Runner.run(edit self, program: [u8], x: Row, y: Row, max_laps: u8) -
   @operands[register_y] = y
   @operands[register_z] = [0; lane_count]
 
-  // `running` and `mask` say the same thing, as bits and as a row.
-  var running = Lanes.max_value(), mask = [u8(0xff); lane_count], at = 0
+  // `running` and `active` say the same thing, as bits and as a row.
+  var running = Lanes.max_value(), active = [u8(0xff); lane_count], at = 0
   while at < program.size {
     if @waiting[at] != 0 {
       running |= replace(edit @waiting[at], 0)
-      mask = mask_of(running)
+      active = mask_of(running)
     }
 
     instruction = program[at]
     next = at + 1
     if not is_jump(instruction) and operation(instruction) is not :halt {
-      execute(instruction, mask, edit a, edit carry, edit @operands)
+      execute(instruction, active, edit a, edit carry, edit @operands)
       at = next
       continue
     }
@@ -62,7 +62,7 @@ pub simd fn Runner.run(edit self, program: [u8], x: Row, y: Row, max_laps: u8) -
       if leaving != running {
         if next < program.size { @waiting[next] |= running & ~leaving }
         running = leaving
-        mask = mask_of(running)
+        active = mask_of(running)
       }
 
       spent = running & lanes_equal_to(laps, max_laps)
@@ -71,12 +71,12 @@ pub simd fn Runner.run(edit self, program: [u8], x: Row, y: Row, max_laps: u8) -
         return :cut_off(spent.trailing_zeros())
       }
 
-      for k in 0..lane_count { laps[k] +%= mask[k] & 1 }
+      for k in 0..lane_count { laps[k] +%= active[k] & 1 }
       at = target
     } else {
       if 0 <= target < program.size { @waiting[target] |= leaving }
       running &= ~leaving
-      mask = mask_of(running)
+      active = mask_of(running)
       at = next
     }
   }
@@ -94,10 +94,10 @@ inline fn lanes_that_leave(instruction: u8, a: Row, carry: Row) -> Lanes {
   }
 }
 
-// Changes only the lanes in the mask.
+// Changes only the active lanes.
 inline fn execute(
   instruction: u8,
-  mask: Row,
+  active: Row,
   edit a: Row,
   edit carry: Row,
   edit operands: [Row; 16],
@@ -127,16 +127,16 @@ inline fn execute(
     :rotate_right => (out, carry_out) = one_bit_right(a, row(k => a[k] & 1))
     :rotate_left_by_carry => (out, carry_out) = one_bit_left(a, carry)
     :rotate_right_by_carry => (out, carry_out) = one_bit_right(a, carry)
-    :store_x => set_where(mask, edit operands[register_x], a)
-    :store_y => set_where(mask, edit operands[register_y], a)
-    :store_z => set_where(mask, edit operands[register_z], a)
-    :exchange_x => out = exchange_where(mask, edit operands[register_x], a)
-    :exchange_y => out = exchange_where(mask, edit operands[register_y], a)
-    :exchange_z => out = exchange_where(mask, edit operands[register_z], a)
+    :store_x => set_where(active, edit operands[register_x], a)
+    :store_y => set_where(active, edit operands[register_y], a)
+    :store_z => set_where(active, edit operands[register_z], a)
+    :exchange_x => out = exchange_where(active, edit operands[register_x], a)
+    :exchange_y => out = exchange_where(active, edit operands[register_y], a)
+    :exchange_z => out = exchange_where(active, edit operands[register_z], a)
   }
 
-  set_where(mask, edit a, out)
-  set_where(mask, edit carry, carry_out)
+  set_where(active, edit a, out)
+  set_where(active, edit carry, carry_out)
 }
 
 // This and the next three return a result and its carry.
@@ -173,13 +173,13 @@ pub inline fn shifted_right(value: u8, count: u8) -> u8 {
   if count & 1 != 0 { out >> 1 } else { out }
 }
 
-inline fn set_where(mask: Row, edit register: Row, value: Row) {
-  register = row(k => (value[k] & mask[k]) | (register[k] & ~mask[k]))
+inline fn set_where(active: Row, edit register: Row, value: Row) {
+  register = row(k => (value[k] & active[k]) | (register[k] & ~active[k]))
 }
 
-inline fn exchange_where(mask: Row, edit register: Row, value: Row) -> Row {
+inline fn exchange_where(active: Row, edit register: Row, value: Row) -> Row {
   previous = copy register
-  set_where(mask, edit register, value)
+  set_where(active, edit register, value)
   previous
 }
 
@@ -207,4 +207,12 @@ pub fn array<T: Plain, n>(item_at: fn(Int) -> T) -> [T; n] {
   var items = [item_at(0); n]
   for at in 1..n { items[at] = item_at(at) }
   items
+}
+
+pub inline fn mask(is_set: Bool) -> u8 {
+  if is_set { 0xff } else { 0 }
+}
+
+pub inline fn pick(chosen: Row, these: Row, others: Row) -> Row {
+  row(k => ((these[k] ^ others[k]) & chosen[k]) ^ others[k])
 }

@@ -7,7 +7,7 @@
 import ./instructions {
   Operation, distance, is_jump, operand, operation, register_a, register_x, register_y, register_z,
 }
-import ./lanes { Row, lane_count, row }
+import ./lanes { Row, lane_count, mask, pick, row }
 
 // A lane's position has to fit in a byte, even once it has halted or left by either end.
 pub const max_size = 120
@@ -249,12 +249,4 @@ inline fn scaled(instruction: u8, a: Row, value: Row) -> Row {
   if instruction < 0x90 { return row(k => a[k] *% amount[k]) }
   if instruction < 0xa0 { return row(k => lanes.shifted_left(a[k], amount[k])) }
   row(k => lanes.shifted_right(a[k], amount[k]))
-}
-
-pub inline fn mask(is_set: Bool) -> u8 {
-  if is_set { 0xff } else { 0 }
-}
-
-pub inline fn pick(chosen: Row, these: Row, others: Row) -> Row {
-  row(k => ((these[k] ^ others[k]) & chosen[k]) ^ others[k])
 }
