@@ -1,8 +1,10 @@
 // Tries candidates against a challenge: first on a few quick tests, and then on every input.
 import masks
 import ./dice { Dice }
+import ./draft { Draft }
 import ./lanes { Lane, Row, Runner, lane_count, mask, row }
 import ./machine { Input }
+import ./memo { Memo }
 import ./referee { Challenge }
 import ./sweep { Lanes, Rows, Snapshot }
 
@@ -14,6 +16,7 @@ type Batch { x: Row, y: Row, answers: Row }
 pub type Checker {
   rows: Rows,
   trail: [Snapshot; trail_size],  // The first batch, at each step of the program that's followed.
+  scores: Memo<4096>,
   runner: Runner,
   batches: List<Batch>,
   count: Size,
@@ -40,6 +43,7 @@ pub fn Checker.new(challenge: Challenge, max_program_size: Size, edit dice: Dice
   Checker {
     rows: sweep.starting_rows,
     trail,
+    scores: Memo.new(),
     runner: Runner.new(max_program_size),
     batches,
     count: starting_count,
@@ -53,6 +57,22 @@ pub inline fn Checker.follow(edit self, program: [u8], shared: Shared) {
     state.step(program[at], edit @rows)
     @trail[at + 1] = state.snapshot(@rows)
   }
+}
+
+// This is wrong_bits for a variation of the program that's followed, and remembers its answers.
+pub inline fn Checker.score(
+  edit self,
+  candidate: Draft,
+  followed: Draft,
+  max_laps: u8,
+  limit: Int,
+) -> Int {
+  key = memo.key(candidate.head, max_laps)
+  is_short = candidate.size <= memo.max_size
+  if is_short and @scores.get(key, limit) is some(known) { return known }
+  wrong = @wrong_bits(candidate.program(), max_laps, limit, candidate.shared_with(followed))
+  if is_short { @scores.put(key, wrong, wrong <= limit) }
+  wrong
 }
 
 // Counts the wrong output bits in the quick tests, and may stop early once they're over `limit`. If
@@ -136,6 +156,7 @@ pub fn Checker.passes_every_input(edit self, challenge: Challenge, program: [u8]
   input = @failing_input(challenge, program) else return true
   @batches[@count / lane_count].set(@count % lane_count, challenge, input)
   @count += 1
+  @scores.clear()
   @trail[0] = sweep.start(@batches[0].x, @batches[0].y)
   false
 }

@@ -89,8 +89,7 @@ simd fn Hunter.walk(edit self, challenge: Challenge, walk: Walk) {
     length_cost = @candidate.size * walk.byte_cost
     if length_cost > ceiling { continue }
     limit = (ceiling - length_cost) / bit_cost
-    shared = @candidate.shared_with(@current)
-    wrong_bits = @checker.wrong_bits(@candidate.program(), walk.max_laps, limit, shared)
+    wrong_bits = @checker.score(@candidate, @current, walk.max_laps, limit)
     if wrong_bits > limit { continue }
 
     if wrong_bits == 0 and @candidate.size < @best.size {
@@ -103,7 +102,7 @@ simd fn Hunter.walk(edit self, challenge: Challenge, walk: Walk) {
     }
 
     swap(edit @current, edit @candidate)
-    @checker.follow(@current.program(), shared)
+    @checker.follow(@current.program(), @current.shared_with(@candidate))
     cost = wrong_bits * bit_cost + length_cost
   }
 }
