@@ -1,12 +1,12 @@
 // Tries candidates against a challenge: first on a few quick tests, and then on every input.
-import masks
 import ./dice { Dice }
 import ./draft { Draft }
 import ./lanes { Lane, Row, Runner, lane_count, mask, row }
 import ./machine { Input }
+import ./laps
 import ./memo { Memo }
 import ./referee { Challenge }
-import ./sweep { Lanes, Rows, Snapshot }
+import ./sweep { Rows, Snapshot }
 
 // A test in each lane.
 type Batch { x: Row, y: Row, answers: Row }
@@ -26,8 +26,6 @@ const trail_size = 33
 
 // How many bytes at the start of a program are known to be those of the one that's followed.
 pub type Shared = Int where 0 <= it < trail_size
-
-const bits_in_batch = 8 * lane_count
 
 // These leave room in the first batch for the first inputs that fail.
 const starting_count = 24
@@ -54,7 +52,7 @@ pub fn Checker.new(challenge: Challenge, max_program_size: Size, edit dice: Dice
 pub inline fn Checker.follow(edit self, program: [u8], shared: Shared) {
   var state = @trail[shared].resume(edit @rows)
   for at in shared..min(program.size, trail_size - 1) {
-    state.step(program[at], edit @rows)
+    state.run(program[at..at + 1], edit @rows)
     @trail[at + 1] = state.snapshot(@rows)
   }
 }
@@ -86,14 +84,14 @@ pub inline fn Checker.wrong_bits(
 ) -> Int {
   if program.size > sweep.max_size { return @wrong_bits_from(0, program, max_laps, limit) }
   var state = @trail[shared].resume(edit @rows)
-  for at in shared..program.size { state.step(program[at], edit @rows) }
+  state.run(program[shared..], edit @rows)
 
   size = u8(program.size)
   unfinished = row(k => mask(state.wait[k] +% size < size))
-  var wrong = wrong_in_finished(state.a, @batches[0].answers, unfinished)
+  var wrong = sweep.wrong_bits(state.a, @batches[0].answers, unfinished)
   if wrong > limit { return wrong }
-  if has_any(unfinished) {
-    wrong = finish(program, state, edit @rows, @batches[0].answers, max_laps, limit)
+  if lanes.lanes_where(k => unfinished[k] >= 0x80) != 0 {
+    wrong = laps.finish(program, state, edit @rows, @batches[0].answers, max_laps, limit)
   }
 
   if @count <= lane_count or wrong > limit { return wrong }
@@ -110,44 +108,14 @@ simd fn Checker.wrong_bits_from(
   var wrong = 0
   for batch in @batches[first_batch..@count.ceil_div(lane_count)] {
     wrong += match @runner.run(program, batch.x, batch.y, max_laps) {
-      :answers(answers) => wrong_in_finished(answers, batch.answers, [0; lane_count])
-      :cut_off(_) => bits_in_batch
+      :answers(answers) => sweep.wrong_bits(answers, batch.answers, [0; lane_count])
+      :cut_off(_) => laps.cut_off_score
     }
 
     if wrong > limit { break }
   }
 
   wrong
-}
-
-// Goes on after the first sweep, until the lanes have finished or their score is known.
-simd fn finish(
-  program: [u8],
-  swept: Lanes,
-  edit rows: Rows,
-  answers: Row,
-  max_laps: u8,
-  limit: Int,
-) -> Int {
-  size = u8(program.size)
-  var state = swept, earlier = state.snapshot(rows)
-  for lap in 1..=Int(max_laps) {
-    var first = size
-    for k in 0..lane_count { first = min(first, state.wait[k] +% size) }
-    for k in 0..lane_count { state.wait[k] +%= size -% first }
-    for at in Int(first)..program.size { state.step(program[at], edit rows) }
-
-    unfinished = row(k => mask(state.wait[k] +% size < size))
-    wrong = wrong_in_finished(state.a, answers, unfinished)
-    if wrong > limit or not has_any(unfinished) { return wrong }
-
-    // A lane that's back where it was will never finish.
-    now = state.snapshot(rows)
-    if has_any(row(k => unfinished[k] & mask(now.is_same_in(k, earlier)))) { break }
-    if lap & (lap - 1) == 0 { earlier = now }
-  }
-
-  bits_in_batch
 }
 
 // Runs a program that has passed the quick tests on every input. If one fails, it joins them, and
@@ -188,12 +156,3 @@ inline fn Batch.set(edit self, lane: Lane, challenge: Challenge, input: Int) {
   @y[lane] = machine.second_byte(Input(input))
   @answers[lane] = challenge.answers[input]
 }
-
-inline fn wrong_in_finished(answers: Row, wanted: Row, unfinished: Row) -> Int {
-  wrong = row(k => (answers[k] ^ wanted[k]) & ~unfinished[k])
-  var count = 0
-  for k in 0..lane_count { count += wrong[k].count_ones() }
-  count
-}
-
-inline fn has_any(chosen: Row) -> Bool { masks.bitmask_x32(k => chosen[k] >= 0x80) != 0 }

@@ -66,10 +66,10 @@ test "the full check reaches the last input" {
 
 // Under the limit the score has to be exact. Over it, any score that's over it will do.
 fn expect_runners_score(edit checker: Checker, program: [u8], shared: Shared, edit rng: Rng) {
-  laps = [u8(16), 255][rng.below(2)]
-  exact = checker.wrong_bits_from(0, program, laps, Int.max_value())
+  max_laps = [u8(16), 255][rng.below(2)]
+  exact = checker.wrong_bits_from(0, program, max_laps, Int.max_value())
   for limit in [rng.below(exact + 1), exact, rng.below(exact + 1)] {
-    score = checker.wrong_bits(program, laps, limit, shared)
+    score = checker.wrong_bits(program, max_laps, limit, shared)
     expect if exact > limit { limit < score <= exact } else { score == exact }
   }
 }
@@ -94,8 +94,8 @@ test "programs and their edits score as they do on the vector interpreter" (seed
 test "a loop may take exactly as many laps as are allowed" {
   var checker = checker_for(Challenge.new([0x00], 0))
   expect checker.wrong_bits([0x0b, 0x16, 0x31, 0xdf], 16, 1000) == 0  // This counts down from 17.
-  expect checker.wrong_bits([0x0b, 0x17, 0x31, 0xdf], 16, 1000) == bits_in_batch
+  expect checker.wrong_bits([0x0b, 0x17, 0x31, 0xdf], 16, 1000) == laps.cut_off_score
   expect checker.wrong_bits([0x0b, 0x17, 0x31, 0xdf], 255, 1000) == 0
   expect checker.wrong_bits([0x31, 0xdf], 255, 1000) == 0
-  expect checker.wrong_bits([0x31, 0xdf, 0x02, 0x31, 0xdf], 255, 1000) == bits_in_batch
+  expect checker.wrong_bits([0x31, 0xdf, 0x02, 0x31, 0xdf], 255, 1000) == laps.cut_off_score
 }

@@ -183,10 +183,12 @@ inline fn exchange_where(active: Row, edit register: Row, value: Row) -> Row {
   previous
 }
 
-inline fn lanes_equal_to(values: Row, wanted: u8) -> Lanes {
-  var found: Lanes = 0
+inline fn lanes_equal_to(values: Row, wanted: u8) -> Lanes { lanes_where(k => values[k] == wanted) }
+
+pub inline fn lanes_where(holds: fn(Lane) -> Bool) -> u32 {
+  var found: u32 = 0
   for k in 0..lane_count {
-    found |= if values[k] == wanted { u32(1) << k } else { 0 }
+    found |= if holds(k) { u32(1) << k } else { 0 }
   }
 
   found

@@ -13,6 +13,7 @@ pub const samples: List<(List<u8>, referee.Arity)> = [
   ([0xff, 0x32, 0xff, 0xf9, 0xff, 0x2c, 0xec], 1),              // bit reversal
   ([0x3a, 0xe1, 0xbe, 0x1a], 1),                                // last digit
   ([0x9a, 0xfd, 0x4e, 0xfd, 0xe2, 0x11, 0xdb], 2),              // division
+  ([0xfe, 0x4e, 0xe1, 0xdd, 0xf2, 0xfe, 0x3e, 0xd9, 0x0e], 2),  // greatest common divisor
 ]
 
 // Random bytes, with more jumps and registers than chance would give.

@@ -7,7 +7,7 @@
 import ./instructions {
   Operation, distance, is_jump, operand, operation, register_a, register_x, register_y, register_z,
 }
-import ./lanes { Row, lane_count, mask, pick, row }
+import ./lanes { Row, lane_count, lanes_where, mask, pick, row }
 
 // A lane's position has to fit in a byte, even once it has halted or left by either end.
 pub const max_size = 120
@@ -56,7 +56,26 @@ data Decoded {
   high: [u8; 16],
 }
 
-data Route { masks: MasksIndex, source: RowIndex, target: RowIndex, scales_by_register: Bool }
+// The kinds of instruction that need only a small part of the formula.
+type Shortcut =
+  | look_up
+  | load
+  | store
+  | exchange
+  | add
+  | rotate
+  | jump
+  | jump_on_a
+  | jump_on_carry
+  | whole_formula
+
+data Route {
+  masks: MasksIndex,
+  source: RowIndex,
+  target: RowIndex,
+  scales_by_register: Bool,
+  shortcut: Shortcut,
+}
 
 fn masks_of(instruction: u8) -> Masks<u8> {
   kind = operation(instruction)
@@ -120,6 +139,24 @@ fn decode(instruction: u8) -> Decoded {
   Decoded { low, high }
 }
 
+fn shortcut_of(instruction: u8) -> Shortcut {
+  match operation(instruction) {
+    :invert | :negate | :swap_digits => :look_up
+    :multiply | :shift_left | :shift_right if operand(instruction) < register_a => :look_up
+    :load => if operand(instruction) == register_a { :look_up } else { :load }
+    :store_x | :store_y | :store_z => :store
+    :exchange_x | :exchange_y | :exchange_z => :exchange
+    :add | :add_with_carry | :subtract | :subtract_with_carry
+      if operand(instruction) != register_a => :add
+    :halve | :halve_signed | :rotate_left | :rotate_right | :rotate_left_by_carry
+      | :rotate_right_by_carry => :rotate
+    :jump | :halt => :jump
+    :jump_if_zero | :jump_if_not_zero => :jump_on_a
+    :jump_if_carry => :jump_on_carry
+    else => :whole_formula
+  }
+}
+
 fn route_of(instruction: u8) -> Route {
   kind = operation(instruction)
   digit = operand(instruction)
@@ -142,6 +179,7 @@ fn route_of(instruction: u8) -> Route {
       digit
     },
     target,
+    shortcut: shortcut_of(instruction),
 
     // `shr a` always gives 0, as a shift by its digit does.
     scales_by_register: (kind is :multiply | :shift_left and digit >= register_a)
@@ -204,26 +242,74 @@ pub inline fn Lanes.snapshot(self, rows: Rows) -> Snapshot {
   Snapshot { lanes: self, x: rows[register_x], y: rows[register_y], z: rows[register_z] }
 }
 
-pub inline fn Snapshot.is_same_in(self, k: lanes.Lane, other: Snapshot) -> Bool {
-  (@lanes.a[k] ^ other.lanes.a[k])
-      | (@lanes.carry[k] ^ other.lanes.carry[k])
-      | (@lanes.wait[k] ^ other.lanes.wait[k])
-      | (@x[k] ^ other.x[k])
-      | (@y[k] ^ other.y[k])
-      | (@z[k] ^ other.z[k])
-    == 0
+pub inline fn Snapshot.combine(self, other: Snapshot, join: fn(Row, Row) -> Row) -> Snapshot {
+  Snapshot {
+    lanes: Lanes {
+      a: join(@lanes.a, other.lanes.a),
+      carry: join(@lanes.carry, other.lanes.carry),
+      wait: join(@lanes.wait, other.lanes.wait),
+    },
+    x: join(@x, other.x),
+    y: join(@y, other.y),
+    z: join(@z, other.z),
+  }
+}
+
+pub inline fn Snapshot.lanes_same_as(self, other: Snapshot) -> u32 {
+  bits = @combine(other, (ours, theirs) => row(k => ours[k] ^ theirs[k]))
+  lanes_where(
+    k => bits.lanes.a[k]
+        | bits.lanes.carry[k]
+        | bits.lanes.wait[k]
+        | bits.x[k]
+        | bits.y[k]
+        | bits.z[k]
+      == 0
+  )
+}
+
+// Moves the sweep back by this many instructions. The lanes stay where they are.
+pub inline fn Lanes.rewound(self, count: u8) -> Lanes {
+  Lanes { a: @a, carry: @carry, wait: row(k => @wait[k] +% count) }
+}
+
+// Returns the lanes that are in a part of the program, when the sweep is at its start.
+pub inline fn Lanes.within(self, part: [u8]) -> u32 {
+  size = u8(part.size)
+  lanes_where(k => @wait[k] < size)
+}
+
+// Sweeps a part of the program, and goes back to its start.
+pub inline fn Lanes.lap(edit self, part: [u8], edit rows: Rows) {
+  var a = @a, carry = @carry, wait = @wait
+  for instruction in part {
+    step_by_shortcut(instruction, edit a, edit carry, edit wait, edit rows)
+  }
+
+  self = Lanes { a, carry, wait }.rewound(u8(part.size))
+}
+
+pub inline fn Lanes.run(edit self, part: [u8], edit rows: Rows) {
+  var a = @a, carry = @carry, wait = @wait
+  for instruction in part { step(instruction, edit a, edit carry, edit wait, edit rows) }
+  self = Lanes { a, carry, wait }
+}
+
+pub inline fn wrong_bits(answers: Row, wanted: Row, unfinished: Row) -> Int {
+  wrong = row(k => (answers[k] ^ wanted[k]) & ~unfinished[k])
+  var count = 0
+  for k in 0..lane_count { count += wrong[k].count_ones() }
+  count
 }
 
 // Runs an instruction in the lanes that the sweep has reached.
-pub inline fn Lanes.step(edit self, instruction: u8, edit rows: Rows) {
+inline fn step(instruction: u8, edit a: Row, edit carry: Row, edit wait: Row, edit rows: Rows) {
   route = routes[instruction]
   masks = mask_rows[route.masks]
   value = copy rows[route.source]
-  (a, carry, wait) = (@a, @carry, @wait)
   running = row(k => mask(wait[k] == 0))
 
-  (low, high) = (copy decoded[instruction].low, copy decoded[instruction].high)
-  var own = row(k => low[a[k] & 15] +% high[a[k] >> 4])
+  var own = looked_up(instruction, a)
   if route.scales_by_register { own = scaled(instruction, a, value) }
 
   added = row(
@@ -234,12 +320,60 @@ pub inline fn Lanes.step(edit self, instruction: u8, edit rows: Rows) {
   wrapped = row(k => ((own[k] ^ added[k]) & (own[k] ^ sum[k])) ^ added[k])
   tested =
     row(k => (wrapped[k] & 0x80) | ((a[k] & masks.test_a[k]) | (carry[k] & masks.test_carry[k])))
-  flag = row(k => mask(tested[k] == 0) ^ masks.flag_if_set[k])
+  flag = row(k => (mask(tested[k] == 0) ^ masks.flag_if_set[k]) & running[k])
 
   rows[route.target] = pick(running, a, value)
-  @a = pick(running, sum, a)
-  @carry = pick(row(k => running[k] & masks.sets_carry[k]), flag, carry)
-  @wait = pick(running, row(k => flag[k] & value[k] & ~masks.sets_carry[k]), row(k => wait[k] -% 1))
+  a = pick(running, sum, a)
+  carry = pick(row(k => running[k] & masks.sets_carry[k]), flag, carry)
+  wait = row(k => wait[k].saturating_sub(1) | (flag[k] & (value[k] & ~masks.sets_carry[k])))
+}
+
+// Does what `step` does. It's faster in a loop, where its branches can be predicted.
+inline fn step_by_shortcut(
+  instruction: u8,
+  edit a: Row,
+  edit carry: Row,
+  edit wait: Row,
+  edit rows: Rows,
+) {
+  route = routes[instruction]
+  masks = mask_rows[route.masks]
+  value = copy rows[route.source]
+  running = row(k => mask(wait[k] == 0))
+  var next = row(k => wait[k].saturating_sub(1))
+  match route.shortcut {
+    :look_up => a = pick(running, looked_up(instruction, a), a)
+    :load => a = pick(running, value, a)
+    :store => rows[route.source] = pick(running, a, value)
+    :exchange => {
+      change = row(k => (a[k] ^ value[k]) & running[k])
+      rows[route.source] = row(k => value[k] ^ change[k])
+      a = row(k => a[k] ^ change[k])
+    }
+    :add => {
+      added = row(k => value[k] ^ masks.subtract[k])
+      sum = row(k => a[k] +% (added[k] -% ((carry[k] & masks.carry_in[k]) ^ masks.subtract[k])))
+      wrapped = row(k => mask(i8.wrap(((a[k] ^ added[k]) & (a[k] ^ sum[k])) ^ value[k]) < 0))
+      (a, carry) = (pick(running, sum, a), pick(running, wrapped, carry))
+    }
+    :rotate => {
+      moved = looked_up(instruction, a)
+      sum = row(k => moved[k] -% (carry[k] & masks.carry_in[k]))
+      leaving = row(k => mask(a[k] & masks.test_a[k] == masks.test_a[k]))
+      (a, carry) = (pick(running, sum, a), pick(running, leaving, carry))
+    }
+    :jump => next = row(k => next[k] | (running[k] & value[k]))
+    :jump_on_a => next =
+      row(k => next[k] | ((mask(a[k] == 0) ^ masks.flag_if_set[k]) & (running[k] & value[k])))
+    :jump_on_carry => next = row(k => next[k] | (running[k] & (carry[k] & value[k])))
+    :whole_formula => return step(instruction, edit a, edit carry, edit wait, edit rows)
+  }
+
+  wait = next
+}
+
+inline fn looked_up(instruction: u8, a: Row) -> Row {
+  row(k => decoded[instruction].low[a[k] & 15] +% decoded[instruction].high[a[k] >> 4])
 }
 
 // Multiplies or shifts by a register, which is too rare and too costly to be in the formula.

@@ -3,7 +3,13 @@ import ./machine
 fn swept(program: [u8], x: Row, y: Row) -> Lanes {
   var rows = copy starting_rows
   var state = start(x, y).resume(edit rows)
-  for instruction in program { state.step(instruction, edit rows) }
+  state.run(program, edit rows)
+
+  // The shortcuts have to leave everything as the formula does.
+  by_formula = state.rewound(u8(program.size)).snapshot(rows)
+  var again = start(x, y).resume(edit rows)
+  again.lap(program, edit rows)
+  expect again.snapshot(rows) == by_formula
   state
 }
 

@@ -1,0 +1,137 @@
+// Scores a program that loops, while running as few of its laps as it can.
+import ./instructions { distance, is_jump }
+import ./lanes { Lane, Row, lane_count, lanes_where, mask, row }
+import ./sweep { Lanes, Rows, Snapshot, wrong_bits }
+
+// If one test is cut off, every bit of its batch counts as wrong.
+pub const cut_off_score = 8 * lane_count
+
+// Laps are run in strides. Their lengths vary, since a loop that exchanges or rotates its registers
+// only falls into a pattern every few laps. After these, there's no hope of a leap.
+const strides: [u8; 6] = [2, 4, 6, 4, 12, 8]
+const late_stride: u8 = 16
+
+// The part of a program from the first place that it jumps back to, to its last jump back.
+data Body { start: u8, end: u8 }
+
+const backward_distances: [u8; 256] = lanes.array(byte => {
+  if is_jump(u8(byte)) and distance(u8(byte)) < 0 {
+    u8(-distance(u8(byte)))
+  } else {
+    u8.max_value()
+  }
+})
+
+inline fn body_of(program: [u8]) -> Body {
+  var start = program.size, end = 0
+  for at, instruction in program {
+    target = at - backward_distances[instruction]
+    start = min(start, if target >= 0 { target } else { start })
+    end = if target >= 0 { at + 1 } else { end }
+  }
+
+  Body { start: u8(start), end: u8(end) }
+}
+
+// Goes on from a first sweep that left some lanes unfinished. It returns their wrong bits, or a
+// lower count that's still over the limit.
+pub simd fn finish(
+  program: [u8],
+  swept: Lanes,
+  edit rows: Rows,
+  answers: Row,
+  max_laps: u8,
+  limit: Int,
+) -> Int {
+  size = u8(program.size)
+  body = body_of(program)
+  (looping, ending) = (program[body.start..body.end], program[body.end..])
+
+  // Between laps, the sweep stands at the start of the body.
+  var state = swept.rewound(size - body.start), laps_left = [max_laps; lane_count]
+  var landmark = state.snapshot(rows), unfinished = state.within(looping)
+  var count = 0, has_leapt = false
+  loop {
+    before = state.snapshot(rows)
+    stride = strides.get(count) else late_stride
+    count += 1
+    for _ in 0..stride {
+      if unfinished & lanes_where(k => laps_left[k] == 0) != 0 { return cut_off_score }
+      state.lap(looping, edit rows)
+      laps_left = row(k => laps_left[k] -% 1)
+      unfinished = state.within(looping)
+      if unfinished == 0 { break }
+    }
+
+    // A lane that's back where it once was will never finish.
+    var now = state.snapshot(rows)
+    if unfinished & (now.lanes_same_as(before) | now.lanes_same_as(landmark)) != 0 {
+      return cut_off_score
+    }
+
+    if count.is_power_of_two() { landmark = now }
+
+    if unfinished == 0 or has_leapt or count.is_power_of_two() {
+      var last = state.rewound(body.start -% body.end)
+      last.run(ending, edit rows)
+      wrong = wrong_bits(last.a, answers, row(k => mask(state.wait[k] < body.end -% body.start)))
+      if unfinished == 0 or wrong > limit { return wrong }
+    }
+
+    has_leapt = false
+    var steady = unfinished & lanes_where(
+      k => (state.carry[k] ^ before.lanes.carry[k]) | (state.wait[k] ^ before.lanes.wait[k]) == 0
+    )
+    var samples = if limit < 32 { 1 + limit / 2 } else { 0 }
+    while steady != 0 and 1 < count <= strides.size {
+      lane = steady.trailing_zeros()
+      steady &= steady - 1
+      gained = leap(looping, edit now, before, stride, lane, laps_left[lane], edit rows)
+      if gained >= laps_left[lane] { return cut_off_score }
+      laps_left = row(k => laps_left[k] -% (u8(gained) & mask(u8(k) == u8(lane))))
+      has_leapt = has_leapt or gained >= 16
+
+      // If many lanes are left, it's quicker to run them side by side. But if that would take
+      // long, the answers of a few may be enough to go over the limit.
+      laps_spent = stride + gained / lane_count + 1
+      if gained >= laps_spent * steady.count_ones() { continue }
+      if gained < 48 or samples == 0 { break }
+      samples -= 1
+    }
+
+    state = now.resume(edit rows)
+  }
+}
+
+// Moves one lane on by many laps at once, and returns how many. It's then still looping.
+//
+// Most long loops count, and so add the same amounts to the registers in every stride. This guesses
+// where the lane will be after each of its next 32 strides, and runs one stride from all of those
+// guesses at once. As long as each leads to the next, they're right.
+simd fn leap(
+  looping: [u8],
+  edit now: Snapshot,
+  before: Snapshot,
+  stride: u8,
+  lane: Lane,
+  enough: u8,
+  edit rows: Rows,
+) -> Int {
+  var here = now.combine(now, (values, _) => [values[lane]; lane_count])
+  change = now.combine(before, (values, earlier) => [values[lane] -% earlier[lane]; lane_count])
+  var gained = 0
+  loop {
+    guesses = here.combine(change, (values, step) => row(k => values[k] +% u8(k) *% step[k]))
+    var state = guesses.resume(edit rows)
+    for _ in 0..stride { state.lap(looping, edit rows) }
+    next = guesses.combine(change, (values, step) => row(k => values[k] +% step[k]))
+    right = u8((~state.snapshot(rows).lanes_same_as(next)).trailing_zeros())
+    here = here.combine(change, (values, step) => row(k => values[k] +% right *% step[k]))
+    gained += Int(stride) * right
+    if right < lane_count or gained >= enough { break }
+  }
+
+  chosen = row(k => mask(u8(k) == u8(lane)))
+  now = here.combine(now, (moved, others) => lanes.pick(chosen, moved, others))
+  gained
+}
