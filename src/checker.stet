@@ -7,6 +7,7 @@ import ./laps
 import ./memo { Memo }
 import ./referee { Challenge }
 import ./sweep { Rows, Snapshot }
+import ./tidy { Short, tidy }
 
 // A test in each lane.
 type Batch { x: Row, y: Row, answers: Row }
@@ -17,6 +18,8 @@ pub type Checker {
   rows: Rows,
   trail: [Snapshot; trail_size],  // The first batch, at each step of the program that's followed.
   scores: Memo<4096>,
+  tidy_scores: Memo<2048>,  // These are for long loops, which cost much more to score again.
+  takes_y: Bool,
   runner: Runner,
   batches: List<Batch>,
   count: Size,
@@ -42,6 +45,8 @@ pub fn Checker.new(challenge: Challenge, max_program_size: Size, edit dice: Dice
     rows: sweep.starting_rows,
     trail,
     scores: Memo.new(),
+    tidy_scores: Memo.new(),
+    takes_y: challenge.arity == 2,
     runner: Runner.new(max_program_size),
     batches,
     count: starting_count,
@@ -68,7 +73,7 @@ pub inline fn Checker.score(
   key = memo.key(candidate.head, max_laps)
   is_short = candidate.size <= memo.max_size
   if is_short and @scores.get(key, limit) is some(known) { return known }
-  wrong = @wrong_bits(candidate.program(), max_laps, limit, candidate.shared_with(followed))
+  wrong = @wrong_bits(candidate, max_laps, limit, candidate.shared_with(followed))
   if is_short { @scores.put(key, wrong, wrong <= limit) }
   wrong
 }
@@ -77,25 +82,37 @@ pub inline fn Checker.score(
 // a test is cut off, every bit of its batch counts as wrong.
 pub inline fn Checker.wrong_bits(
   edit self,
-  program: [u8],
+  draft: Draft,
   max_laps: u8,
   limit: Int,
   shared: Shared = 0,
 ) -> Int {
+  program = draft.program()
   if program.size > sweep.max_size { return @wrong_bits_from(0, program, max_laps, limit) }
   var state = @trail[shared].resume(edit @rows)
   state.run(program[shared..], edit @rows)
 
-  size = u8(program.size)
-  unfinished = row(k => mask(state.wait[k] +% size < size))
-  var wrong = sweep.wrong_bits(state.a, @batches[0].answers, unfinished)
-  if wrong > limit { return wrong }
-  if lanes.lanes_where(k => unfinished[k] >= 0x80) != 0 {
-    wrong = laps.finish(program, state, edit @rows, @batches[0].answers, max_laps, limit)
+  (first, is_final) = laps.first_score(program, state, @batches[0].answers, limit)
+  var wrong = first
+  if not is_final {
+    // Tidying only pays if the loop may be a long one.
+    is_brief = max_laps == machine.max_laps and draft.size <= lane_count
+    wrong = laps.finish(program, state, edit @rows, @batches[0].answers, max_laps, limit, is_brief)
+      else return @wrong_bits_once_tidied(draft, limit)
   }
 
   if @count <= lane_count or wrong > limit { return wrong }
   wrong + @wrong_bits_from(1, program, max_laps, limit - wrong)
+}
+
+simd fn Checker.wrong_bits_once_tidied(edit self, draft: Draft, limit: Int) -> Int {
+  short = tidy(Short { bytes: draft.head, size: draft.size }, @takes_y)
+  key = memo.key(short.bytes, machine.max_laps)
+  is_short = short.size <= memo.max_size
+  if is_short and @tidy_scores.get(key, limit) is some(known) { return known }
+  wrong = @wrong_bits_from(0, short.bytes[..short.size], machine.max_laps, limit)
+  if is_short { @tidy_scores.put(key, wrong, wrong <= limit) }
+  wrong
 }
 
 simd fn Checker.wrong_bits_from(
@@ -107,15 +124,36 @@ simd fn Checker.wrong_bits_from(
 ) -> Int {
   var wrong = 0
   for batch in @batches[first_batch..@count.ceil_div(lane_count)] {
-    wrong += match @runner.run(program, batch.x, batch.y, max_laps) {
-      :answers(answers) => sweep.wrong_bits(answers, batch.answers, [0; lane_count])
-      :cut_off(_) => laps.cut_off_score
-    }
-
+    wrong += wrong_bits_in(batch, program, max_laps, limit - wrong, edit @rows, edit @runner)
     if wrong > limit { break }
   }
 
   wrong
+}
+
+inline fn wrong_bits_in(
+  batch: Batch,
+  program: [u8],
+  max_laps: u8,
+  limit: Int,
+  edit rows: Rows,
+  edit runner: Runner,
+) -> Int {
+  if program.size <= sweep.max_size {
+    return laps.score(
+      program,
+      sweep.start(batch.x, batch.y),
+      edit rows,
+      batch.answers,
+      max_laps,
+      limit,
+    )
+  }
+
+  match runner.run(program, batch.x, batch.y, max_laps) {
+    :answers(answers) => sweep.wrong_bits(answers, batch.answers, [0; lane_count])
+    :cut_off(_) => laps.cut_off_score
+  }
 }
 
 // Runs a program that has passed the quick tests on every input. If one fails, it joins them, and
@@ -125,6 +163,7 @@ pub fn Checker.passes_every_input(edit self, challenge: Challenge, program: [u8]
   @batches[@count / lane_count].set(@count % lane_count, challenge, input)
   @count += 1
   @scores.clear()
+  @tidy_scores.clear()
   @trail[0] = sweep.start(@batches[0].x, @batches[0].y)
   false
 }

@@ -4,6 +4,12 @@ import ./plain
 // Answers 1 if x is 11 and y is 7, and otherwise 0.
 const needle: List<u8> = [0x8b, 0xfc, 0x0e, 0x87, 0x7f, 0x31, 0x00, 0x20]
 
+fn draft_of(program: [u8]) -> Draft {
+  var made = Draft.new(program.size)
+  made.set(program)
+  made
+}
+
 fn checker_for(challenge: Challenge) -> Checker {
   var dice = Dice.new(1, 0)
   Checker.new(challenge, 130, edit dice)
@@ -11,24 +17,24 @@ fn checker_for(challenge: Challenge) -> Checker {
 
 test "the score is the number of wrong output bits" {
   var checker = checker_for(Challenge.new([0x00], 1))
-  expect checker.wrong_bits([0x8c], 255, 1000) == 0                     // xor a
-  expect checker.wrong_bits([0x0b], 255, 1000) == 3 * lane_count        // ld 11
-  expect checker.wrong_bits([0x00, 0xf1], 255, 1000) == 8 * lane_count  // ld 0, not
+  expect checker.wrong_bits(draft_of([0x8c]), 255, 1000) == 0                     // xor a
+  expect checker.wrong_bits(draft_of([0x0b]), 255, 1000) == 3 * lane_count        // ld 11
+  expect checker.wrong_bits(draft_of([0x00, 0xf1]), 255, 1000) == 8 * lane_count  // ld 0, not
 }
 
 test "an endless loop fails both checks" {
   challenge = Challenge.new([0x00], 1)
   var checker = checker_for(challenge)
-  expect checker.wrong_bits([0x00, 0xbf], 255, 1000) == 8 * lane_count
+  expect checker.wrong_bits(draft_of([0x00, 0xbf]), 255, 1000) == 8 * lane_count
   expect not checker.passes_every_input(challenge, [0x00, 0xbf])
 }
 
 test "an input that fails the full check joins the quick tests" {
   challenge = Challenge.new(needle, 2)
   var checker = checker_for(challenge)
-  expect checker.wrong_bits([0x00], 255, 1000) == 0
+  expect checker.wrong_bits(draft_of([0x00]), 255, 1000) == 0
   expect not checker.passes_every_input(challenge, [0x00])
-  expect checker.wrong_bits([0x00], 255, 1000) == 1
+  expect checker.wrong_bits(draft_of([0x00]), 255, 1000) == 1
   expect checker.passes_every_input(challenge, needle)
 }
 
@@ -41,14 +47,14 @@ test "the quick tests keep every input that has failed" {
     for low in 0..12 {
       // This is wrong only where x is 16 * high + low.
       rival: List<u8> = [0x80 + u8(low), 0xf3, 0x80 + u8(high), 0x31, 0x00, 0x20]
-      if checker.wrong_bits(rival, 255, 0) > 0 { continue }
+      if checker.wrong_bits(draft_of(rival), 255, 0) > 0 { continue }
       expect not checker.passes_every_input(challenge, rival)
       caught.push(rival)
     }
   }
 
   expect caught.size > 2 * lane_count
-  for rival in caught { expect checker.wrong_bits(rival, 255, 0) > 0 }
+  for rival in caught { expect checker.wrong_bits(draft_of(rival), 255, 0) > 0 }
 }
 
 test "the full check agrees with the referee" (rival: [u8; 2], takes_input: Bool) {
@@ -67,9 +73,16 @@ test "the full check reaches the last input" {
 // Under the limit the score has to be exact. Over it, any score that's over it will do.
 fn expect_runners_score(edit checker: Checker, program: [u8], shared: Shared, edit rng: Rng) {
   max_laps = [u8(16), 255][rng.below(2)]
-  exact = checker.wrong_bits_from(0, program, max_laps, Int.max_value())
+  var exact = 0, runner = Runner.new(program.size)
+  for batch in checker.batches[..checker.count.ceil_div(lane_count)] {
+    exact += match runner.run(program, batch.x, batch.y, max_laps) {
+      :answers(answers) => sweep.wrong_bits(answers, batch.answers, [0; lane_count])
+      :cut_off(_) => 8 * lane_count
+    }
+  }
+
   for limit in [rng.below(exact + 1), exact, rng.below(exact + 1)] {
-    score = checker.wrong_bits(program, max_laps, limit, shared)
+    score = checker.wrong_bits(draft_of(program), max_laps, limit, shared)
     expect if exact > limit { limit < score <= exact } else { score == exact }
   }
 }
@@ -93,9 +106,12 @@ test "programs and their edits score as they do on the vector interpreter" (seed
 
 test "a loop may take exactly as many laps as are allowed" {
   var checker = checker_for(Challenge.new([0x00], 0))
-  expect checker.wrong_bits([0x0b, 0x16, 0x31, 0xdf], 16, 1000) == 0  // This counts down from 17.
-  expect checker.wrong_bits([0x0b, 0x17, 0x31, 0xdf], 16, 1000) == laps.cut_off_score
-  expect checker.wrong_bits([0x0b, 0x17, 0x31, 0xdf], 255, 1000) == 0
-  expect checker.wrong_bits([0x31, 0xdf], 255, 1000) == 0
-  expect checker.wrong_bits([0x31, 0xdf, 0x02, 0x31, 0xdf], 255, 1000) == laps.cut_off_score
+
+  // This counts down from 17.
+  expect checker.wrong_bits(draft_of([0x0b, 0x16, 0x31, 0xdf]), 16, 1000) == 0
+  expect checker.wrong_bits(draft_of([0x0b, 0x17, 0x31, 0xdf]), 16, 1000) == laps.cut_off_score
+  expect checker.wrong_bits(draft_of([0x0b, 0x17, 0x31, 0xdf]), 255, 1000) == 0
+  expect checker.wrong_bits(draft_of([0x31, 0xdf]), 255, 1000) == 0
+  expect checker.wrong_bits(draft_of([0x31, 0xdf, 0x02, 0x31, 0xdf]), 255, 1000)
+    == laps.cut_off_score
 }

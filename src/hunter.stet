@@ -70,7 +70,7 @@ pub fn Hunter.hunt(edit self, challenge: Challenge, best: [u8], tries: Int, is_p
 
 fn Hunter.plan_walk(edit self, max_tries: Int, is_patient: Bool) -> Walk {
   temperature = temperatures[@dice.below(temperatures.size)]
-  needs_laps = @current.size > 0 and @checker.wrong_bits(@current.program(), hasty_laps, 0) > 0
+  needs_laps = @current.size > 0 and @checker.wrong_bits(@current, hasty_laps, 0) > 0
   Walk {
     tries: min(walk_lengths[@dice.below(walk_lengths.size)], max_tries),
     temperature,
@@ -109,7 +109,7 @@ simd fn Hunter.walk(edit self, challenge: Challenge, walk: Walk) {
 
 simd fn Hunter.current_cost(edit self, walk: Walk) -> Int {
   @checker.follow(@current.program(), 0)
-  wrong_bits = @checker.wrong_bits(@current.program(), walk.max_laps, Int.max_value())
+  wrong_bits = @checker.wrong_bits(@current, walk.max_laps, Int.max_value())
   wrong_bits * bit_cost + @current.size * walk.byte_cost
 }
 

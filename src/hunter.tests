@@ -38,7 +38,7 @@ test "a hot walk wanders to wrong programs, and a frozen one doesn't" {
   var hunter = Hunter.new(challenge, 1, 0)
   hunter.current.set(challenge.program)
   hunter.walk(challenge, Walk { tries: 500, temperature, byte_cost: 1, max_laps: hasty_laps })
-  expect (hunter.checker.wrong_bits(hunter.current.program(), hasty_laps, 0) > 0) == wanders
+  expect (hunter.checker.wrong_bits(hunter.current, hasty_laps, 0) > 0) == wanders
 }
 
 test "it finds the one spare byte in a long program" {

@@ -47,7 +47,7 @@ pub const max_distance = 8
 
 pub const halt: u8 = 0xf0
 
-const first_jump: u8 = 0xb0
+pub const first_jump: u8 = 0xb0
 pub const first_without_operand: u8 = 0xf0
 
 pub inline fn operation(instruction: u8) -> Operation {

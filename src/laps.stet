@@ -33,8 +33,32 @@ inline fn body_of(program: [u8]) -> Body {
   Body { start: u8(start), end: u8(end) }
 }
 
-// Goes on from a first sweep that left some lanes unfinished. It returns their wrong bits, or a
-// lower count that's still over the limit.
+// Returns a program's wrong bits, or a lower count that's still over the limit.
+pub inline fn score(
+  program: [u8],
+  start: Snapshot,
+  edit rows: Rows,
+  answers: Row,
+  max_laps: u8,
+  limit: Int,
+) -> Int {
+  var state = start.resume(edit rows)
+  state.run(program, edit rows)
+  (wrong, is_final) = first_score(program, state, answers, limit)
+  if is_final { return wrong }
+  finish(program, state, edit rows, answers, max_laps, limit) else panic("it isn't a brief try")
+}
+
+// Counts the wrong bits in the lanes that the first sweep finished, and says if that count will do.
+pub inline fn first_score(program: [u8], swept: Lanes, answers: Row, limit: Int) -> (Int, Bool) {
+  size = u8(program.size)
+  unfinished = row(k => mask(swept.wait[k] +% size < size))
+  wrong = wrong_bits(swept.a, answers, unfinished)
+  (wrong, (wrong > limit) | (lanes_where(k => unfinished[k] >= 0x80) == 0))
+}
+
+// Goes on from a first sweep that left some lanes unfinished. A brief try returns none if one
+// stride isn't enough.
 pub simd fn finish(
   program: [u8],
   swept: Lanes,
@@ -42,7 +66,8 @@ pub simd fn finish(
   answers: Row,
   max_laps: u8,
   limit: Int,
-) -> Int {
+  is_brief: Bool = false,
+) -> Int? {
   size = u8(program.size)
   body = body_of(program)
   (looping, ending) = (program[body.start..body.end], program[body.end..])
@@ -77,6 +102,8 @@ pub simd fn finish(
       wrong = wrong_bits(last.a, answers, row(k => mask(state.wait[k] < body.end -% body.start)))
       if unfinished == 0 or wrong > limit { return wrong }
     }
+
+    if is_brief { return none }
 
     has_leapt = false
     var steady = unfinished & lanes_where(

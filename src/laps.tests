@@ -2,15 +2,9 @@ import random
 import ./machine
 import ./plain
 
-fn score(program: [u8], x: Row, y: Row, answers: Row, max_laps: u8, limit: Int) -> Int {
+fn score_of(program: [u8], x: Row, y: Row, answers: Row, max_laps: u8, limit: Int) -> Int {
   var rows = copy sweep.starting_rows
-  var state = sweep.start(x, y).resume(edit rows)
-  state.run(program, edit rows)
-  if state.rewound(u8(program.size)).within(program) == 0 {
-    return wrong_bits(state.a, answers, [0; lane_count])
-  }
-
-  finish(program, state, edit rows, answers, max_laps, limit)
+  score(program, sweep.start(x, y), edit rows, answers, max_laps, limit)
 }
 
 test "a leap stops at the last stride that follows the pattern" {
@@ -31,8 +25,8 @@ test "a lane that leaps is cut off after exactly the laps that are allowed" {
   count = each(2..256)
   x = row(k => if k == 7 { u8(count) } else { 1 })
   zeros = [u8(0); lane_count]
-  expect score([0x31, 0xdf], x, zeros, zeros, u8(count - 1), 1000) == 0  // sub 1, jnz -1
-  expect score([0x31, 0xdf], x, zeros, zeros, u8(count - 2), 1000) == cut_off_score
+  expect score_of([0x31, 0xdf], x, zeros, zeros, u8(count - 1), 1000) == 0  // sub 1, jnz -1
+  expect score_of([0x31, 0xdf], x, zeros, zeros, u8(count - 2), 1000) == cut_off_score
 }
 
 test "edits of real loops score as they do on the vector interpreter" (seed: u64) {
@@ -49,7 +43,7 @@ test "edits of real loops score as they do on the vector interpreter" (seed: u64
       :cut_off(_) => cut_off_score
     }
 
-    expect score(program, x, y, answers, 255, exact) == exact
-    expect min(exact, 4) <= score(program, x, y, answers, 255, 3) <= exact
+    expect score_of(program, x, y, answers, 255, exact) == exact
+    expect min(exact, 4) <= score_of(program, x, y, answers, 255, 3) <= exact
   }
 }

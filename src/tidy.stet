@@ -1,0 +1,185 @@
+// Strips a program of the instructions that can't affect it. A walk collects many of those, so
+// candidates that look different are often the same underneath.
+import ./instructions {
+  distance, halt, is_jump, operand, operation, register_a, register_y, register_z, with_distance,
+  with_operand,
+}
+import ./lanes { Row, lane_count, lanes_where, row }
+
+// A set of registers. `path` stands for which way the jumps go, which always matters.
+type Registers = u8
+
+const in_a: u8 = 1
+const in_x: u8 = 2
+const in_y: u8 = 4
+const in_z: u8 = 8
+const in_carry: u8 = 16
+const in_path: u8 = 32
+
+// What's written depends on what's read. An exchange takes two of these.
+data Flow { writes: Registers = 0, reads: Registers = 0 }
+
+// Where an instruction may go next, counted from itself. The two are often the same.
+type Hop = i8 where -margin <= it <= lane_count
+const margin = instructions.max_distance
+
+data Effect { flow: Flow, other_flow: Flow, hop: Hop, other_hop: Hop }
+
+const effects: [Effect; 256] = lanes.array(byte => effect_of(u8(byte)))
+
+fn effect_of(instruction: u8) -> Effect {
+  kind = operation(instruction)
+  hop = Hop(
+    if kind is :halt {
+      lane_count
+    } else if is_jump(instruction) {
+      distance(instruction)
+    } else {
+      1
+    }
+  )
+  flow = flow_of(instruction)
+  is_exchange = kind is :exchange_x | :exchange_y | :exchange_z
+  Effect {
+    flow,
+    other_flow: if is_exchange { Flow { writes: in_a, reads: flow.writes } } else { Flow {} },
+    hop,
+    other_hop: if kind is :halt | :jump { hop } else { 1 },
+  }
+}
+
+fn flow_of(instruction: u8) -> Flow {
+  digit = operand(instruction)
+  value: u8 = if digit >= register_a { in_a << (digit - register_a) } else { 0 }
+  (writes, reads) = match operation(instruction) {
+    :load | :bit_and | :bit_or if digit == register_a => return Flow {}
+    :bit_or | :bit_xor | :shift_left | :shift_right if digit == 0 => return Flow {}
+    :multiply if digit == 1 => return Flow {}
+    :jump | :jump_if_zero | :jump_if_not_zero | :jump_if_carry
+      if distance(instruction) == 1 => return Flow {}
+    :add | :subtract if digit == 0 => return Flow { writes: in_carry }
+    :load => (in_a, value)
+    :add | :subtract => (in_a | in_carry, in_a | value)
+    :add_with_carry | :subtract_with_carry => (in_a | in_carry, in_a | in_carry | value)
+    :multiply | :bit_and | :bit_or | :bit_xor | :shift_left | :shift_right => (in_a, in_a | value)
+    :jump | :halt => return Flow { writes: in_path }
+    :jump_if_zero | :jump_if_not_zero => (in_path, in_a)
+    :jump_if_carry => (in_path, in_carry)
+    :invert | :negate | :swap_digits => (in_a, in_a)
+    :halve | :halve_signed | :rotate_left | :rotate_right => (in_a | in_carry, in_a)
+    :rotate_left_by_carry | :rotate_right_by_carry => (in_a | in_carry, in_a | in_carry)
+    :store_x | :exchange_x => (in_x, in_a)
+    :store_y | :exchange_y => (in_y, in_a)
+    :store_z | :exchange_z => (in_z, in_a)
+  }
+
+  Flow { writes, reads }
+}
+
+// For each instruction, and each set of registers that matter after it, those that matter before
+// it. `path` is among them if the instruction itself matters.
+const needs: [[u8; 32]; 256] =
+  lanes.array(byte => lanes.array(later => needed_before(effects[byte], u8(later))))
+
+fn needed_before(effect: Effect, later: u8) -> u8 {
+  var needed = later & ~(effect.flow.writes | effect.other_flow.writes)
+  for flow in [effect.flow, effect.other_flow] {
+    if flow.writes & (later | in_path) != 0 { needed |= flow.reads | in_path }
+  }
+
+  needed
+}
+
+// A program, followed by halts.
+pub data Short { bytes: Row, size: ShortSize }
+pub type ShortSize = Int where 0 <= it <= lane_count
+
+// The result gives the same answers after the same number of laps, and is cut off on the same
+// inputs. Without `takes_y`, that's only so where the second input is 0.
+pub simd fn tidy(program: Short, takes_y: Bool) -> Short {
+  bytes = without_zero_registers(program.bytes, takes_y)
+  kept = reachable(bytes, program.size) & useful(bytes, program.size)
+  packed(bytes, kept) else program
+}
+
+// A register that starts as 0 and is never written might as well be the number 0.
+inline fn without_zero_registers(bytes: Row, takes_y: Bool) -> Row {
+  writes_y = lanes_where(k => (bytes[k] == 0xfb) | (bytes[k] == 0xfe)) != 0
+  writes_z = lanes_where(k => (bytes[k] == 0xfc) | (bytes[k] == 0xff)) != 0
+  zero_y = if takes_y | writes_y { 0 } else { register_y }
+  zero_z = if writes_z { 0 } else { register_z }
+  row(k => {
+    is_zero = (operand(bytes[k]) == zero_y) | (operand(bytes[k]) == zero_z)
+    if is_zero & (bytes[k] < instructions.first_jump) {
+      with_operand(bytes[k], 0)
+    } else {
+      bytes[k]
+    }
+  })
+}
+
+// This and `useful` return a bit for each instruction.
+inline fn reachable(bytes: Row, size: ShortSize) -> u32 {
+  var reached: u64 = 1, visited: u64 = 0
+  inside = (u64(1) << size) - 1
+  while visited != reached & inside {
+    for at in 0..size {
+      // A hop that leaves by the front goes round to the top bits, where it does no harm.
+      effect = effects[bytes[at]]
+      here = reached & (u64(1) << at)
+      visited |= here
+      reached |= here.rotate_left(Int(effect.hop) & 63)
+        | here.rotate_left(Int(effect.other_hop) & 63)
+    }
+  }
+
+  u32(visited)
+}
+
+inline fn useful(bytes: Row, size: ShortSize) -> u32 {
+  // Outside the program only the answer matters.
+  var needed = [in_a; margin + 2 * lane_count]
+  for k in 0..lane_count {
+    needed[margin + k] = if u8(k) < u8(size) { 0 } else { in_a }
+  }
+
+  loop {
+    var found: u32 = 0, changes: u8 = 0
+    for at in reverse 0..size {
+      effect = effects[bytes[at]]
+      later = needed[margin + at + effect.hop] | needed[margin + at + effect.other_hop]
+      now = needs[bytes[at]][later % in_path]
+      changes |= now ^ needed[margin + at]
+      needed[margin + at] = now
+      found = (found <<% 1) | u32(now / in_path)
+    }
+
+    if changes == 0 { return found }
+  }
+}
+
+// Returns none if a jump would be left with only itself to jump to.
+inline fn packed(bytes: Row, kept: u32) -> Short? {
+  var out = [halt; lane_count], left = kept
+  size = kept.count_ones()
+  for to in 0..size {
+    at = left.trailing_zeros()
+    left &= left - 1
+    out[to] = bytes[at]
+  }
+
+  var jumps = kept & lanes_where(k => is_jump(bytes[k]))
+  while jumps != 0 {
+    at = jumps.trailing_zeros()
+    jumps &= jumps - 1
+    target = at + effects[bytes[at]].hop
+    to = count_below(kept, at)
+    out[to] = try with_distance(bytes[at], count_below(kept, max(target, 0)) - Int(target < 0) - to)
+  }
+
+  Short { bytes: out, size }
+}
+
+inline fn count_below(bits: u32, end: Size) -> Int {
+  (u64(bits) & ((u64(1) << end) - 1)).count_ones()
+}
