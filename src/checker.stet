@@ -1,12 +1,12 @@
 // Tries candidates against a challenge: first on a few quick tests, and then on every input.
 import ./dice { Dice }
-import ./draft { Draft }
+import ./draft { Draft, Shared }
 import ./lanes { Lane, Row, Runner, lane_count, mask, row }
 import ./machine { Input }
 import ./laps
 import ./memo { Memo }
 import ./referee { Challenge }
-import ./sweep { Rows, Snapshot }
+import ./sweep { Lanes, Rows, Snapshot }
 import ./tidy { Short, tidy }
 
 // A test in each lane.
@@ -17,6 +17,7 @@ type Batch { x: Row, y: Row, answers: Row }
 pub type Checker {
   rows: Rows,
   trail: [Snapshot; trail_size],  // The first batch, at each step of the program that's followed.
+  first_answers: Row,
   scores: Memo<4096>,
   tidy_scores: Memo<2048>,  // These are for long loops, which cost much more to score again.
   takes_y: Bool,
@@ -25,10 +26,7 @@ pub type Checker {
   count: Size,
 }
 
-const trail_size = 33
-
-// How many bytes at the start of a program are known to be those of the one that's followed.
-pub type Shared = Int where 0 <= it < trail_size
+const trail_size = lane_count + 1
 
 // These leave room in the first batch for the first inputs that fail.
 const starting_count = 24
@@ -44,6 +42,7 @@ pub fn Checker.new(challenge: Challenge, max_program_size: Size, edit dice: Dice
   Checker {
     rows: sweep.starting_rows,
     trail,
+    first_answers: batches[0].answers,
     scores: Memo.new(),
     tidy_scores: Memo.new(),
     takes_y: challenge.arity == 2,
@@ -62,24 +61,9 @@ pub inline fn Checker.follow(edit self, program: [u8], shared: Shared) {
   }
 }
 
-// This is wrong_bits for a variation of the program that's followed, and remembers its answers.
-pub inline fn Checker.score(
-  edit self,
-  candidate: Draft,
-  followed: Draft,
-  max_laps: u8,
-  limit: Int,
-) -> Int {
-  key = memo.key(candidate.head, max_laps)
-  is_short = candidate.size <= memo.max_size
-  if is_short and @scores.get(key, limit) is some(known) { return known }
-  wrong = @wrong_bits(candidate, max_laps, limit, candidate.shared_with(followed))
-  if is_short { @scores.put(key, wrong, wrong <= limit) }
-  wrong
-}
-
 // Counts the wrong output bits in the quick tests, and may stop early once they're over `limit`. If
-// a test is cut off, every bit of its batch counts as wrong.
+// a test is cut off, every bit of its batch counts as wrong. The draft's first `shared` bytes have
+// to be those of the program that's followed.
 pub inline fn Checker.wrong_bits(
   edit self,
   draft: Draft,
@@ -87,26 +71,57 @@ pub inline fn Checker.wrong_bits(
   limit: Int,
   shared: Shared = 0,
 ) -> Int {
-  program = draft.program()
-  if program.size > sweep.max_size { return @wrong_bits_from(0, program, max_laps, limit) }
+  if draft.size > lane_count { return @wrong_bits_from(0, draft.program(), max_laps, limit) }
   var state = @trail[shared].resume(edit @rows)
-  state.run(program[shared..], edit @rows)
+  state.run(draft.head[shared..draft.size], edit @rows)
 
-  (first, is_final) = laps.first_score(program, state, @batches[0].answers, limit)
-  var wrong = first
-  if not is_final {
-    // Tidying only pays if the loop may be a long one.
-    is_brief = max_laps == machine.max_laps and draft.size <= lane_count
-    wrong = laps.finish(program, state, edit @rows, @batches[0].answers, max_laps, limit, is_brief)
-      else return @wrong_bits_once_tidied(draft, limit)
-  }
-
-  if @count <= lane_count or wrong > limit { return wrong }
-  wrong + @wrong_bits_from(1, program, max_laps, limit - wrong)
+  (wrong, is_finished) = laps.first_score(u8(draft.size), state, @first_answers)
+  if wrong > limit { return wrong }
+  if is_finished and @count <= lane_count { return wrong }
+  @wrong_bits_after(Short { bytes: draft.head, size: draft.size }, state, max_laps, limit)
 }
 
-simd fn Checker.wrong_bits_once_tidied(edit self, draft: Draft, limit: Int) -> Int {
-  short = tidy(Short { bytes: draft.head, size: draft.size }, @takes_y)
+// Goes on from the first batch's first sweep.
+simd fn Checker.wrong_bits_after(
+  edit self,
+  short: Short,
+  swept: Lanes,
+  max_laps: u8,
+  limit: Int,
+) -> Int {
+  key = memo.key(short.bytes, max_laps)
+  is_short = short.size <= memo.max_size
+  if is_short and @scores.get(key, limit) is some(known) { return known }
+
+  // Tidying only pays if the loop may be a long one.
+  program = short.bytes[..short.size]
+  (so_far, is_finished) = laps.first_score(u8(short.size), swept, @first_answers)
+  first = if is_finished {
+    so_far
+  } else {
+    laps.finish(
+      program,
+      swept,
+      edit @rows,
+      @first_answers,
+      max_laps,
+      limit,
+      is_brief: max_laps == machine.max_laps,
+    )
+  }
+
+  wrong = match first {
+    none => @wrong_bits_once_tidied(short, limit)
+    some(count) if count > limit or @count <= lane_count => count
+    some(count) => count + @wrong_bits_from(1, program, max_laps, limit - count)
+  }
+
+  if is_short { @scores.put(key, wrong, wrong <= limit) }
+  wrong
+}
+
+simd fn Checker.wrong_bits_once_tidied(edit self, untidy: Short, limit: Int) -> Int {
+  short = tidy(untidy, @takes_y)
   key = memo.key(short.bytes, machine.max_laps)
   is_short = short.size <= memo.max_size
   if is_short and @tidy_scores.get(key, limit) is some(known) { return known }
@@ -151,7 +166,7 @@ inline fn wrong_bits_in(
   }
 
   match runner.run(program, batch.x, batch.y, max_laps) {
-    :answers(answers) => sweep.wrong_bits(answers, batch.answers, [0; lane_count])
+    :answers(answers) => sweep.wrong_bits(answers, batch.answers)
     :cut_off(_) => laps.cut_off_score
   }
 }
@@ -162,6 +177,7 @@ pub fn Checker.passes_every_input(edit self, challenge: Challenge, program: [u8]
   input = @failing_input(challenge, program) else return true
   @batches[@count / lane_count].set(@count % lane_count, challenge, input)
   @count += 1
+  @first_answers = @batches[0].answers
   @scores.clear()
   @tidy_scores.clear()
   @trail[0] = sweep.start(@batches[0].x, @batches[0].y)

@@ -76,7 +76,7 @@ fn expect_runners_score(edit checker: Checker, program: [u8], shared: Shared, ed
   var exact = 0, runner = Runner.new(program.size)
   for batch in checker.batches[..checker.count.ceil_div(lane_count)] {
     exact += match runner.run(program, batch.x, batch.y, max_laps) {
-      :answers(answers) => sweep.wrong_bits(answers, batch.answers, [0; lane_count])
+      :answers(answers) => sweep.wrong_bits(answers, batch.answers)
       :cut_off(_) => 8 * lane_count
     }
   }

@@ -1,7 +1,8 @@
 // The numbers of `random.stream`, which is xoshiro256**, made eight at a time in vector lanes.
 //
 // They come a page at a time. Each lane fills a column with its own stretch of the stream, and then
-// leaps over the other lanes' stretches. The page is read column by column.
+// leaps over the other lanes' stretches. The page is read column by column. It only has the top
+// half of each number, which nearly always decides a draw.
 import ./lanes
 
 const columns = 8
@@ -12,7 +13,7 @@ const page_size = rows * columns
 const spare_rows = 16
 
 // Where a number is on the page.
-pub type Place = u32
+pub type Place = Int where 0 <= it < 2 * page_size
 type BitCount = Int where 1 <= it <= 32
 type Ahead = Int where 0 <= it < spare_rows
 
@@ -28,7 +29,12 @@ const leap_bits: [u64; 4] = [
 const leap_masks: [u64; rows] =
   lanes.array(step => 0 -% ((leap_bits[step / 64] >> (step % 64)) & 1))
 
-pub type Dice { page: [u64; page_size + spare_rows * columns], next_page: Generators, at: Place }
+pub type Dice {
+  page: [u32; page_size + spare_rows * columns],
+  this_page: Generators,
+  next_page: Generators,
+  at: Place,
+}
 
 pub fn Dice.new(seed: u64, stream: Int) -> Dice {
   start = seed +% 4 *% u64.wrap(stream) *% golden_step
@@ -45,7 +51,13 @@ pub fn Dice.new(seed: u64, stream: Int) -> Dice {
     (all.a[k], all.b[k], all.c[k], all.d[k]) = (one.a[k], one.b[k], one.c[k], one.d[k])
   }
 
-  var dice = Dice { page: [0; page_size + spare_rows * columns], next_page: all, at: 0 }
+  var dice = Dice {
+    page: [0; page_size + spare_rows * columns],
+    this_page: all,
+    next_page: all,
+    at: 0,
+  }
+
   dice.turn_page()
   dice
 }
@@ -64,32 +76,42 @@ pub fn Dice.below(edit self, n: Size) -> Size {
   require n > 0
 
   loop {
-    number = @next()
+    place = @place()
+    @at = after(place, 1)
+    if n.is_power_of_two() and n < 1 << 31 { return (Int(@peek(place, 0)) * n) >> 32 }
+    if n <= max_quick and quick_below(@peek(place, 0), n) is some(drawn) { return drawn }
 
     // A few of the 2^64 numbers are left out, so that each result is as likely as the others.
-    if is_surely_fair(number, n) or number *% u64(n) >= (0 -% u64(n)) % u64(n) {
-      return scale(number, n)
-    }
+    number = @whole_number(place)
+    if number *% u64(n) >= (0 -% u64(n)) % u64(n) { return Size(number.mul_high(u64(n))) }
   }
 }
 
-// This is `below(1 << count)`.
-pub inline fn Dice.bits(edit self, count: BitCount) -> Size { top_bits(@next(), count) }
-
-inline fn Dice.next(edit self) -> u64 {
-  place = @place()
-  @at = after(place, 1)
-  @peek(place, 0)
+fn Dice.whole_number(self, place: Place) -> u64 {
+  var generators = copy @this_page
+  for _ in 0..place / columns { _ = generators.next() }
+  generators.next()[place % columns]
 }
 
-// Returns what `bits` makes of a number.
-pub inline fn top_bits(number: u64, count: BitCount) -> Size { Size(number >> (64 - count)) }
+// This is `below(1 << count)`.
+pub inline fn Dice.bits(edit self, count: BitCount) -> Size {
+  place = @place()
+  @at = after(place, 1)
+  top_bits(@peek(place, 0), count)
+}
 
-// Says that `below(n)` would use this number. Hardly any fail this, and it uses some of those too.
-pub inline fn is_surely_fair(number: u64, n: Size) -> Bool { number *% u64(n) >= u64(n) }
+// Returns what `bits` makes of a number's top half.
+pub inline fn top_bits(half: u32, count: BitCount) -> Size { half >> (32 - count) }
 
-// Returns what `below(n)` makes of a number that it uses.
-pub inline fn scale(number: u64, n: Size) -> Size { Size(number.mul_high(u64(n))) }
+const max_quick = 512
+
+// Returns what `below(n)` makes of a number's top half, unless the other half could matter.
+pub inline fn quick_below(half: u32, n: Size) -> Size? {
+  require 0 < n <= max_quick
+
+  product = Int(half) * n
+  if u32.wrap(product + max_quick) > max_quick { product >> 32 } else { none }
+}
 
 // Returns the next number's place, for a caller that looks ahead and then calls `go_to`.
 pub inline fn Dice.place(edit self) -> Place {
@@ -108,11 +130,9 @@ pub inline fn can_peek(place: Place, ahead: Ahead) -> Bool {
   place < page_size + (spare_rows - ahead) * columns
 }
 
-pub inline fn Dice.peek(self, place: Place, ahead: Ahead) -> u64 {
-  @page[Int(place) + ahead * columns]
-}
+pub inline fn Dice.peek(self, place: Place, ahead: Ahead) -> u32 { @page[place + ahead * columns] }
 
-pub inline fn after(place: Place, count: Ahead) -> Place { place + Place(count * columns) }
+pub inline fn after(place: Place, count: Ahead) -> Place { place + count * columns }
 
 pub inline fn Dice.go_to(edit self, place: Place) { @at = place }
 
@@ -131,13 +151,13 @@ simd fn Dice.turn_page(edit self) {
   }
 
   for step in rows..rows + spare_rows { @write_row(step, now.next()) }
-  @next_page = leap
+  (@this_page, @next_page) = (@next_page, leap)
 }
 
 inline fn Dice.write_row(edit self, step: Size, numbers: Words) {
   require step < rows + spare_rows
 
-  for k in 0..columns { @page[step * columns + k] = numbers[k] }
+  for k in 0..columns { @page[step * columns + k] = u32(numbers[k] >> 32) }
 }
 
 inline fn Generators.next(edit self) -> Words {

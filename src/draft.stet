@@ -1,13 +1,19 @@
 // A candidate program, and the random edits that the search makes to it.
-import masks
-import ./dice { Dice, after, can_peek, is_surely_fair, scale, top_bits }
+import ./dice { Dice, Place, after, can_peek, quick_below, top_bits }
 import ./instructions { distance, is_jump, operand, with_distance, with_operand }
-import ./lanes { Row, lane_count, row }
-import ./splice
+import ./lanes { Row, lane_count }
+import ./splice { Splices }
 
 // A short program is in `head`, followed by halts, and is usually edited there. Other edits are
 // made in a buffer that never grows, so no edit allocates, and then its start is copied to `head`.
-pub type Draft { pub readonly head: Row, buffer: List<u8>, pub readonly size: Size }
+pub type Draft {
+  pub readonly head: Row,
+  buffer: List<u8>,
+  pub readonly size: Size,
+  pub readonly shared: Shared = 0,  // How much of the head is as it was before it was varied.
+}
+
+pub type Shared = Int where 0 <= it <= lane_count
 
 table Mutation    | weight: Size {
   change          | 4
@@ -20,10 +26,19 @@ table Mutation    | weight: Size {
 }
 
 // How a mutation is made in a vector. A swap and a move need more than this.
-data Recipe { kind: splice.Kind, growth: i8, draws_position: Bool, is_rare: Bool }
+data Recipe { kind: splice.Kind, growth: i8 where -1 <= it <= 1, draws: u16 where it <= 4 }
 
-// The second half is for the last instruction, which has no neighbor to merge with.
-const recipes: [Recipe; 32] = lanes.array(at => recipe_of(mutation_pool[at % 16], at >= 16))
+// The second of each pair is for the last instruction, which has no neighbor to merge with.
+const recipes: [[Recipe; 2]; 16] = lanes.array(choice => {
+  [recipe_of(mutation_pool[choice], false), recipe_of(mutation_pool[choice], true)]
+})
+
+// The spare bytes that a mutation needs if it's to be one splice. A swap or a move never is.
+const room_needed: [Size; 16] = lanes.array(choice => match mutation_pool[choice] {
+  :swap | :move => 1 << 56
+  :insert => 1
+  else => 0
+})
 
 fn recipe_of(mutation: Mutation, is_last: Bool) -> Recipe {
   kind: splice.Kind = match mutation {
@@ -37,8 +52,7 @@ fn recipe_of(mutation: Mutation, is_last: Bool) -> Recipe {
   Recipe {
     kind,
     growth: if kind is :insert { 1 } else if kind is :delete | :merge { -1 } else { 0 },
-    draws_position: mutation is :insert | :swap | :move,
-    is_rare: mutation is :swap | :move,
+    draws: if mutation is :insert | :swap | :move { 4 } else { 3 },
   }
 }
 
@@ -88,69 +102,69 @@ fn Draft.update_head(edit self) {
   @head[..min(@size, lane_count)].copy_from(@buffer[..min(@size, lane_count)])
 }
 
-// Counts the bytes that both programs start with, as far as their heads go.
-pub inline fn Draft.shared_with(self, other: Draft) -> Size {
-  different = masks.bitmask_x32(k => @head[k] != other.head[k])
-  min(different.trailing_zeros(), min(@size, other.size))
-}
-
 // Becomes `original`, with one or more random edits.
-pub inline fn Draft.vary(edit self, original: Draft, edit dice: Dice) {
-  if not @vary_in_head(original, edit dice) { @vary_in_buffer(original, edit dice) }
-}
+pub simd fn Draft.vary(edit self, original: Draft, edit dice: Dice) {
+  first_place = dice.place()
+  if @vary_in_head(original, dice, first_place, splice.wide) is some(place) {
+    return dice.go_to(place)
+  }
 
-fn Draft.vary_in_buffer(edit self, original: Draft, edit dice: Dice) {
   @set(original.program())
   @mutate(edit dice)
   while dice.bits(repeat_bits) == 0 { @mutate(edit dice) }
   @update_head()
+  different = lanes.lanes_where(k => @head[k] != original.head[k])
+  @shared = min(different.trailing_zeros(), min(@size, original.size))
 }
 
-// Does just what vary_in_buffer would, or else draws nothing and returns false.
-inline fn Draft.vary_in_head(edit self, original: Draft, edit dice: Dice) -> Bool {
-  var place = dice.place(), bytes = original.head, size: Int = original.size
+// Does what `vary` would with the numbers from `place` on, and returns the place after them. It
+// doesn't move the dice. It returns none if the program is long or the numbers are unusual.
+pub inline fn Draft.vary_quickly(edit self, original: Draft, dice: Dice, place: Place) -> Place? {
+  @vary_in_head(original, dice, place, splice.narrow)
+}
+
+inline fn Draft.vary_in_head<n>(
+  edit self,
+  original: Draft,
+  dice: Dice,
+  first_place: Place,
+  splices: Splices<n>,
+) -> Place? {
+  var place = first_place, bytes = [u8(0); n], size: Int = original.size
+  for k in 0..n { bytes[k] = original.head[k] }
   loop {
-    if not can_peek(place, 5) or not (0 <= size < lane_count) { return false }
-    if not is_surely_fair(dice.peek(place, 0), instruction_pool.size) { return false }
-    var instruction = instruction_pool[scale(dice.peek(place, 0), instruction_pool.size)]
-    if size == 0 {
-      bytes = row(k => if k == 0 { instruction } else { instructions.halt })
-      size = 1
-      place = after(place, 1)
-    } else {
-      if not is_surely_fair(dice.peek(place, 1), size) { return false }
-      at = scale(dice.peek(place, 1), size)
+    if not can_peek(place, 5) { return none }
+    var instruction = instruction_pool[try quick_below(dice.peek(place, 0), instruction_pool.size)]
+    if 0 < size < n {
+      at = try quick_below(dice.peek(place, 1), size)
       choice = top_bits(dice.peek(place, 2), mutation_bits)
-      recipe = recipes[choice + mutation_pool.size * Int(at + 1 == size)]
-      second = dice.peek(place, 3)
-      if recipe.is_rare or size + recipe.growth > @buffer.size {
-        // The size stays as it is, since an insertion that has no room deletes something first.
-        if not is_surely_fair(second, size) { return false }
-        if mutation_pool[choice] is :swap {
-          bytes = splice.swapped(bytes, at, scale(second, size))
-        } else {
-          @head = bytes
-          if recipe.is_rare { instruction = @head[at] }
-          bytes = splice.apply(
-            splice.apply(bytes, :delete, at, 0),
-            :insert,
-            scale(second, size),
-            instruction,
-          )
-        }
-      } else {
-        if not is_surely_fair(second, size + 1) { return false }
-        gap = scale(second, size + 1)
-        bytes = splice.apply(
+      recipe = recipes[choice][Int(at + 1 == size)]
+      if size + room_needed[choice] <= @buffer.size {
+        gap = try quick_below(dice.peek(place, 3), size + 1)
+        bytes = splices.apply(
           bytes,
           recipe.kind,
-          if recipe.draws_position { gap } else { at },
+          if recipe.kind is :insert { gap } else { at },
           instruction,
         )
         size += recipe.growth
+      } else if mutation_pool[choice] is :swap {
+        bytes = splice.swapped(bytes, at, try quick_below(dice.peek(place, 3), size))
+      } else {
+        // An insertion that has no room deletes something first, as a move does.
+        gap = try quick_below(dice.peek(place, 3), size)
+        for k in 0..n { @head[k] = bytes[k] }
+        if mutation_pool[choice] is :move { instruction = @head[at] }
+        bytes = splices.apply(splices.apply(bytes, :delete, at, 0), :insert, gap, instruction)
       }
 
-      place = after(place, 3 + Int(recipe.draws_position))
+      place = after(place, recipe.draws)
+    } else if size == 0 {
+      bytes = splices.apply(bytes, :change, 0, instruction)
+      size = 1
+      place = after(place, 1)
+    } else {
+      return none
     }
 
     repeats = top_bits(dice.peek(place, 0), repeat_bits) == 0
@@ -158,9 +172,16 @@ inline fn Draft.vary_in_head(edit self, original: Draft, edit dice: Dice) -> Boo
     if not repeats { break }
   }
 
-  (@head, @size) = (bytes, size)
-  dice.go_to(place)
-  true
+  var same: u32 = 0
+  for k in 0..n {
+    same |= if bytes[k] == original.head[k] { u32(1) << k } else { 0 }
+  }
+
+  for k in 0..n { @head[k] = bytes[k] }
+  for k in 0..lane_count - n { @head[n + k] = instructions.halt }
+  @size = size
+  @shared = min((~same).trailing_zeros(), min(size, original.size))
+  place
 }
 
 // Makes one random edit, in the buffer.

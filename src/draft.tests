@@ -66,11 +66,14 @@ test "a draft is varied as the plain search would do it" (seed: u64) {
   var draft = draft_of(program, capacity), next = Draft.new(capacity), dice = Dice.new(seed, 1)
   rng = random.stream(seed, 1)
   for step in 0..400 {
-    next.vary(draft, edit dice)
+    place = dice.place()
+    quick = if step % 3 == 0 { none } else { next.vary_quickly(draft, dice, place) }
+    if quick is some(end) { dice.go_to(end) } else { next.vary(draft, edit dice) }
     var edited = copy program
     plain.mutate(edit edited, capacity, edit rng)
     while rng.below(4) == 0 { plain.mutate(edit edited, capacity, edit rng) }
     expect next.program() == edited and next.head == draft_of(edited, capacity).head
+    expect edited[..next.shared] == program[..next.shared]
     if step % 4 == 0 { (draft, program) = (next, edited) }
   }
 }

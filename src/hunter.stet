@@ -82,14 +82,19 @@ fn Hunter.plan_walk(edit self, max_tries: Int, is_patient: Bool) -> Walk {
 simd fn Hunter.walk(edit self, challenge: Challenge, walk: Walk) {
   var cost = @current_cost(walk)
   for _ in 0..walk.tries {
-    @candidate.vary(@current, edit @dice)
+    place = @dice.place()
+    if @candidate.vary_quickly(@current, @dice, place) is some(end) {
+      @dice.go_to(end)
+    } else {
+      @candidate.vary(@current, edit @dice)
+    }
 
     // Drawing the highest acceptable cost first lets most candidates be dropped partway through.
     ceiling = cost + slack(walk.temperature, edit @dice)
     length_cost = @candidate.size * walk.byte_cost
     if length_cost > ceiling { continue }
     limit = (ceiling - length_cost) / bit_cost
-    wrong_bits = @checker.score(@candidate, @current, walk.max_laps, limit)
+    wrong_bits = @checker.wrong_bits(@candidate, walk.max_laps, limit, @candidate.shared)
     if wrong_bits > limit { continue }
 
     if wrong_bits == 0 and @candidate.size < @best.size {
@@ -102,7 +107,7 @@ simd fn Hunter.walk(edit self, challenge: Challenge, walk: Walk) {
     }
 
     swap(edit @current, edit @candidate)
-    @checker.follow(@current.program(), @current.shared_with(@candidate))
+    @checker.follow(@current.program(), @current.shared)
     cost = wrong_bits * bit_cost + length_cost
   }
 }

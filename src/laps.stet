@@ -44,17 +44,15 @@ pub inline fn score(
 ) -> Int {
   var state = start.resume(edit rows)
   state.run(program, edit rows)
-  (wrong, is_final) = first_score(program, state, answers, limit)
-  if is_final { return wrong }
+  (wrong, is_finished) = first_score(u8(program.size), state, answers)
+  if is_finished or wrong > limit { return wrong }
   finish(program, state, edit rows, answers, max_laps, limit) else panic("it isn't a brief try")
 }
 
-// Counts the wrong bits in the lanes that the first sweep finished, and says if that count will do.
-pub inline fn first_score(program: [u8], swept: Lanes, answers: Row, limit: Int) -> (Int, Bool) {
-  size = u8(program.size)
-  unfinished = row(k => mask(swept.wait[k] +% size < size))
-  wrong = wrong_bits(swept.a, answers, unfinished)
-  (wrong, (wrong > limit) | (lanes_where(k => unfinished[k] >= 0x80) == 0))
+// Counts the wrong bits in the lanes that the first sweep finished, and says if that's all of them.
+pub inline fn first_score(size: u8, swept: Lanes, answers: Row) -> (Int, Bool) {
+  finished = row(k => mask(swept.wait[k] +% size >= size))
+  (wrong_bits(swept.a, answers, finished), lanes_where(k => finished[k] >= 0x80) == u32.max_value())
 }
 
 // Goes on from a first sweep that left some lanes unfinished. A brief try returns none if one
@@ -99,7 +97,7 @@ pub simd fn finish(
     if unfinished == 0 or has_leapt or count.is_power_of_two() {
       var last = state.rewound(body.start -% body.end)
       last.run(ending, edit rows)
-      wrong = wrong_bits(last.a, answers, row(k => mask(state.wait[k] < body.end -% body.start)))
+      wrong = wrong_bits(last.a, answers, row(k => mask(state.wait[k] >= body.end -% body.start)))
       if unfinished == 0 or wrong > limit { return wrong }
     }
 

@@ -39,7 +39,7 @@ test "edits of real loops score as they do on the vector interpreter" (seed: u64
     var program = copy original
     for _ in 0..rng.below(4) { plain.mutate(edit program, 20, edit rng) }
     exact = match runner.run(program, x, y, 255) {
-      :answers(given) => wrong_bits(given, answers, [0; lane_count])
+      :answers(given) => wrong_bits(given, answers)
       :cut_off(_) => cut_off_score
     }
 

@@ -1,24 +1,31 @@
 // Edits a program that fits in one vector, with no branches. The bytes after its end are halts.
-import ./instructions { distance, is_jump, operand, with_distance }
-import ./lanes { Lane, Row, lane_count, mask, pick, row }
+import ./instructions { distance, operand, with_distance }
+import ./lanes { mask }
 
 // To merge is to change an instruction and delete the next.
 pub type Kind = change | change_operand | insert | delete | merge
 
 // One kind of edit, at one position. Each row is about the program after the edit.
-data Splice {
-  from: Row,      // Where each byte was.
-  new_bits: Row,  // The bits that come from the new instruction.
+data Splice<n> {
+  from: [u8; n],      // Where each byte was.
+  new_bits: [u8; n],  // The bits that come from the new instruction.
 
   // A jump crosses the edit if its digit is strictly between the first two, and then the third is
   // added to it.
-  above: [i8; lane_count],
-  below: [i8; lane_count],
-  correction: Row,
+  above: [i8; n],
+  below: [i8; n],
+  correction: [u8; n],
 }
 
-const splices: [[Splice; lane_count]; 5] =
-  lanes.array(kind => lanes.array(at => plan(Kind.all[kind], at)))
+pub type Splices<n> { by_kind: [[Splice<n>; n]; 5] }
+
+// Most programs fit the narrow ones, whose bytes are quicker to shuffle.
+pub const narrow: Splices<16> = plan_all()
+pub const wide: Splices<32> = plan_all()
+
+fn plan_all<n>() -> Splices<n> {
+  Splices { by_kind: lanes.array(kind => lanes.array(at => plan(Kind.all[kind], at))) }
+}
 
 // Returns where an edit at `at` moves a position to.
 fn moved(kind: Kind, at: Int, position: Int) -> Int {
@@ -30,25 +37,25 @@ fn moved(kind: Kind, at: Int, position: Int) -> Int {
   }
 }
 
-fn plan(kind: Kind, at: Int) -> Splice {
+fn plan<n>(kind: Kind, at: Int) -> Splice<n> {
   new_bits: u8 = match kind {
     :delete => 0
     :change_operand => 0x0f
     else => 0xff
   }
 
-  var splice = Splice {
-    from: [lane_count - 1; lane_count],
-    new_bits: row(k => new_bits & mask(k == at)),
-    above: [15; lane_count],
-    below: [0; lane_count],
-    correction: [0; lane_count],
+  var splice: Splice<n> = Splice {
+    from: [u8(n - 1); n],
+    new_bits: lanes.array(k => new_bits & mask(k == at)),
+    above: [15; n],
+    below: [0; n],
+    correction: [0; n],
   }
 
-  for from in 0..lane_count {
+  for from in 0..n {
     to = moved(kind, at, from)
     is_deleted = moved(kind, at, from + 1) == to
-    if is_deleted or to == lane_count { continue }
+    if is_deleted or to == n { continue }
     splice.from[to] = u8(from)
     for digit in 0..16 {
       jump = u8(digit)
@@ -64,19 +71,40 @@ fn plan(kind: Kind, at: Int) -> Splice {
 }
 
 // The last byte has to be spare.
-pub inline fn apply(bytes: Row, kind: Kind, at: Lane, instruction: u8) -> Row {
-  splice = splices[Int(kind)][at]
-  from = copy splice.from
-  edited = pick(splice.new_bits, [instruction; lane_count], row(k => bytes[from[k] % lane_count]))
-  row(k => {
-    digit = i8.wrap(operand(edited[k]))
+pub inline fn Splices.apply<n>(
+  self,
+  bytes: [u8; n],
+  kind: Kind,
+  at: Size,
+  instruction: u8,
+) -> [u8; n] {
+  splice = @by_kind[Int(kind)][at]
+  var out = shuffled(bytes, splice.from)
+  for k in 0..n {
+    edited = ((out[k] ^ instruction) & splice.new_bits[k]) ^ out[k]
+    digit = i8.wrap(operand(edited))
     crosses = mask(digit > splice.above[k]) & mask(splice.below[k] > digit)
-    edited[k] +% (crosses & splice.correction[k] & mask(is_jump(edited[k])))
-  })
+
+    // This is is_jump, in the two vector instructions that it needs.
+    jumps = mask(i8.wrap(edited +% 0x90) > 0x3f)
+    out[k] = edited +% (crosses & splice.correction[k] & jumps)
+  }
+
+  out
 }
 
-pub inline fn swapped(bytes: Row, one: Lane, other: Lane) -> Row {
+pub inline fn swapped<n>(bytes: [u8; n], one: Size, other: Size) -> [u8; n] {
   (first, second) = (u8(one), u8(other))
-  from = row(k => u8(k) ^ ((first ^ second) & (mask(u8(k) == first) | mask(u8(k) == second))))
-  row(k => bytes[from[k] % lane_count])
+  var from = [u8(0); n]
+  for k in 0..n {
+    from[k] = u8(k) ^ ((first ^ second) & (mask(u8(k) == first) | mask(u8(k) == second)))
+  }
+
+  shuffled(bytes, from)
+}
+
+inline fn shuffled<n>(bytes: [u8; n], from: [u8; n]) -> [u8; n] {
+  var out = [u8(0); n]
+  for k in 0..n { out[k] = bytes[from[k] & u8(n - 1)] }
+  out
 }

@@ -45,16 +45,11 @@ data Masks<T> {
   test_a: T,
   test_carry: T,
   flag_if_set: T,
-  sets_carry: T,  // Otherwise the flag means a jump.
+  sets_carry: T,
+  jumps: T,
 }
 
 type MasksIndex = u8 where it < 32
-
-data Decoded {
-  // Whatever is done to `a` alone is the sum of what it makes of each hex digit.
-  low: [u8; 16],
-  high: [u8; 16],
-}
 
 // The kinds of instruction that need only a small part of the formula.
 type Shortcut =
@@ -67,15 +62,10 @@ type Shortcut =
   | jump
   | jump_on_a
   | jump_on_carry
+  | scale  // This multiplies or shifts by a register.
   | whole_formula
 
-data Route {
-  masks: MasksIndex,
-  source: RowIndex,
-  target: RowIndex,
-  scales_by_register: Bool,
-  shortcut: Shortcut,
-}
+data Route { masks: MasksIndex, source: RowIndex, target: RowIndex, shortcut: Shortcut }
 
 fn masks_of(instruction: u8) -> Masks<u8> {
   kind = operation(instruction)
@@ -103,6 +93,7 @@ fn masks_of(instruction: u8) -> Masks<u8> {
     test_carry: mask(kind is :jump_if_carry),
     flag_if_set: mask(not (subtracts or kind is :jump | :jump_if_zero | :halt)),
     sets_carry: mask(is_sum or goes_right or goes_left),
+    jumps: mask(is_jump(instruction) or kind is :halt),
   }
 }
 
@@ -129,20 +120,19 @@ fn part_from(a: u8, instruction: u8) -> u8 {
   }
 }
 
-fn decode(instruction: u8) -> Decoded {
-  var low = [u8(0); 16], high = [u8(0); 16]
-  for digit in 0..16 {
-    low[digit] = part_from(u8(digit), instruction)
-    high[digit] = part_from(u8(16 * digit), instruction) -% part_from(0, instruction)
-  }
+// That part is always the sum of something for each of a's hex digits.
+const low_parts: [[u8; 16]; 256] =
+  lanes.array(byte => lanes.array(digit => part_from(u8(digit), u8(byte))))
 
-  Decoded { low, high }
-}
+const high_parts: [[u8; 16]; 256] = lanes.array(byte => {
+  lanes.array(digit => part_from(u8(16 * digit), u8(byte)) -% part_from(0, u8(byte)))
+})
 
 fn shortcut_of(instruction: u8) -> Shortcut {
   match operation(instruction) {
     :invert | :negate | :swap_digits => :look_up
     :multiply | :shift_left | :shift_right if operand(instruction) < register_a => :look_up
+    :multiply | :shift_left | :shift_right => :scale
     :load => if operand(instruction) == register_a { :look_up } else { :load }
     :store_x | :store_y | :store_z => :store
     :exchange_x | :exchange_y | :exchange_z => :exchange
@@ -180,10 +170,6 @@ fn route_of(instruction: u8) -> Route {
     },
     target,
     shortcut: shortcut_of(instruction),
-
-    // `shr a` always gives 0, as a shift by its digit does.
-    scales_by_register: (kind is :multiply | :shift_left and digit >= register_a)
-      or (kind is :shift_right and digit > register_a),
   }
 }
 
@@ -200,6 +186,7 @@ fn spread(masks: Masks<u8>) -> Masks<Row> {
     test_a: [masks.test_a; lane_count],
     test_carry: [masks.test_carry; lane_count],
     flag_if_set: [masks.flag_if_set; lane_count],
+    jumps: [masks.jumps; lane_count],
     sets_carry: [masks.sets_carry; lane_count],
   }
 }
@@ -207,7 +194,6 @@ fn spread(masks: Masks<u8>) -> Masks<Row> {
 const mask_rows: [Masks<Row>; 32] =
   lanes.array(at => spread(distinct_masks[at % distinct_masks.size]))
 
-const decoded: [Decoded; 256] = lanes.array(byte => decode(u8(byte)))
 const routes: [Route; 256] = lanes.array(byte => route_of(u8(byte)))
 
 // The row for the operand `a` stays 0, since the masks deal with that one. A jump's row has how
@@ -295,8 +281,8 @@ pub inline fn Lanes.run(edit self, part: [u8], edit rows: Rows) {
   self = Lanes { a, carry, wait }
 }
 
-pub inline fn wrong_bits(answers: Row, wanted: Row, unfinished: Row) -> Int {
-  wrong = row(k => (answers[k] ^ wanted[k]) & ~unfinished[k])
+pub inline fn wrong_bits(answers: Row, wanted: Row, counted: Row = [0xff; lane_count]) -> Int {
+  wrong = row(k => (answers[k] ^ wanted[k]) & counted[k])
   var count = 0
   for k in 0..lane_count { count += wrong[k].count_ones() }
   count
@@ -310,22 +296,20 @@ inline fn step(instruction: u8, edit a: Row, edit carry: Row, edit wait: Row, ed
   running = row(k => mask(wait[k] == 0))
 
   var own = looked_up(instruction, a)
-  if route.scales_by_register { own = scaled(instruction, a, value) }
+  if route.shortcut is :scale { own = scaled(instruction, a, value) }
 
-  added = row(
-    k => (value[k] & ((a[k] & masks.and_a[k]) ^ masks.and_ones[k]))
-      ^ ((a[k] & masks.xor_a[k]) ^ masks.subtract[k])
-  )
-  sum = row(k => own[k] +% (added[k] -% ((carry[k] & masks.carry_in[k]) ^ masks.subtract[k])))
-  wrapped = row(k => ((own[k] ^ added[k]) & (own[k] ^ sum[k])) ^ added[k])
+  factor = row(k => (masks.and_a[k] & a[k]) ^ masks.and_ones[k])
+  added = row(k => (factor[k] & value[k]) ^ ((masks.xor_a[k] & a[k]) ^ masks.subtract[k]))
+  sum = row(k => own[k] +% (added[k] -% ((masks.carry_in[k] & carry[k]) ^ masks.subtract[k])))
+  wrapped = row(k => carries(own[k], added[k], sum[k]))
   tested =
-    row(k => (wrapped[k] & 0x80) | ((a[k] & masks.test_a[k]) | (carry[k] & masks.test_carry[k])))
+    row(k => (wrapped[k] & 0x80) | ((masks.test_a[k] & a[k]) +% (masks.test_carry[k] & carry[k])))
   flag = row(k => (mask(tested[k] == 0) ^ masks.flag_if_set[k]) & running[k])
 
   rows[route.target] = pick(running, a, value)
-  a = pick(running, sum, a)
-  carry = pick(row(k => running[k] & masks.sets_carry[k]), flag, carry)
-  wait = row(k => wait[k].saturating_sub(1) | (flag[k] & (value[k] & ~masks.sets_carry[k])))
+  a = row(k => a[k] ^ ((sum[k] ^ a[k]) & running[k]))
+  carry = row(k => carry[k] ^ (((running[k] & carry[k]) ^ flag[k]) & masks.sets_carry[k]))
+  wait = row(k => wait[k].saturating_sub(1) +% (value[k] & flag[k] & masks.jumps[k]))
 }
 
 // Does what `step` does. It's faster in a loop, where its branches can be predicted.
@@ -366,14 +350,25 @@ inline fn step_by_shortcut(
     :jump_on_a => next =
       row(k => next[k] | ((mask(a[k] == 0) ^ masks.flag_if_set[k]) & (running[k] & value[k])))
     :jump_on_carry => next = row(k => next[k] | (running[k] & (carry[k] & value[k])))
+    :scale => a = pick(running, scaled(instruction, a, value), a)
     :whole_formula => return step(instruction, edit a, edit carry, edit wait, edit rows)
   }
 
   wait = next
 }
 
+// Returns the carry out of each bit of a sum. AVX-512 has logic instructions with three inputs, and
+// asking for it here also gives every function that sweeps a version that can use them.
+inline fn carries(a: u8, b: u8, sum: u8) -> u8 {
+  claim result == (a & b) | ((a | b) & ~sum)
+  claim never panics
+  claim terminates
+
+  if has_avx512() { ((a ^ b) & (a ^ sum)) ^ b } else { (a & b) | ((a | b) & ~sum) }
+}
+
 inline fn looked_up(instruction: u8, a: Row) -> Row {
-  row(k => decoded[instruction].low[a[k] & 15] +% decoded[instruction].high[a[k] >> 4])
+  row(k => low_parts[instruction][a[k] & 15] +% high_parts[instruction][a[k] >> 4])
 }
 
 // Multiplies or shifts by a register, which is too rare and too costly to be in the formula.
