@@ -1,5 +1,5 @@
 // Tries candidates against a challenge: first on a few quick tests, and then on every input.
-import ./dice { Dice }
+import random { Rng }
 import ./draft { Draft, Shared }
 import ./lanes { Lane, Row, Runner, lane_count, mask, row }
 import ./machine { Input }
@@ -12,6 +12,8 @@ import ./tidy { Short, tidy }
 // A test in each lane.
 type Batch { x: Row, y: Row, answers: Row }
 
+const blank_batch = Batch { x: [0; lane_count], y: [0; lane_count], answers: [0; lane_count] }
+
 // The first `count` lanes of the batches are the quick tests. The lanes after them hold random
 // tests until a failing input takes their place, so a batch that's partly in use is run whole.
 pub type Checker {
@@ -23,7 +25,8 @@ pub type Checker {
   takes_y: Bool,
   runner: Runner,
   batches: List<Batch>,
-  count: Size,
+  pub readonly count: Size,
+  stream: Rng,  // This is never moved. Its nth number is the nth random test.
 }
 
 const trail_size = lane_count + 1
@@ -32,12 +35,18 @@ const trail_size = lane_count + 1
 const starting_count = 24
 const corners: List<Input> = [0x0000, 0xffff, 0x0001, 0x0100, 0x8080, 0x7f80]
 
-pub fn Checker.new(challenge: Challenge, max_program_size: Size, edit dice: Dice) -> Checker {
-  // Only an input that isn't a quick test yet can fail the full check, so there's room for all.
-  input_count = challenge.answers.size
-  batch_count = (starting_count + input_count).ceil_div(lane_count)
-  var batches = List.filled_by(batch_count, _ => batch_of(challenge, _ => dice.below(input_count)))
-  for lane, corner in corners { batches[0].set(lane, challenge, Int(corner) % input_count) }
+// Only an input that isn't a quick test yet can fail the full check, so this is room for all.
+pub fn max_tests(challenge: Challenge) -> Size {
+  (starting_count + challenge.answers.size).round_up(lane_count)
+}
+
+pub fn Checker.new(challenge: Challenge, max_program_size: Size, stream: Rng) -> Checker {
+  var rng = copy stream, batches = List.filled(max_tests(challenge) / lane_count, blank_batch)
+  batches[0] = batch_of(challenge, _ => rng.below(challenge.answers.size))
+  for lane, corner in corners {
+    batches[0].set(lane, challenge, Int(corner) % challenge.answers.size)
+  }
+
   trail = [sweep.start(batches[0].x, batches[0].y); trail_size]
   Checker {
     rows: sweep.starting_rows,
@@ -49,6 +58,7 @@ pub fn Checker.new(challenge: Challenge, max_program_size: Size, edit dice: Dice
     runner: Runner.new(max_program_size),
     batches,
     count: starting_count,
+    stream,
   }
 }
 
@@ -177,11 +187,31 @@ pub fn Checker.passes_every_input(edit self, challenge: Challenge, program: [u8]
   input = @failing_input(challenge, program) else return true
   @batches[@count / lane_count].set(@count % lane_count, challenge, input)
   @count += 1
+  @start_afresh(challenge)
+  false
+}
+
+// Drops the tests that have joined since there were this many.
+pub fn Checker.rewind(edit self, challenge: Challenge, count: Size) {
+  if count == @count { return }
+  @count = count
+  @start_afresh(challenge)
+}
+
+// Fills up the last batch with random tests, and forgets all that depended on the old ones.
+fn Checker.start_afresh(edit self, challenge: Challenge) {
+  var rng = copy @stream
+  for at in 0..@count.round_up(lane_count) {
+    input = rng.below(challenge.answers.size)
+    if at >= @count {
+      @batches[at / lane_count].set(at % lane_count, challenge, input)
+    }
+  }
+
+  @trail[0] = sweep.start(@batches[0].x, @batches[0].y)
   @first_answers = @batches[0].answers
   @scores.clear()
   @tidy_scores.clear()
-  @trail[0] = sweep.start(@batches[0].x, @batches[0].y)
-  false
 }
 
 simd fn Checker.failing_input(edit self, challenge: Challenge, program: [u8]) -> Int? {
@@ -201,7 +231,7 @@ simd fn Checker.failing_input(edit self, challenge: Challenge, program: [u8]) ->
 }
 
 inline fn batch_of(challenge: Challenge, input_in: fn(Lane) -> Int) -> Batch {
-  var batch = Batch { x: [0; lane_count], y: [0; lane_count], answers: [0; lane_count] }
+  var batch = blank_batch
   for lane in 0..lane_count { batch.set(lane, challenge, input_in(lane)) }
   batch
 }

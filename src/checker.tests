@@ -10,10 +10,7 @@ fn draft_of(program: [u8]) -> Draft {
   made
 }
 
-fn checker_for(challenge: Challenge) -> Checker {
-  var dice = Dice.new(1, 0)
-  Checker.new(challenge, 130, edit dice)
-}
+fn checker_for(challenge: Challenge) -> Checker { Checker.new(challenge, 130, random.new(1)) }
 
 test "the score is the number of wrong output bits" {
   var checker = checker_for(Challenge.new([0x00], 1))
@@ -55,6 +52,14 @@ test "the quick tests keep every input that has failed" {
 
   expect caught.size > 2 * lane_count
   for rival in caught { expect checker.wrong_bits(draft_of(rival), 255, 0) > 0 }
+
+  // Rewinding drops them again, and brings back the random tests that they replaced.
+  var fresh = checker_for(challenge)
+  checker.rewind(challenge, starting_count)
+  expect checker.batches[0] == fresh.batches[0]
+  for rival in caught {
+    expect checker.wrong_bits(draft_of(rival), 255, 9) == fresh.wrong_bits(draft_of(rival), 255, 9)
+  }
 }
 
 test "the full check agrees with the referee" (rival: [u8; 2], takes_input: Bool) {

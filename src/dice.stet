@@ -62,6 +62,16 @@ pub fn Dice.new(seed: u64, stream: Int) -> Dice {
   dice
 }
 
+pub type Mark { page: Generators, at: Place }
+
+pub fn Dice.mark(self) -> Mark { Mark { page: @this_page, at: @at } }
+
+// Goes back, to give the same numbers again.
+pub fn Dice.rewind(edit self, mark: Mark) {
+  (@next_page, @at) = (mark.page, mark.at)
+  @turn_page()
+}
+
 const golden_step: u64 = 0x9e37_79b9_7f4a_7c15
 
 fn split_mix(start: u64, steps: u64) -> u64 {
@@ -91,6 +101,11 @@ fn Dice.whole_number(self, place: Place) -> u64 {
   var generators = copy @this_page
   for _ in 0..place / columns { _ = generators.next() }
   generators.next()[place % columns]
+}
+
+pub fn Dice.skip(edit self, count: Size) {
+  for _ in 0..count / page_size { @turn_page() }
+  for _ in 0..count % page_size { _ = @bits(1) }
 }
 
 // This is `below(1 << count)`.

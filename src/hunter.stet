@@ -1,4 +1,5 @@
 // One thread's share of the search: short random walks, with Metropolis acceptance.
+import random
 import ./dice { Dice }
 import ./checker { Checker }
 import ./draft { Draft }
@@ -47,9 +48,21 @@ pub type Hunter {
 pub fn Hunter.new(challenge: Challenge, seed: u64, index: Int) -> Hunter {
   capacity = challenge.program.size + spare_bytes
   var dice = Dice.new(seed, index)
-  checker = Checker.new(challenge, capacity, edit dice)
+  tests = Checker.new(challenge, capacity, random.stream(seed, index))
+  dice.skip(checker.max_tests(challenge))  // The stream's first numbers are the checker's.
   empty = Draft.new(capacity)
-  Hunter { dice, checker, best: empty, current: empty, candidate: empty }
+  Hunter { dice, checker: tests, best: empty, current: empty, candidate: empty }
+}
+
+// All that a later hunt depends on.
+pub type Mark { dice: dice.Mark, test_count: Size }
+
+pub fn Hunter.mark(self) -> Mark { Mark { dice: @dice.mark(), test_count: @checker.count } }
+
+// Undoes the hunts since the mark.
+pub fn Hunter.rewind(edit self, challenge: Challenge, mark: Mark) {
+  @dice.rewind(mark.dice)
+  @checker.rewind(challenge, mark.test_count)
 }
 
 // Tries this many candidates to improve on `best`, which has to give the challenge's answers. Only

@@ -57,6 +57,12 @@ fn expect_plain_steps(challenge: Challenge, seed: u64, hunts: Int, tries: Int) {
   var hunter = Hunter.new(challenge, seed, 3), model = plain.Hunter.new(challenge, seed, 3)
   var best = copy challenge.program
   for hunt in 0..hunts {
+    if hunt == 1 {
+      mark = hunter.mark()
+      hunter.hunt(challenge, best, 2 * tries, false)
+      hunter.rewind(challenge, mark)
+    }
+
     hunter.hunt(challenge, best, tries, hunt % 4 == 3)
     model.hunt(challenge, best, tries, hunt % 4 == 3)
     expect hunter.current.program() == model.current and hunter.best.program() == model.best

@@ -52,3 +52,12 @@ test "it finds what the plain search does" {
   (best, _) = plain.search(Challenge.new(parity, 1), 5, 4003, round_size)
   expect winner(parity, 1, 5, 4003) == best
 }
+
+// This answers 1 for one value of x, so many inputs join the quick tests.
+const needle: List<u8> = [0x83, 0xf3, 0x85, 0x31, 0x00, 0x20, 0xf1, 0xf1, 0x11, 0x31]
+
+test "rounds that are played ahead and undone leave no trace" {
+  // With rounds this small, programs are still being found once the stretches are long.
+  (challenge, seed) = (Challenge.new(each(parity, needle), 1), u64(each(0..3)))
+  expect shortest(challenge, seed, 3001, 24) == plain.search(challenge, seed, 3001, 24)
+}
