@@ -20,8 +20,7 @@ pub type Checker {
   rows: Rows,
   trail: [Snapshot; trail_size],  // The first batch, at each step of the program that's followed.
   first_answers: Row,
-  scores: Memo<4096>,
-  tidy_scores: Memo<2048>,  // These are for long loops, which cost much more to score again.
+  tidy_scores: Memo<1024>,  // These are with every lap allowed.
   takes_y: Bool,
   runner: Runner,
   batches: List<Batch>,
@@ -52,7 +51,6 @@ pub fn Checker.new(challenge: Challenge, max_program_size: Size, stream: Rng) ->
     rows: sweep.starting_rows,
     trail,
     first_answers: batches[0].answers,
-    scores: Memo.new(),
     tidy_scores: Memo.new(),
     takes_y: challenge.arity == 2,
     runner: Runner.new(max_program_size),
@@ -99,40 +97,22 @@ simd fn Checker.wrong_bits_after(
   max_laps: u8,
   limit: Int,
 ) -> Int {
-  key = memo.key(short.bytes, max_laps)
-  is_short = short.size <= memo.max_size
-  if is_short and @scores.get(key, limit) is some(known) { return known }
-
-  // Tidying only pays if the loop may be a long one.
   program = short.bytes[..short.size]
   (so_far, is_finished) = laps.first_score(u8(short.size), swept, @first_answers)
-  first = if is_finished {
-    so_far
-  } else {
-    laps.finish(
-      program,
-      swept,
-      edit @rows,
-      @first_answers,
-      max_laps,
-      limit,
-      is_brief: max_laps == machine.max_laps,
-    )
+  var wrong = so_far
+  if not is_finished {
+    may_be_long = max_laps == machine.max_laps  // Only then does tidying pay.
+    wrong = laps.finish(program, swept, edit @rows, @first_answers, max_laps, limit, may_be_long)
+      else return @wrong_bits_once_tidied(short, limit)
   }
 
-  wrong = match first {
-    none => @wrong_bits_once_tidied(short, limit)
-    some(count) if count > limit or @count <= lane_count => count
-    some(count) => count + @wrong_bits_from(1, program, max_laps, limit - count)
-  }
-
-  if is_short { @scores.put(key, wrong, wrong <= limit) }
-  wrong
+  if wrong > limit or @count <= lane_count { return wrong }
+  wrong + @wrong_bits_from(1, program, max_laps, limit - wrong)
 }
 
 simd fn Checker.wrong_bits_once_tidied(edit self, untidy: Short, limit: Int) -> Int {
   short = tidy(untidy, @takes_y)
-  key = memo.key(short.bytes, machine.max_laps)
+  key = memo.key(short.bytes)
   is_short = short.size <= memo.max_size
   if is_short and @tidy_scores.get(key, limit) is some(known) { return known }
   wrong = @wrong_bits_from(0, short.bytes[..short.size], machine.max_laps, limit)
@@ -210,7 +190,6 @@ fn Checker.start_afresh(edit self, challenge: Challenge) {
 
   @trail[0] = sweep.start(@batches[0].x, @batches[0].y)
   @first_answers = @batches[0].answers
-  @scores.clear()
   @tidy_scores.clear()
 }
 

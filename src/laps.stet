@@ -73,6 +73,7 @@ pub simd fn finish(
   // Between laps, the sweep stands at the start of the body.
   var state = swept.rewound(size - body.start), laps_left = [max_laps; lane_count]
   var landmark = state.snapshot(rows), unfinished = state.within(looping)
+  may_leap = max_laps > late_stride  // So few laps are quicker to run.
   var count = 0, has_leapt = false
   loop {
     before = state.snapshot(rows)
@@ -108,7 +109,7 @@ pub simd fn finish(
       k => (state.carry[k] ^ before.lanes.carry[k]) | (state.wait[k] ^ before.lanes.wait[k]) == 0
     )
     var samples = if limit < 32 { 1 + limit / 2 } else { 0 }
-    while steady != 0 and 1 < count <= strides.size {
+    while steady != 0 and may_leap and 1 < count <= strides.size {
       lane = steady.trailing_zeros()
       steady &= steady - 1
       gained = leap(looping, edit now, before, stride, lane, laps_left[lane], edit rows)

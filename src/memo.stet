@@ -1,16 +1,14 @@
 // Remembers the scores of short programs, since a walk proposes the same ones again and again. An
 // entry holds the whole program, so a score is never given to the wrong one.
 import ./lanes { Row }
-import ./machine
 
 pub const max_size = 14
 
-// The last two bytes of an entry are its score and these flags. An entry of zeros says that a
+// The last two bytes of an entry are its score and a flag. An entry of zeros says that a
 // program has at least 0 wrong bits, which is true.
-const score_shift = 50
-const exact_flag: u64 = 1 << 49    // Without it, the real score may be higher.
-const patient_flag: u64 = 1 << 48  // The program was allowed every lap.
-const max_score = (1 << 14) - 1
+const score_shift = 49
+const exact_flag: u64 = 1 << 48  // Without it, the real score may be higher.
+const max_score = (1 << 15) - 1
 
 type Entry { low: u64, high: u64 }
 
@@ -19,13 +17,10 @@ pub type Key { low: u64, high: u64, hash: u64 }
 // n is a power of two.
 pub type Memo<n> { entries: [Entry; n] }
 
-// `head` is a program of up to max_size bytes, followed by halts. A memo has to be used with only
-// one number of laps besides machine.max_laps.
-pub inline fn key(head: Row, max_laps: u8) -> Key {
-  low = head.load_le64(0)
-  high = (head.load_le64(8) & (patient_flag - 1))
-    | (if max_laps == machine.max_laps { patient_flag } else { 0 })
-  Key { low, high, hash: ((low +% high.rotate_left(3)) *% 0x9e37_79b9_7f4a_7c15) }
+// `head` is a program of up to max_size bytes, followed by halts.
+pub inline fn key(head: Row) -> Key {
+  (low, high) = (head.load_le64(0), head.load_le64(8) & (exact_flag - 1))
+  Key { low, high, hash: (low +% high.rotate_left(3)) *% 0x9e37_79b9_7f4a_7c15 }
 }
 
 pub fn Memo.new<n>() -> Memo<n> { Memo { entries: [Entry { low: 0, high: 0 }; n] } }

@@ -1,6 +1,4 @@
-fn key_of(program: [u8], max_laps: u8 = 16) -> Key {
-  key(lanes.row(k => program.get(k) else 0xf0), max_laps)
-}
+fn key_of(program: [u8]) -> Key { key(lanes.row(k => program.get(k) else 0xf0)) }
 
 test "an exact score serves any limit, and another only a limit below it" {
   var memo = Memo.new<4>()
@@ -12,10 +10,9 @@ test "an exact score serves any limit, and another only a limit below it" {
   expect memo.get(key_of([1]), 0) is none and memo.get(key_of([0; max_size]), 0) is none
 }
 
-test "a score is only for its own program and laps" (program: [u8; max_size]) {
+test "a score is only for its own program" (program: [u8; max_size]) {
   var memo = Memo.new<2>()
   memo.put(key_of(program), 9, true)
-  expect memo.get(key_of(program, 255), 0) is none
   for bit in 0..8 * max_size {
     var other = copy program
     other[bit / 8] ^= u8(1) << (bit % 8)
