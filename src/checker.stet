@@ -32,15 +32,16 @@ const trail_size = lane_count + 1
 
 // These leave room in the first batch for the first inputs that fail.
 const starting_count = 24
+const starting_batches = 4
 const corners: List<Input> = [0x0000, 0xffff, 0x0001, 0x0100, 0x8080, 0x7f80]
 
-// Only an input that isn't a quick test yet can fail the full check, so this is room for all.
+// Only an input that isn't a quick test yet can fail the full check, so there are never more.
 pub fn max_tests(challenge: Challenge) -> Size {
   (starting_count + challenge.answers.size).round_up(lane_count)
 }
 
 pub fn Checker.new(challenge: Challenge, max_program_size: Size, stream: Rng) -> Checker {
-  var rng = copy stream, batches = List.filled(max_tests(challenge) / lane_count, blank_batch)
+  var rng = copy stream, batches = List.filled(starting_batches, blank_batch)
   batches[0] = batch_of(challenge, _ => rng.below(challenge.answers.size))
   for lane, corner in corners {
     batches[0].set(lane, challenge, Int(corner) % challenge.answers.size)
@@ -161,9 +162,16 @@ inline fn wrong_bits_in(
   }
 }
 
+// Says that there's no room for another quick test.
+pub fn Checker.is_full(self) -> Bool { @count == @batches.size * lane_count }
+
+pub fn Checker.make_room(edit self) { @batches.grow_by(3 * @batches.size, blank_batch) }
+
 // Runs a program that has passed the quick tests on every input. If one fails, it joins them, and
 // no program is being followed any more.
 pub fn Checker.passes_every_input(edit self, challenge: Challenge, program: [u8]) -> Bool {
+  require not @is_full()
+
   input = @failing_input(challenge, program) else return true
   @batches[@count / lane_count].set(@count % lane_count, challenge, input)
   @count += 1

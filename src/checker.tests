@@ -45,6 +45,7 @@ test "the quick tests keep every input that has failed" {
       // This is wrong only where x is 16 * high + low.
       rival: List<u8> = [0x80 + u8(low), 0xf3, 0x80 + u8(high), 0x31, 0x00, 0x20]
       if checker.wrong_bits(draft_of(rival), 255, 0) > 0 { continue }
+      if checker.is_full() { checker.make_room() }
       expect not checker.passes_every_input(challenge, rival)
       caught.push(rival)
     }
@@ -93,7 +94,12 @@ fn expect_runners_score(edit checker: Checker, program: [u8], shared: Shared, ed
 }
 
 test "programs and their edits score as they do on the vector interpreter" (seed: u64) {
-  var rng = random.new(seed), checker = checker_for(Challenge.new([0x61], 1))
+  challenge = Challenge.new([0x61], 1)
+  var rng = random.new(seed), checker = checker_for(challenge)
+  for batch in 1..3 {
+    checker.batches[batch] = batch_of(challenge, _ => rng.below(256))
+  }
+
   checker.count = [starting_count, 70][rng.below(2)]
   var program = plain.any_program(edit rng, [8, 16, 40, 130][rng.below(4)])
   if rng.below(2) == 0 { program = plain.samples[rng.below(plain.samples.size)].0 }

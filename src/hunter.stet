@@ -68,6 +68,22 @@ pub fn Hunter.rewind(edit self, challenge: Challenge, mark: Mark) {
 // Tries this many candidates to improve on `best`, which has to give the challenge's answers. Only
 // a patient hunt is sure to wait for a candidate's long loops.
 pub fn Hunter.hunt(edit self, challenge: Challenge, best: [u8], tries: Int, is_patient: Bool) {
+  // Hardly any hunt outgrows the room for quick tests, so one that does just starts again.
+  start = @mark()
+  while not @try_hunt(challenge, best, tries, is_patient) {
+    @rewind(challenge, start)
+    @checker.make_room()
+  }
+}
+
+// Returns false if it ran out of room.
+fn Hunter.try_hunt(
+  edit self,
+  challenge: Challenge,
+  best: [u8],
+  tries: Int,
+  is_patient: Bool,
+) -> Bool {
   claim never allocates
 
   @best.set(best)
@@ -77,8 +93,11 @@ pub fn Hunter.hunt(edit self, challenge: Challenge, best: [u8], tries: Int, is_p
     if @dice.below(5) < 2 { @current.set([]) } else { @current.set(@best.program()) }
     walk = @plan_walk(left, is_patient)
     @walk(challenge, walk)
+    if @checker.is_full() { return false }
     left -= walk.tries
   }
+
+  true
 }
 
 fn Hunter.plan_walk(edit self, max_tries: Int, is_patient: Bool) -> Walk {
@@ -112,6 +131,7 @@ simd fn Hunter.walk(edit self, challenge: Challenge, walk: Walk) {
 
     if wrong_bits == 0 and @candidate.size < @best.size {
       if not @checker.passes_every_input(challenge, @candidate.program()) {
+        if @checker.is_full() { return }
         cost = @current_cost(walk)  // There's a new quick test.
         continue
       }

@@ -81,3 +81,19 @@ test "on random programs, it takes the plain hunter's steps" (seed: u64) {
   challenge = Challenge.new(program, min(rng.below(8), 1)) catch _ { return }
   expect_plain_steps(challenge, seed, 4, 50)
 }
+
+test "a hunt that outgrows the room for quick tests takes the plain hunter's steps" {
+  // This answers 1 if x is 11 and y is 7, and otherwise 0.
+  challenge = Challenge.new([0x8b, 0xfc, 0x0e, 0x87, 0x7f, 0x31, 0x00, 0x20], 2)
+  var hunter = Hunter.new(challenge, 1, 0), model = plain.Hunter.new(challenge, 1, 0)
+  while hunter.checker.count < 127 {
+    expect not hunter.checker.passes_every_input(challenge, [0x01])
+    model.inputs[model.count] = 0
+    model.count += 1
+  }
+
+  hunter.hunt(challenge, challenge.program, 3000, false)
+  model.hunt(challenge, challenge.program, 3000, false)
+  expect hunter.checker.count == model.count and model.count > 128
+  expect hunter.current.program() == model.current and hunter.best.program() == model.best
+}
