@@ -80,7 +80,10 @@ pub inline fn Checker.wrong_bits(
   limit: Int,
   shared: Shared = 0,
 ) -> Int {
-  if draft.size > lane_count { return @wrong_bits_from(0, draft.program(), max_laps, limit) }
+  if draft.size > lane_count {
+    return @wrong_bits_of_long(draft.program(), max_laps, limit, shared)
+  }
+
   var state = @trail[shared].resume(edit @rows)
   state.run(draft.head[shared..draft.size], edit @rows)
 
@@ -88,6 +91,33 @@ pub inline fn Checker.wrong_bits(
   if wrong > limit { return wrong }
   if is_finished and @count <= lane_count { return wrong }
   @wrong_bits_after(Short { bytes: draft.head, size: draft.size }, state, max_laps, limit)
+}
+
+simd fn Checker.wrong_bits_of_long(
+  edit self,
+  program: [u8],
+  max_laps: u8,
+  limit: Int,
+  shared: Shared,
+) -> Int {
+  if program.size > sweep.max_size { return @wrong_bits_from(0, program, max_laps, limit) }
+
+  // So much of a long program is unchanged that the branches of the shortcuts are predicted.
+  var state = @trail[shared].resume(edit @rows)
+  state.run_by_shortcuts(program[shared..], edit @rows)
+  wrong = laps.score(program, state, edit @rows, @first_answers, max_laps, limit)
+  @with_later_batches(wrong, program, max_laps, limit)
+}
+
+inline fn Checker.with_later_batches(
+  edit self,
+  first: Int,
+  program: [u8],
+  max_laps: u8,
+  limit: Int,
+) -> Int {
+  if first > limit or @count <= lane_count { return first }
+  first + @wrong_bits_from(1, program, max_laps, limit - first)
 }
 
 // Goes on from the first batch's first sweep.
@@ -107,8 +137,7 @@ simd fn Checker.wrong_bits_after(
       else return @wrong_bits_once_tidied(short, limit)
   }
 
-  if wrong > limit or @count <= lane_count { return wrong }
-  wrong + @wrong_bits_from(1, program, max_laps, limit - wrong)
+  @with_later_batches(wrong, program, max_laps, limit)
 }
 
 simd fn Checker.wrong_bits_once_tidied(edit self, untidy: Short, limit: Int) -> Int {
@@ -146,14 +175,9 @@ inline fn wrong_bits_in(
   edit runner: Runner,
 ) -> Int {
   if program.size <= sweep.max_size {
-    return laps.score(
-      program,
-      sweep.start(batch.x, batch.y),
-      edit rows,
-      batch.answers,
-      max_laps,
-      limit,
-    )
+    var state = sweep.start(batch.x, batch.y).resume(edit rows)
+    state.run(program, edit rows)
+    return laps.score(program, state, edit rows, batch.answers, max_laps, limit)
   }
 
   match runner.run(program, batch.x, batch.y, max_laps) {

@@ -33,20 +33,19 @@ inline fn body_of(program: [u8]) -> Body {
   Body { start: u8(start), end: u8(end) }
 }
 
-// Returns a program's wrong bits, or a lower count that's still over the limit.
+// Goes on from a first sweep, and returns the wrong bits, or a lower count that's still over the
+// limit.
 pub inline fn score(
   program: [u8],
-  start: Snapshot,
+  swept: Lanes,
   edit rows: Rows,
   answers: Row,
   max_laps: u8,
   limit: Int,
 ) -> Int {
-  var state = start.resume(edit rows)
-  state.run(program, edit rows)
-  (wrong, is_finished) = first_score(u8(program.size), state, answers)
+  (wrong, is_finished) = first_score(u8(program.size), swept, answers)
   if is_finished or wrong > limit { return wrong }
-  finish(program, state, edit rows, answers, max_laps, limit) else panic("it isn't a brief try")
+  finish(program, swept, edit rows, answers, max_laps, limit) else panic("it isn't a brief try")
 }
 
 // Counts the wrong bits in the lanes that the first sweep finished, and says if that's all of them.

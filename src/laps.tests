@@ -4,7 +4,9 @@ import ./plain
 
 fn score_of(program: [u8], x: Row, y: Row, answers: Row, max_laps: u8, limit: Int) -> Int {
   var rows = copy sweep.starting_rows
-  score(program, sweep.start(x, y), edit rows, answers, max_laps, limit)
+  var state = sweep.start(x, y).resume(edit rows)
+  state.run(program, edit rows)
+  score(program, state, edit rows, answers, max_laps, limit)
 }
 
 test "a leap stops at the last stride that follows the pattern" {

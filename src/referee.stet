@@ -1,5 +1,6 @@
 // The rules of the match. The search only proposes programs, and this module decides who won, by
 // the plain machine alone.
+import parallel
 import ./machine { Input }
 
 // How many input bytes a program takes. Those that it doesn't take are 0.
@@ -45,6 +46,22 @@ table input_count(arity: Arity) -> Int {
   else => 65_536
 }
 
+const block_size = 8192
+
+// Runs a program on the next few of the inputs from `first` up to `end`, on all cores.
+fn run_block(program: [u8], first: Size, end: Size) -> List<u8?> {
+  require first < end <= 65_536
+
+  claim 0 < result.size <= end - first
+  claim every at in 0..result.size { result[at] == machine.run(program, u16(first + at)) }
+
+  // The first blocks are small, since a program that's cut off usually is on an early input.
+  parallel.filled_by(
+    min(min(8 * first + 1, block_size), end - first),
+    at => machine.run(program, u16(first + at)),
+  )
+}
+
 // Fails if the program is cut off on any input, since it then has no answer to match.
 pub fn Challenge.new(program: [u8], arity: Arity) -> Challenge {
   claim if succeeds { result.program == program and result.arity == arity }
@@ -53,8 +70,11 @@ pub fn Challenge.new(program: [u8], arity: Arity) -> Challenge {
   }
 
   var answers = List<u8>()
-  for input in 0..input_count(arity) {
-    answers.push(machine.run(program, u16(input)) else fail CutOff { input: u16(input) })
+  answers.reserve(input_count(arity))
+  while answers.size < input_count(arity) {
+    for outcome in run_block(program, answers.size, input_count(arity)) {
+      answers.push(outcome else fail CutOff { input: u16(answers.size) })
+    }
   }
 
   Challenge { program, arity, answers }
@@ -67,8 +87,12 @@ pub fn Challenge.judge(self, rival: List<u8>) -> Victory? {
   }
 
   if rival.size >= @program.size { return none }
-  for input, answer in @answers {
-    if machine.run(rival, u16(input)) != answer { return none }
+  var checked = 0
+  while checked < @answers.size {
+    for outcome in run_block(rival, checked, @answers.size) {
+      if outcome != @answers[checked] { return none }
+      checked += 1
+    }
   }
 
   Victory { loser: @program, winner: rival, arity: @arity }

@@ -267,12 +267,17 @@ pub inline fn Lanes.within(self, part: [u8]) -> u32 {
 
 // Sweeps a part of the program, and goes back to its start.
 pub inline fn Lanes.lap(edit self, part: [u8], edit rows: Rows) {
+  @run_by_shortcuts(part, edit rows)
+  self = @rewound(u8(part.size))
+}
+
+pub inline fn Lanes.run_by_shortcuts(edit self, part: [u8], edit rows: Rows) {
   var a = @a, carry = @carry, wait = @wait
   for instruction in part {
     step_by_shortcut(instruction, edit a, edit carry, edit wait, edit rows)
   }
 
-  self = Lanes { a, carry, wait }.rewound(u8(part.size))
+  self = Lanes { a, carry, wait }
 }
 
 pub inline fn Lanes.run(edit self, part: [u8], edit rows: Rows) {
