@@ -1,9 +1,9 @@
 // Tries candidates against a challenge: first on a few quick tests, and then on every input.
 import random { Rng }
 import ./draft { Draft, Shared }
-import ./lanes { Lane, Row, Runner, lane_count, mask, row }
-import ./machine { Input }
+import ./lanes { Lane, Row, Runner, lane_count, row }
 import ./laps
+import ./machine { Input }
 import ./memo { Memo }
 import ./referee { Challenge }
 import ./sweep { Lanes, Rows, Snapshot }
@@ -29,10 +29,10 @@ pub type Checker {
 }
 
 const trail_size = lane_count + 1
+const starting_batches = 4
 
 // These leave room in the first batch for the first inputs that fail.
 const starting_count = 24
-const starting_batches = 4
 const corners: List<Input> = [0x0000, 0xffff, 0x0001, 0x0100, 0x8080, 0x7f80]
 
 // Only an input that isn't a quick test yet can fail the full check, so there are never more.

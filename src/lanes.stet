@@ -1,4 +1,5 @@
-// The search's interpreter, which runs a program on 32 inputs at once, one in each vector lane.
+// Runs a program of any length on 32 inputs at once, one in each vector lane. The search uses this
+// for its full check, and for programs that are too long for a sweep.
 //
 // The lanes share one position in the program. When a jump splits them, those that are further
 // ahead wait, and the others run until they catch up.

@@ -69,3 +69,14 @@ options = ["--inputs", "1", "--seed", "5", "--budget", "1200001"]
 one_core = lambda: os.sched_setaffinity(0, [min(os.sched_getaffinity(0))])
 can_pin = hasattr(os, "sched_setaffinity")
 assert beat(reverse, *options) == beat(reverse, *options, preexec_fn=one_core if can_pin else None)
+
+# A seed still finds the winner that it found before the search was tuned. Nine rounds include a
+# patient one.
+for program, inputs, seed, winner in [
+    ("a48dfaa28dfaa18d611010", 1, 2, "a28dfaf38df44061"),
+    ("c6f6e201f000f1", 1, 3, "c92d4c71"),
+    ("0dc6f4fa0f20fcb90f", 1, 4, "ff2eff2cdc2f"),
+    ("0ed1f00d3ee5fa0f11fcb90f", 2, 5, "fffd3efde211db"),
+]:
+    output = beat(bytes.fromhex(program), "-i", str(inputs), "-s", str(seed), "-b", "3300000")
+    assert f": {winner}\n" in output.decode(), output
