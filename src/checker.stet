@@ -20,7 +20,7 @@ pub type Checker {
   rows: Rows,
   trail: [Snapshot; trail_size],  // The first batch, at each step of the program that's followed.
   first_answers: Row,
-  tidy_scores: Memo<1024>,  // These are with every lap allowed.
+  tidy_scores: Memo<512>,  // These are with every lap allowed.
   takes_y: Bool,
   runner: Runner,
   batches: List<Batch>,

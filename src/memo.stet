@@ -15,7 +15,7 @@ type Entry { low: u64, high: u64 }
 pub type Key { low: u64, high: u64, hash: u64 }
 
 // n is a power of two.
-pub type Memo<n> { entries: [Entry; n] }
+pub type Memo<n> { entries: List<Entry> }
 
 // `head` is a program of up to max_size bytes, followed by halts.
 pub inline fn key(head: Row) -> Key {
@@ -23,7 +23,7 @@ pub inline fn key(head: Row) -> Key {
   Key { low, high, hash: (low +% high.rotate_left(3)) *% 0x9e37_79b9_7f4a_7c15 }
 }
 
-pub fn Memo.new<n>() -> Memo<n> { Memo { entries: [Entry { low: 0, high: 0 }; n] } }
+pub fn Memo.new<n>() -> Memo<n> { Memo { entries: List.filled(n, Entry { low: 0, high: 0 }) } }
 
 pub fn Memo.clear<n>(edit self) { @entries.fill(Entry { low: 0, high: 0 }) }
 
