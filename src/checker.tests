@@ -115,6 +115,24 @@ test "programs and their edits score as they do on the vector interpreter" (seed
   }
 }
 
+// A sweep keeps a lane's position in a byte, so the ways out of its longest program are its limits.
+test "long programs score as on the vector interpreter, wherever they halt or jump" {
+  size = each(sweep.max_size - 1, sweep.max_size, sweep.max_size + 1, 130)
+  challenge = Challenge.new([0x1e], 2)
+  var rng = random.new(size), checker = checker_for(challenge)
+  checker.batches[1] = batch_of(challenge, _ => rng.below(65_536))
+  checker.count = 2 * lane_count
+  program = plain.long_program(edit rng, size - 1) + [0xf1]  // A lane that has left must miss this.
+  checker.follow(program, 0)
+  for at in [0, 1, 7, 8, lane_count, size - 9, size - 2, size - 1] {
+    for exit in [u8(0xf0), 0xb7, 0xe7, 0xb8, 0xe8, 0xef] {
+      var edited = copy program
+      edited[at] = exit
+      expect_runners_score(edit checker, edited, min(at, lane_count), edit rng)
+    }
+  }
+}
+
 test "a loop may take exactly as many laps as are allowed" {
   var checker = checker_for(Challenge.new([0x00], 0))
 

@@ -1,5 +1,6 @@
 import random
 import ./plain
+import ./sweep
 
 fn best_after(program: [u8], arity: referee.Arity, tries: Int) -> List<u8> {
   challenge = Challenge.new(program, arity)
@@ -80,6 +81,29 @@ test "on random programs, it takes the plain hunter's steps" (seed: u64) {
   program = plain.any_program(edit rng, [8, 40, 80][rng.below(3)])
   challenge = Challenge.new(program, min(rng.below(8), 1)) catch _ { return }
   expect_plain_steps(challenge, seed, 4, 50)
+}
+
+test "on random programs with two inputs, it takes the plain hunter's steps" (seed: u64) {
+  set_time_limit(120s)
+  var rng = random.new(seed)
+  challenge = Challenge.new(plain.long_program(edit rng, 3 + rng.below(6)), 2)
+  expect_plain_steps(challenge, seed, 4, 12)
+}
+
+// The search changes its method at 16 bytes, at 32 and at 120, and these walks cross each of those.
+// The last size is more than a byte can count.
+test "at every size where its method changes, it takes the plain hunter's steps" {
+  set_time_limit(120s)
+  size = each(15, 16, lanes.lane_count, sweep.max_size - 1, sweep.max_size, sweep.max_size + 1, 260)
+  arity = each(1, 2)
+  var rng = random.new(size)
+  expect_plain_steps(Challenge.new(plain.long_program(edit rng, size), arity), 1, 4, 100)
+}
+
+test "on random long programs, it takes the plain hunter's steps" (seed: u64) {
+  var rng = random.new(seed)
+  program = plain.long_program(edit rng, sweep.max_size - 4 + rng.below(20))
+  expect_plain_steps(Challenge.new(program, min(rng.below(8), 1)), seed, 4, 30)
 }
 
 test "a hunt that outgrows the room for quick tests takes the plain hunter's steps" {

@@ -23,6 +23,24 @@ pub fn any_program(edit rng: Rng, max_size: Size) -> List<u8> {
   })
 }
 
+// Random bytes nearly always halt early or loop forever. This runs to its end on every input,
+// through branches and short loops, and keeps mixing x and y into its answer.
+pub fn long_program(edit rng: Rng, size: Size) -> List<u8> {
+  var program = List<u8>()
+  while program.size < size {
+    mixer = [u8(0x1e), 0x8d, 0x2f, 0x3e, 0xf6, 0xfe, 0xfd, 0x5b][rng.below(8)]
+    piece: List<u8> = match rng.below(24) {
+      0 => [[u8(0xc1), 0xd1, 0xe1][rng.below(3)], mixer]
+      1 => [0xff, 0x63, 0xff, 0x1e, 0xff, 0x31, 0xe1, 0xbb, 0xff]  // Adds y up to four times.
+      else => [mixer]
+    }
+
+    if program.size + piece.size <= size { program.extend(piece) }
+  }
+
+  program
+}
+
 const pool: List<u8> = List.filled_by(256, byte => u8(byte)).flat_map(byte => {
   is_common = operand(byte) >= 0xc or operand(byte) == 1
   List.filled(if byte >= 0xf0 { 6 } else if is_common and not is_jump(byte) { 4 } else { 1 }, byte)
