@@ -35,7 +35,10 @@ const slacks: [u16; 1 << slack_bits] = lanes.array(i => {
 
 type Price = Int where 0 <= it < 1 << 16
 
-data Walk { tries: Int, temperature: Price, byte_cost: Price, max_laps: u8 }
+data Walk { tries: Size, temperature: Price, byte_cost: Price, max_laps: u8 }
+
+// A number of candidates, which only proofs keep.
+pub spec data Tally { count: Int }
 
 pub type Hunter {
   dice: Dice,
@@ -43,9 +46,12 @@ pub type Hunter {
   pub readonly best: Draft,  // The shortest program that has passed on every input.
   current: Draft,
   candidate: Draft,
+  pub readonly tried: ProofOnly<Tally> = proof_only(Tally { count: 0 }),
 }
 
 pub fn Hunter.new(challenge: Challenge, seed: u64, index: Int) -> Hunter {
+  claim result.tried.count == 0
+
   capacity = challenge.program.size + spare_bytes
   var dice = Dice.new(seed, index)
   tests = Checker.new(challenge, capacity, random.stream(seed, index))
@@ -55,19 +61,28 @@ pub fn Hunter.new(challenge: Challenge, seed: u64, index: Int) -> Hunter {
 }
 
 // All that a later hunt depends on.
-pub type Mark { dice: dice.Mark, test_count: Size }
+pub type Mark { dice: dice.Mark, test_count: Size, pub readonly tried: ProofOnly<Tally> }
 
-pub fn Hunter.mark(self) -> Mark { Mark { dice: @dice.mark(), test_count: @checker.count } }
+pub fn Hunter.mark(self) -> Mark {
+  claim result.tried == @tried
+
+  Mark { dice: @dice.mark(), test_count: @checker.count, tried: @tried }
+}
 
 // Undoes the hunts since the mark.
 pub fn Hunter.rewind(edit self, challenge: Challenge, mark: Mark) {
+  claim @tried == mark.tried
+
   @dice.rewind(mark.dice)
   @checker.rewind(challenge, mark.test_count)
+  @tried = mark.tried
 }
 
 // Tries this many candidates to improve on `best`, which has to give the challenge's answers. Only
 // a patient hunt is sure to wait for a candidate's long loops.
-pub fn Hunter.hunt(edit self, challenge: Challenge, best: [u8], tries: Int, is_patient: Bool) {
+pub fn Hunter.hunt(edit self, challenge: Challenge, best: [u8], tries: Size, is_patient: Bool) {
+  claim @tried.count == old @tried.count + tries
+
   // Hardly any hunt outgrows the room for quick tests, so one that does just starts again.
   start = @mark()
   while not @try_hunt(challenge, best, tries, is_patient) {
@@ -81,14 +96,17 @@ fn Hunter.try_hunt(
   edit self,
   challenge: Challenge,
   best: [u8],
-  tries: Int,
+  tries: Size,
   is_patient: Bool,
 ) -> Bool {
   claim never allocates
+  claim if result { @tried.count == old @tried.count + tries }
 
   @best.set(best)
   var left = tries
   while left > 0 {
+    invariant left >= 0 and @tried.count + left == old @tried.count + tries
+
     // A walk from the best program finds small savings, and one from nothing finds new ideas.
     if @dice.below(5) < 2 { @current.set([]) } else { @current.set(@best.program()) }
     walk = @plan_walk(left, is_patient)
@@ -100,7 +118,9 @@ fn Hunter.try_hunt(
   true
 }
 
-fn Hunter.plan_walk(edit self, max_tries: Int, is_patient: Bool) -> Walk {
+fn Hunter.plan_walk(edit self, max_tries: Size, is_patient: Bool) -> Walk {
+  claim result.tries <= max_tries
+
   temperature = temperatures[@dice.below(temperatures.size)]
   needs_laps = @current.size > 0 and @checker.wrong_bits(@current, hasty_laps, 0) > 0
   Walk {
@@ -112,8 +132,16 @@ fn Hunter.plan_walk(edit self, max_tries: Int, is_patient: Bool) -> Walk {
 }
 
 simd fn Hunter.walk(edit self, challenge: Challenge, walk: Walk) {
+  // The tally is of the candidates that were really made, and only a lack of room cuts them short.
+  claim @tried.count == old @tried.count + Draft.vary_quickly.calls.size
+  claim @checker.is_full() or @tried.count == old @tried.count + walk.tries
+
   var cost = @current_cost(walk)
-  for _ in 0..walk.tries {
+  for _made in 0..walk.tries {
+    invariant @tried.count == old @tried.count + _made
+    invariant Draft.vary_quickly.calls.size == _made
+
+    @tried = proof_only(Tally { count: @tried.count + 1 })
     place = @dice.place()
     if @candidate.vary_quickly(@current, @dice, place) is some(end) {
       @dice.go_to(end)

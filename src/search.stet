@@ -1,4 +1,6 @@
 // The whole search. Hunters work in rounds on all cores, and share the best program between rounds.
+part proofs/search
+
 import ./hunter { Hunter }
 import ./referee { Challenge, Victory }
 
@@ -17,13 +19,16 @@ const max_stretch = 32
 
 pub data Outcome { victory: Victory?, tried: Budget }
 
-// It stops early only if nothing could be shorter.
 pub fn search(challenge: Challenge, seed: u64, budget: Budget) -> Outcome uses nothing {
   claim if result.victory is some(victory) {
     victory.loser == challenge.program and victory.arity == challenge.arity
   }
 
+  // It spends the whole budget, unless it has reached the empty program.
   claim result.tried <= budget
+  claim result.tried == budget
+    or challenge.program.is_empty()
+    or (result.victory is some(victory) and victory.winner.is_empty())
 
   (best, tried) = shortest(challenge, seed, budget, round_size)
   if best.size == challenge.program.size { return Outcome { victory: none, tried } }
@@ -45,8 +50,18 @@ data Player { hunter: Hunter, marks: List<hunter.Mark> = [] }
 
 // Stops after a round that improves on `best`.
 fn Player.play(edit self, index: Int, challenge: Challenge, best: [u8], stretch: Stretch) {
+  require stretch.rounds > 0
+  claim @has_played(stretch, index, old @hunter.tried.count)
+
   @marks.clear()
   for round in 1..=stretch.rounds {
+    invariant @marks.size == round - 1
+    invariant if round == 1 {
+      @hunter.tried == old @hunter.tried
+    } else {
+      @has_played(stretch, index, old @hunter.tried.count)
+    }
+
     tries = stretch.tries_in_first(round) - stretch.tries_in_first(round - 1)
     is_patient = (stretch.rounds_before + round) % rounds_per_patient_round == 0
     @hunter.hunt(challenge, best, share(tries, index), is_patient)
@@ -65,12 +80,17 @@ fn shortest(
   budget: Budget,
   tries_per_round: Int,
 ) -> (List<u8>, Budget) {
+  require tries_per_round > 0
   claim result.1 <= budget
+  claim result.1 == budget or result.0.is_empty()
 
   var players =
     List.filled_by(hunter_count, index => Player { hunter: Hunter.new(challenge, seed, index) })
   var best = copy challenge.program, tried = 0, rounds = 0, last_find = 0
   while tried < budget and not best.is_empty() {
+    invariant players.size == hunter_count
+    invariant tried == total(index => players[index].hunter.tried.count)
+
     rounds_left = (budget - tried - 1) / tries_per_round + 1
     stretch = Stretch {
       rounds_before: rounds,
@@ -79,13 +99,38 @@ fn shortest(
       budget: budget - tried,
     }
 
-    players.parallel_each((index, edit player) => player.play(index, challenge, best, stretch))
+    spec before = players
+    players.parallel_each((index, edit player) => {
+      invariant players.size == hunter_count
+      invariant every i in index..hunter_count { players[i] == before[i] }
+      invariant every i in 0..index {
+        players[i].has_played(stretch, i, before[i].hunter.tried.count)
+      }
+
+      player.play(index, challenge, best, stretch)
+    })
 
     var played = stretch.rounds
-    for player in players { played = min(played, player.marks.size) }
+    for index, player in players {
+      invariant played > 0 and every i in 0..index { played <= players[i].marks.size }
+
+      played = min(played, player.marks.size)
+    }
+
     rounds += played
     tried += stretch.tries_in_first(played)
-    for edit player in players {
+    for index, edit player in players {
+      invariant players.size == hunter_count
+      invariant every i in index..hunter_count {
+        played <= players[i].marks.size
+          and players[i].has_played(stretch, i, before[i].hunter.tried.count)
+      }
+
+      invariant every i in 0..index {
+        players[i].hunter.tried.count
+          == before[i].hunter.tried.count + stretch.share_of_first(played, i)
+      }
+
       if player.marks.size > played {
         player.hunter.rewind(challenge, player.marks[played - 1])
       } else if player.hunter.best.size < best.size {
@@ -93,9 +138,18 @@ fn shortest(
         last_find = rounds
       }
     }
+
+    proof shares_add_up(stretch, played)
   }
 
+  were_all_made(players, tried)
   (best, tried)
+}
+
+// This does nothing as it runs. It holds the search to a count that's the sum of its hunters' own.
+fn were_all_made(_players: [Player], _tried: Budget) {
+  proved require _players.size == hunter_count
+  proved require _tried == total(index => _players[index].hunter.tried.count)
 }
 
 // The hunters' shares add up to `tries`.

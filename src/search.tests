@@ -61,3 +61,8 @@ test "rounds that are played ahead and undone leave no trace" {
   (challenge, seed) = (Challenge.new(each(parity, needle), 1), u64(each(0..3)))
   expect shortest(challenge, seed, 3001, 24) == plain.search(challenge, seed, 3001, 24)
 }
+
+test "any budget is spent to the last candidate, however it divides into rounds" {
+  (budget, tries_per_round) = (each(0, 1, 7, 8, 9, 23, 24, 25, 1001), each(1, 5, 24))
+  expect shortest(Challenge.new([0xf2], 1), 1, budget, tries_per_round) == ([0xf2], budget)
+}
