@@ -12,6 +12,12 @@ pub type Draft {
   pub readonly size: Size,
   pub readonly shared: Shared = 0,  // How much of the head is as it was before it was varied.
 }
+  // Even a program that's only in the head would fit the buffer, where the next edit may move it.
+  claim @size <= @buffer.size
+  claim every method { @capacity() == (old self).capacity() }
+
+// The size of the longest program that it can hold.
+pub spec fn Draft.capacity(self) -> Int { @buffer.size }
 
 pub type Shared = Int where 0 <= it <= lane_count
 
@@ -82,6 +88,8 @@ fn instruction_weight(instruction: u8) -> Size {
 }
 
 pub fn Draft.new(capacity: Size) -> Draft {
+  claim result.capacity() == capacity and result.size == 0
+
   Draft { head: [instructions.halt; lane_count], buffer: List.filled(capacity, u8(0)), size: 0 }
 }
 
@@ -104,6 +112,8 @@ fn Draft.update_head(edit self) {
 
 // Becomes `original`, with one or more random edits.
 pub simd fn Draft.vary(edit self, original: Draft, edit dice: Dice) {
+  proved require original.capacity() == @capacity() and @capacity() > 0
+
   first_place = dice.place()
   if @vary_in_head(original, dice, first_place, splice.wide) is some(place) {
     return dice.go_to(place)
@@ -120,6 +130,8 @@ pub simd fn Draft.vary(edit self, original: Draft, edit dice: Dice) {
 // Does what `vary` would with the numbers from `place` on, and returns the place after them. It
 // doesn't move the dice. It returns none if the program is long or the numbers are unusual.
 pub inline fn Draft.vary_quickly(edit self, original: Draft, dice: Dice, place: Place) -> Place? {
+  proved require original.capacity() == @capacity() and @capacity() > 0
+
   @vary_in_head(original, dice, place, splice.narrow)
 }
 
@@ -130,9 +142,13 @@ inline fn Draft.vary_in_head<n>(
   first_place: Place,
   splices: Splices<n>,
 ) -> Place? {
+  proved require original.capacity() == @capacity() and @capacity() > 0
+
   var place = first_place, bytes = [u8(0); n], size: Int = original.size
   for k in 0..n { bytes[k] = original.head[k] }
   loop {
+    invariant 0 <= size <= @buffer.size
+
     if not can_peek(place, 5) { return none }
     var instruction = instruction_pool[try quick_below(dice.peek(place, 0), instruction_pool.size)]
     if 0 < size < n {

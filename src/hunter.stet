@@ -48,6 +48,8 @@ pub type Hunter {
   candidate: Draft,
   pub readonly tried: ProofOnly<Tally> = proof_only(Tally { count: 0 }),
 }
+  claim @best.capacity() > 0
+  claim @current.capacity() == @best.capacity() and @candidate.capacity() == @best.capacity()
 
 pub fn Hunter.new(challenge: Challenge, seed: u64, index: Int) -> Hunter {
   claim result.tried.count == 0
