@@ -3,9 +3,12 @@
 //
 // The lanes share one position in the program. When a jump splits them, those that are further
 // ahead wait, and the others run until they catch up.
+part proofs/lanes
+
 import ./instructions {
   distance, is_jump, operand, operation, register_a, register_x, register_y, register_z,
 }
+import ./machine { Registers, answer, answer_from }
 
 pub const lane_count = 32
 
@@ -23,16 +26,36 @@ pub type Runner {
   operands: [Row; 16],   // The value of each operand digit, including the registers.
   waiting: List<Lanes>,  // The lanes that wait at each instruction. There are none between runs.
 }
+  claim holds_numbers(@operands)
+  claim every at in 0..@waiting.size {
+    every k in 0..lane_count { not has_bit32(@waiting[at], k) }
+  }
+
+// The size of the longest program that it can run.
+pub spec fn Runner.capacity(self) -> Int { @waiting.size }
 
 pub fn Runner.new(max_program_size: Size) -> Runner {
+  claim result.capacity() == max_program_size
+
   var operands = [[u8(0); lane_count]; 16]
   for digit in 0..register_a { operands[digit] = [u8(digit); lane_count] }
   Runner { operands, waiting: List.filled(max_program_size, Lanes(0)) }
 }
 
-// With machine.max_laps, this gives what machine.run does in each lane.
 pub simd fn Runner.run(edit self, program: [u8], x: Row, y: Row, max_laps: u8) -> Outcome {
   require program.size <= @waiting.size
+
+  claim never panics
+  claim terminates
+  claim @capacity() == (old self).capacity()
+
+  // Each lane gives what the plain machine does.
+  claim match result {
+    :answers(answers) => every k in 0..lane_count {
+      answer(program, x[k], y[k], max_laps) == answers[k]
+    }
+    :cut_off(k) => answer(program, x[k], y[k], max_laps) is none
+  }
 
   var a = x, carry = [u8(0); lane_count], laps = [u8(0); lane_count]
   @operands[register_x] = x
@@ -41,22 +64,49 @@ pub simd fn Runner.run(edit self, program: [u8], x: Row, y: Row, max_laps: u8) -
 
   // `running` and `active` say the same thing, as bits and as a row.
   var running = Lanes.max_value(), active = [u8(0xff); lane_count], at = 0
+  spec var places = moved(range_list(0, lane_count), running, 0)
   while at < program.size {
+    invariant 0 <= at <= program.size
+      and @waiting.size == old @waiting.size
+      and places.size == lane_count
+    invariant holds_numbers(@operands) and is_mask_of(active, running)
+    invariant every k in 0..lane_count { carry[k] <= 1 and laps[k] <= max_laps }
+    invariant are_placed(places, at, running, @waiting, program.size)
+    invariant every k in 0..lane_count {
+      answer_from(program, registers_in(k, a, carry, @operands), places[k], max_laps - laps[k])
+        == answer(program, x[k], y[k], max_laps)
+    }
+
+    decreases (lane_count * 255 - laps_in_first(laps, lane_count), program.size - at)
+
     if @waiting[at] != 0 {
       running |= replace(edit @waiting[at], 0)
       active = mask_of(running)
     }
 
+    prove are_placed(places, at, running, @waiting, program.size)
+    prove every k in 0..lane_count { has_bit32(running, k) == (places[k] == at) }
+
     instruction = program[at]
     next = at + 1
     if not is_jump(instruction) and operation(instruction) is not :halt {
+      proof goes_straight_on(program, at)
       execute(instruction, active, edit a, edit carry, edit @operands)
+      spec places = moved(places, running, next)
       at = next
       continue
     }
 
     leaving = running & lanes_that_leave(instruction, a, carry)
     target = if is_jump(instruction) { at + distance(instruction) } else { program.size }
+    proof may_leave(program, at, target)
+    prove every k in 0..lane_count {
+      has_bit32(leaving, k)
+        == (places[k] == at and leaves(registers_in(k, a, carry, @operands), instruction))
+    }
+
+    spec places =
+      moved(moved(places, running, next), leaving, if target < 0 { program.size } else { target })
     if leaving == 0 {
       at = next
     } else if 0 <= target < at {
@@ -72,7 +122,9 @@ pub simd fn Runner.run(edit self, program: [u8], x: Row, y: Row, max_laps: u8) -
         return :cut_off(spent.trailing_zeros())
       }
 
+      spec earlier = laps
       for k in 0..lane_count { laps[k] +%= active[k] & 1 }
+      proof more_laps(earlier, laps, lane_count, running.trailing_zeros())
       at = target
     } else {
       if 0 <= target < program.size { @waiting[target] |= leaving }
@@ -87,6 +139,15 @@ pub simd fn Runner.run(edit self, program: [u8], x: Row, y: Row, max_laps: u8) -
 
 // Returns the lanes that would take this jump, or all of them for a halt.
 inline fn lanes_that_leave(instruction: u8, a: Row, carry: Row) -> Lanes {
+  claim every k in 0..lane_count {
+    has_bit32(result, k) == match operation(instruction) {
+      :jump_if_zero => a[k] == 0
+      :jump_if_not_zero => a[k] != 0
+      :jump_if_carry => carry[k] == 1
+      else => true
+    }
+  }
+
   match operation(instruction) {
     :jump_if_zero => lanes_equal_to(a, 0)
     :jump_if_not_zero => ~lanes_equal_to(a, 0)
@@ -103,8 +164,26 @@ inline fn execute(
   edit carry: Row,
   edit operands: [Row; 16],
 ) {
+  proved require holds_numbers(operands)
+  proved require every k in 0..lane_count {
+    carry[k] <= 1 and (active[k] == 0 or active[k] == 0xff)
+  }
+
+  claim holds_numbers(operands)
+  claim every k in 0..lane_count { carry[k] <= 1 }
+  claim every k in 0..lane_count {
+    before = registers_in(k, old a, old carry, old operands)
+    registers_in(k, a, carry, operands)
+      == if active[k] == 0 { before } else { before.after(instruction) }
+  }
+
   operands[register_a] = a
   value = copy operands[operand(instruction)]
+  spec start = operands
+  prove every k in 0..lane_count {
+    value[k] == registers_in(k, a, carry, start).value_of(operand(instruction))
+  }
+
   var out = a, carry_out = carry
   match operation(instruction) {
     :load => out = value
@@ -136,17 +215,32 @@ inline fn execute(
     :exchange_z => out = exchange_where(active, edit operands[register_z], a)
   }
 
+  prove every k in 0..lane_count {
+    if active[k] != 0 {
+      registers_in(k, out, carry_out, operands)
+        == registers_in(k, a, carry, start).after(instruction)
+    }
+  } by {
+    cases operation(instruction)
+  }
+
   set_where(active, edit a, out)
   set_where(active, edit carry, carry_out)
 }
 
 // This and the next three return a result and its carry.
 inline fn sum(a: Row, b: Row, carry: Row) -> (Row, Row) {
+  proved require every k in 0..lane_count { carry[k] <= 1 }
+  claim every k in 0..lane_count { result.0[k] + 256 * result.1[k] == a[k] + b[k] + carry[k] }
+
   out = row(k => a[k] +% b[k] +% carry[k])
   (out, row(k => ((a[k] & b[k]) | ((a[k] | b[k]) & ~out[k])) >> 7))
 }
 
 inline fn difference(a: Row, b: Row, borrow: Row) -> (Row, Row) {
+  proved require every k in 0..lane_count { borrow[k] <= 1 }
+  claim every k in 0..lane_count { result.0[k] - 256 * result.1[k] == a[k] - b[k] - borrow[k] }
+
   out = row(k => a[k] -% b[k] -% borrow[k])
   (out, row(k => ((~a[k] & b[k]) | ((~a[k] | b[k]) & out[k])) >> 7))
 }
@@ -161,6 +255,8 @@ inline fn one_bit_right(a: Row, entering: Row) -> (Row, Row) {
 
 // Vectors can't shift each byte by its own count, so these two go by the count's bits.
 pub inline fn shifted_left(value: u8, count: u8) -> u8 {
+  claim result == if count < 8 { value <<% count } else { 0 }
+
   var out = if count < 8 { value } else { 0 }
   out = if count & 4 != 0 { out <<% 4 } else { out }
   out = if count & 2 != 0 { out <<% 2 } else { out }
@@ -168,6 +264,8 @@ pub inline fn shifted_left(value: u8, count: u8) -> u8 {
 }
 
 pub inline fn shifted_right(value: u8, count: u8) -> u8 {
+  claim result == if count < 8 { value >> count } else { 0 }
+
   var out = if count < 8 { value } else { 0 }
   out = if count & 4 != 0 { out >> 4 } else { out }
   out = if count & 2 != 0 { out >> 2 } else { out }
@@ -175,6 +273,11 @@ pub inline fn shifted_right(value: u8, count: u8) -> u8 {
 }
 
 inline fn set_where(active: Row, edit register: Row, value: Row) {
+  claim every k in 0..lane_count {
+    (active[k] != 0 or register[k] == (old register)[k])
+      and (active[k] != 0xff or register[k] == value[k])
+  }
+
   register = row(k => (value[k] & active[k]) | (register[k] & ~active[k]))
 }
 
@@ -184,11 +287,20 @@ inline fn exchange_where(active: Row, edit register: Row, value: Row) -> Row {
   previous
 }
 
-inline fn lanes_equal_to(values: Row, wanted: u8) -> Lanes { lanes_where(k => values[k] == wanted) }
+inline fn lanes_equal_to(values: Row, wanted: u8) -> Lanes {
+  claim every k in 0..lane_count { has_bit32(result, k) == (values[k] == wanted) }
+
+  lanes_where(k => values[k] == wanted)
+}
 
 pub inline fn lanes_where(holds: fn(Lane) -> Bool) -> u32 {
+  claim every k in 0..lane_count { has_bit32(result, k) == holds(k) }
+
   var found: u32 = 0
   for k in 0..lane_count {
+    invariant every j in 0..lane_count { has_bit32(found, j) == (j < k and holds(j)) }
+
+    proof set_bit_if32(found, k, holds(k))
     found |= if holds(k) { u32(1) << k } else { 0 }
   }
 
@@ -196,10 +308,14 @@ pub inline fn lanes_where(holds: fn(Lane) -> Bool) -> u32 {
 }
 
 inline fn mask_of(lanes: Lanes) -> Row {
+  claim is_mask_of(result, lanes)
+
   row(k => if (lanes >> k) & 1 == 1 { 0xff } else { 0 })
 }
 
 pub inline fn row(value_in: fn(Lane) -> u8) -> Row {
+  claim every k in 0..lane_count { result[k] == value_in(k) }
+
   var out = [u8(0); lane_count]
   for k in 0..lane_count { out[k] = value_in(k) }
   out

@@ -9,7 +9,7 @@ pub type Input = u16
 // A lap is a jump back to an earlier instruction. This many let a loop visit every value of a byte.
 pub const max_laps: u8 = 255
 
-type Registers { a: u8, x: u8, y: u8, z: u8 = 0, carry: u8 = 0 }
+pub data Registers { a: u8, x: u8, y: u8, z: u8 = 0, carry: u8 = 0 }
 
 pub inline fn input_of(first: u8, second: u8) -> Input { u16(first) + 256 * u16(second) }
 pub inline fn first_byte(input: Input) -> u8 { u8(input & 0xff) }
@@ -20,6 +20,7 @@ pub fn run(program: [u8], input: Input) -> u8? {
   claim never panics
   claim terminates
   claim never allocates
+  claim result == answer(program, first_byte(input), second_byte(input), max_laps)
 
   // However long a program is, it's only cut off for looping.
   claim if result is none {
@@ -29,6 +30,8 @@ pub fn run(program: [u8], input: Input) -> u8? {
   var registers = Registers { a: first_byte(input), x: first_byte(input), y: second_byte(input) }
   var at = 0, laps_left = max_laps
   while at < program.size {
+    invariant answer_from(program, registers, at, laps_left)
+      == answer(program, first_byte(input), second_byte(input), max_laps)
     decreases (laps_left, program.size - at)
 
     instruction = program[at]
@@ -50,7 +53,37 @@ pub fn run(program: [u8], input: Input) -> u8? {
   registers.a
 }
 
-inline fn Registers.takes_jump(self, instruction: u8) -> Bool {
+// What `run` gives if this many laps are allowed. The fast interpreters are held to this.
+pub spec fn answer(program: [u8], x: u8, y: u8, laps: Int) -> u8? {
+  answer_from(program, Registers { a: x, x, y }, 0, laps)
+}
+
+// The same, from partway through a run.
+pub spec fn answer_from(program: [u8], registers: Registers, at: Int, laps_left: Int) -> u8? {
+  opaque
+
+  decreases (laps_left, program.size - at)
+
+  if not (0 <= at < program.size) or operation(program[at]) is :halt { return registers.a }
+  if not registers.takes_jump(program[at]) {
+    return answer_from(program, registers.after(program[at]), at + 1, laps_left)
+  }
+
+  target = at + distance(program[at])
+  if target < 0 { return registers.a }
+  if target > at { return answer_from(program, registers, target, laps_left) }
+  if laps_left <= 0 { none } else { answer_from(program, registers, target, laps_left - 1) }
+}
+
+pub spec fn Registers.after(self, instruction: u8) -> Registers {
+  opaque
+
+  var registers = self
+  registers.execute(instruction)
+  registers
+}
+
+pub inline fn Registers.takes_jump(self, instruction: u8) -> Bool {
   match operation(instruction) {
     :jump => true
     :jump_if_zero => @a == 0
@@ -93,7 +126,7 @@ inline fn Registers.execute(edit self, instruction: u8) {
   }
 }
 
-inline fn Registers.value_of(self, digit: u8) -> u8 {
+pub inline fn Registers.value_of(self, digit: u8) -> u8 {
   match digit {
     instructions.register_a => @a
     instructions.register_x => @x
