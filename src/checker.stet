@@ -12,6 +12,13 @@ import ./tidy { Short, tidy }
 // A test in each lane.
 type Batch { x: Row, y: Row, answers: Row }
 
+spec fn Batch.tests(self, lane: Lane, challenge: Challenge, input: Int) -> Bool {
+  0 <= input < challenge.answers.size
+    and @x[lane] == machine.first_byte(u16(input))
+    and @y[lane] == machine.second_byte(u16(input))
+    and @answers[lane] == challenge.answers[input]
+}
+
 const blank_batch = Batch { x: [0; lane_count], y: [0; lane_count], answers: [0; lane_count] }
 
 // The first `count` lanes of the batches are the quick tests. The lanes after them hold random
@@ -196,6 +203,8 @@ pub fn Checker.make_room(edit self) { @batches.grow_by(3 * @batches.size, blank_
 pub fn Checker.passes_every_input(edit self, challenge: Challenge, program: [u8]) -> Bool {
   require not @is_full()
 
+  claim result == challenge.is_matched_by(program)
+
   input = @failing_input(challenge, program) else return true
   @batches[@count / lane_count].set(@count % lane_count, challenge, input)
   @count += 1
@@ -226,13 +235,30 @@ fn Checker.start_afresh(edit self, challenge: Challenge) {
 }
 
 simd fn Checker.failing_input(edit self, challenge: Challenge, program: [u8]) -> Int? {
+  claim match result {
+    some(input) => 0 <= input < challenge.answers.size
+      and machine.run(program, u16(input)) != challenge.answers[input]
+    none => challenge.is_matched_by(program)
+  }
+
   // The number of inputs is a power of two. If it's less than a batch, this mask repeats them.
   last = challenge.answers.size - 1
   for first in 0..=last by lane_count {
+    invariant every input: Input {
+      if input < first and input <= last { machine.run(program, input) == challenge.answers[input] }
+    }
+
     batch = batch_of(challenge, lane => (first + lane) & last)
+    prove every lane in 0..lane_count { batch.tests(lane, challenge, (first + lane) & last) }
     match @runner.run(program, batch.x, batch.y, machine.max_laps) {
       :cut_off(lane) => return (first + lane) & last
       :answers(answers) => for lane in 0..lane_count {
+        invariant every input: Input {
+          if input < first + lane and input <= last {
+            machine.run(program, input) == challenge.answers[input]
+          }
+        }
+
         if answers[lane] != batch.answers[lane] { return (first + lane) & last }
       }
     }

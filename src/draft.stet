@@ -100,12 +100,16 @@ pub inline fn Draft.program(self) -> [u8] {
 pub fn Draft.set(edit self, program: [u8]) {
   require program.size <= @buffer.size
 
+  claim @program() == program
+
   @buffer[..program.size].copy_from(program)
   @size = program.size
   @update_head()
 }
 
 fn Draft.update_head(edit self) {
+  claim @program() == @buffer[..@size]
+
   @head = [instructions.halt; lane_count]
   @head[..min(@size, lane_count)].copy_from(@buffer[..min(@size, lane_count)])
 }

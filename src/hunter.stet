@@ -83,6 +83,8 @@ pub fn Hunter.rewind(edit self, challenge: Challenge, mark: Mark) {
 // Tries this many candidates to improve on `best`, which has to give the challenge's answers. Only
 // a patient hunt is sure to wait for a candidate's long loops.
 pub fn Hunter.hunt(edit self, challenge: Challenge, best: [u8], tries: Size, is_patient: Bool) {
+  proved require challenge.is_matched_by(best)
+  claim challenge.is_matched_by(@best.program()) and @best.size <= best.size
   claim @tried.count == old @tried.count + tries
 
   // Hardly any hunt outgrows the room for quick tests, so one that does just starts again.
@@ -101,12 +103,15 @@ fn Hunter.try_hunt(
   tries: Size,
   is_patient: Bool,
 ) -> Bool {
+  proved require challenge.is_matched_by(best)
   claim never allocates
+  claim challenge.is_matched_by(@best.program()) and @best.size <= best.size
   claim if result { @tried.count == old @tried.count + tries }
 
   @best.set(best)
   var left = tries
   while left > 0 {
+    invariant challenge.is_matched_by(@best.program()) and @best.size <= best.size
     invariant left >= 0 and @tried.count + left == old @tried.count + tries
 
     // A walk from the best program finds small savings, and one from nothing finds new ideas.
@@ -134,12 +139,16 @@ fn Hunter.plan_walk(edit self, max_tries: Size, is_patient: Bool) -> Walk {
 }
 
 simd fn Hunter.walk(edit self, challenge: Challenge, walk: Walk) {
+  proved require challenge.is_matched_by(@best.program())
+  claim challenge.is_matched_by(@best.program()) and @best.size <= old @best.size
+
   // The tally is of the candidates that were really made, and only a lack of room cuts them short.
   claim @tried.count == old @tried.count + Draft.vary_quickly.calls.size
   claim @checker.is_full() or @tried.count == old @tried.count + walk.tries
 
   var cost = @current_cost(walk)
   for _made in 0..walk.tries {
+    invariant challenge.is_matched_by(@best.program()) and @best.size <= old @best.size
     invariant @tried.count == old @tried.count + _made
     invariant Draft.vary_quickly.calls.size == _made
 

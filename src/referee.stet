@@ -40,6 +40,15 @@ pub spec fn beats(rival: List<u8>, original: List<u8>, arity: Arity) -> Bool {
   }
 }
 
+// The rival finishes with the golfer's answer on every input.
+pub spec fn Challenge.is_matched_by(self, rival: [u8]) -> Bool {
+  opaque
+
+  every input: Input {
+    if input < @answers.size { machine.run(rival, input) == @answers[input] }
+  }
+}
+
 table input_count(arity: Arity) -> Int {
   0    => 1
   1    => 256

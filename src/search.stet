@@ -32,6 +32,9 @@ pub fn search(challenge: Challenge, seed: u64, budget: Budget) -> Outcome uses n
 
   (best, tried) = shortest(challenge, seed, budget, round_size)
   if best.size == challenge.program.size { return Outcome { victory: none, tried } }
+
+  // So the referee never overrules it.
+  prove referee.beats(best, challenge.program, challenge.arity)
   victory = challenge.judge(best) else panic("the vector interpreter disagrees with the machine")
   Outcome { victory, tried }
 }
@@ -51,7 +54,8 @@ data Player { hunter: Hunter, marks: List<hunter.Mark> = [] }
 // Stops after a round that improves on `best`.
 fn Player.play(edit self, index: Int, challenge: Challenge, best: [u8], stretch: Stretch) {
   require stretch.rounds > 0
-  claim @has_played(stretch, index, old @hunter.tried.count)
+  proved require challenge.is_matched_by(best)
+  claim @has_played(challenge, stretch, index, old @hunter.tried.count)
 
   @marks.clear()
   for round in 1..=stretch.rounds {
@@ -59,7 +63,7 @@ fn Player.play(edit self, index: Int, challenge: Challenge, best: [u8], stretch:
     invariant if round == 1 {
       @hunter.tried == old @hunter.tried
     } else {
-      @has_played(stretch, index, old @hunter.tried.count)
+      @has_played(challenge, stretch, index, old @hunter.tried.count)
     }
 
     tries = stretch.tries_in_first(round) - stretch.tries_in_first(round - 1)
@@ -81,6 +85,7 @@ fn shortest(
   tries_per_round: Int,
 ) -> (List<u8>, Budget) {
   require tries_per_round > 0
+  claim challenge.is_matched_by(result.0) and result.0.size <= challenge.program.size
   claim result.1 <= budget
   claim result.1 == budget or result.0.is_empty()
 
@@ -89,7 +94,8 @@ fn shortest(
   var best = copy challenge.program, tried = 0, rounds = 0, last_find = 0
   while tried < budget and not best.is_empty() {
     invariant players.size == hunter_count
-    invariant tried == total(index => players[index].hunter.tried.count)
+    invariant challenge.is_matched_by(best) and best.size <= challenge.program.size
+    invariant tried == total(index => players[index].tried())
 
     rounds_left = (budget - tried - 1) / tries_per_round + 1
     stretch = Stretch {
@@ -99,46 +105,11 @@ fn shortest(
       budget: budget - tried,
     }
 
-    spec before = players
-    players.parallel_each((index, edit player) => {
-      invariant players.size == hunter_count
-      invariant every i in index..hunter_count { players[i] == before[i] }
-      invariant every i in 0..index {
-        players[i].has_played(stretch, i, before[i].hunter.tried.count)
-      }
-
-      player.play(index, challenge, best, stretch)
-    })
-
-    var played = stretch.rounds
-    for index, player in players {
-      invariant played > 0 and every i in 0..index { played <= players[i].marks.size }
-
-      played = min(played, player.marks.size)
-    }
-
+    size_before = best.size
+    played = play_stretch(edit players, challenge, edit best, stretch)
     rounds += played
     tried += stretch.tries_in_first(played)
-    for index, edit player in players {
-      invariant players.size == hunter_count
-      invariant every i in index..hunter_count {
-        played <= players[i].marks.size
-          and players[i].has_played(stretch, i, before[i].hunter.tried.count)
-      }
-
-      invariant every i in 0..index {
-        players[i].hunter.tried.count
-          == before[i].hunter.tried.count + stretch.share_of_first(played, i)
-      }
-
-      if player.marks.size > played {
-        player.hunter.rewind(challenge, player.marks[played - 1])
-      } else if player.hunter.best.size < best.size {
-        best = copy player.hunter.best.program()
-        last_find = rounds
-      }
-    }
-
+    if best.size < size_before { last_find = rounds }
     proof shares_add_up(stretch, played)
   }
 
@@ -146,10 +117,61 @@ fn shortest(
   (best, tried)
 }
 
+// Returns how many rounds count. If the last of them found something, `best` becomes its shortest.
+fn play_stretch(
+  edit players: [Player],
+  challenge: Challenge,
+  edit best: List<u8>,
+  stretch: Stretch,
+) -> Int {
+  require stretch.rounds > 0
+  proved require challenge.is_matched_by(best)
+  claim challenge.is_matched_by(best) and best.size <= old best.size
+  claim 0 < result <= stretch.rounds
+  claim every i in 0..players.size {
+    players[i].tried() == (old players)[i].tried() + stretch.share_of_first(result, i)
+  }
+
+  players.parallel_each((index, edit player) => {
+    invariant every i in index..players.size { players[i] == (old players)[i] }
+    invariant every i in 0..index {
+      players[i].has_played(challenge, stretch, i, (old players)[i].tried())
+    }
+
+    player.play(index, challenge, best, stretch)
+  })
+
+  var played = stretch.rounds
+  for index, player in players {
+    invariant 0 < played <= stretch.rounds
+      and every i in 0..index { played <= players[i].marks.size }
+
+    played = min(played, player.marks.size)
+  }
+
+  spec ahead = players
+  for index, edit player in players {
+    invariant challenge.is_matched_by(best) and best.size <= old best.size
+    invariant every i in index..players.size { players[i] == ahead[i] }
+    invariant every i in 0..index {
+      players[i].tried() == (old players)[i].tried() + stretch.share_of_first(played, i)
+    }
+
+    prove ahead[index].has_played(challenge, stretch, index, (old players)[index].tried())
+    if player.marks.size > played {
+      player.hunter.rewind(challenge, player.marks[played - 1])
+    } else if player.hunter.best.size < best.size {
+      best = copy player.hunter.best.program()
+    }
+  }
+
+  played
+}
+
 // This does nothing as it runs. It holds the search to a count that's the sum of its hunters' own.
 fn were_all_made(_players: [Player], _tried: Budget) {
   proved require _players.size == hunter_count
-  proved require _tried == total(index => _players[index].hunter.tried.count)
+  proved require _tried == total(index => _players[index].tried())
 }
 
 // The hunters' shares add up to `tries`.

@@ -21,9 +21,19 @@ spec fn total(of: fn(Int) -> Int) -> Int {
   of(0) + of(1) + of(2) + of(3) + of(4) + of(5) + of(6) + of(7)
 }
 
-// The hunter has tried its share of each round that it has marked, on top of `earlier` candidates.
-spec fn Player.has_played(self, stretch: Stretch, index: Int, earlier: Int) -> Bool {
-  0 < @marks.size <= stretch.rounds
+spec fn Player.tried(self) -> Int { @hunter.tried.count }
+
+// The hunter's best is right, and it has tried its share of each round that it has marked, on top
+// of `earlier` candidates.
+spec fn Player.has_played(
+  self,
+  challenge: Challenge,
+  stretch: Stretch,
+  index: Int,
+  earlier: Int,
+) -> Bool {
+  challenge.is_matched_by(@hunter.best.program())
+    and 0 < @marks.size <= stretch.rounds
     and @hunter.tried.count == earlier + stretch.share_of_first(@marks.size, index)
     and every at, mark in @marks {
       mark.tried.count == earlier + stretch.share_of_first(at + 1, index)
