@@ -34,20 +34,39 @@ pub type Checker {
   pub readonly count: Size,
   stream: Rng,  // This is never moved. Its nth number is the nth random test.
 }
+  claim starting_count <= @count <= min(@batches.size * lane_count, most_tests)
+  claim starting_batches <= @batches.size <= 4 * most_tests / lane_count
+  claim every method { @capacity() == (old self).capacity() }
+  claim every method except [make_room] { @room() == (old self).room() }
+  claim every method except [passes_every_input, rewind] { @count == old @count }
+
+// The size of the longest program that it can check.
+pub spec fn Checker.capacity(self) -> Int { @runner.capacity() }
+
+// How many quick tests it has room for.
+pub spec fn Checker.room(self) -> Int { @batches.size * lane_count }
 
 const trail_size = lane_count + 1
 const starting_batches = 4
 
 // These leave room in the first batch for the first inputs that fail.
-const starting_count = 24
+pub const starting_count = 24
 const corners: List<Input> = [0x0000, 0xffff, 0x0001, 0x0100, 0x8080, 0x7f80]
 
 // Only an input that isn't a quick test yet can fail the full check, so there are never more.
 pub fn max_tests(challenge: Challenge) -> Size {
+  claim result <= most_tests
+
   (starting_count + challenge.answers.size).round_up(lane_count)
 }
 
+pub const most_tests = 65_536 + lane_count
+
 pub fn Checker.new(challenge: Challenge, max_program_size: Size, stream: Rng) -> Checker {
+  claim result.capacity() == max_program_size
+    and result.room() == 128
+    and result.count == starting_count
+
   var rng = copy stream, batches = List.filled(starting_batches, blank_batch)
   batches[0] = batch_of(challenge, _ => rng.below(challenge.answers.size))
   for lane, corner in corners {
@@ -70,6 +89,9 @@ pub fn Checker.new(challenge: Challenge, max_program_size: Size, stream: Rng) ->
 
 // Remembers how a program starts, so that a candidate can be run from its first different byte.
 pub inline fn Checker.follow(edit self, program: [u8], shared: Shared) {
+  claim never panics
+  claim terminates
+
   var state = @trail[shared].resume(edit @rows)
   for at in shared..min(program.size, trail_size - 1) {
     state.run(program[at..at + 1], edit @rows)
@@ -87,6 +109,11 @@ pub inline fn Checker.wrong_bits(
   limit: Int,
   shared: Shared = 0,
 ) -> Int {
+  proved require shared <= draft.size <= @capacity() and limit >= 0
+  claim never panics
+  claim terminates
+  claim 0 <= result <= 1 << 20
+
   if draft.size > lane_count {
     return @wrong_bits_of_long(draft.program(), max_laps, limit, shared)
   }
@@ -107,6 +134,11 @@ simd fn Checker.wrong_bits_of_long(
   limit: Int,
   shared: Shared,
 ) -> Int {
+  proved require shared <= program.size <= @capacity() and limit >= 0
+  claim never panics
+  claim terminates
+  claim 0 <= result <= 1 << 20
+
   if program.size > sweep.max_size { return @wrong_bits_from(0, program, max_laps, limit) }
 
   // So much of a long program is unchanged that the branches of the shortcuts are predicted.
@@ -123,6 +155,11 @@ inline fn Checker.with_later_batches(
   max_laps: u8,
   limit: Int,
 ) -> Int {
+  proved require program.size <= sweep.max_size and 0 <= first <= laps.cut_off_score and limit >= 0
+  claim never panics
+  claim terminates
+  claim 0 <= result <= 1 << 20
+
   if first > limit or @count <= lane_count { return first }
   first + @wrong_bits_from(1, program, max_laps, limit - first)
 }
@@ -135,6 +172,11 @@ simd fn Checker.wrong_bits_after(
   max_laps: u8,
   limit: Int,
 ) -> Int {
+  proved require limit >= 0
+  claim never panics
+  claim terminates
+  claim 0 <= result <= 1 << 20
+
   program = short.bytes[..short.size]
   (so_far, is_finished) = laps.first_score(u8(short.size), swept, @first_answers)
   var wrong = so_far
@@ -148,6 +190,11 @@ simd fn Checker.wrong_bits_after(
 }
 
 simd fn Checker.wrong_bits_once_tidied(edit self, untidy: Short, limit: Int) -> Int {
+  proved require limit >= 0
+  claim never panics
+  claim terminates
+  claim 0 <= result <= 1 << 20
+
   short = tidy(untidy, @takes_y)
   key = memo.key(short.bytes)
   is_short = short.size <= memo.max_size
@@ -164,8 +211,17 @@ simd fn Checker.wrong_bits_from(
   max_laps: u8,
   limit: Int,
 ) -> Int {
+  proved require first_batch <= 1
+    and program.size <= max(@capacity(), sweep.max_size)
+    and limit >= 0
+  claim never panics
+  claim terminates
+  claim 0 <= result <= 8 * most_tests
+
   var wrong = 0
-  for batch in @batches[first_batch..@count.ceil_div(lane_count)] {
+  for _done, batch in @batches[first_batch..@count.ceil_div(lane_count)] {
+    invariant 0 <= wrong <= laps.cut_off_score * _done and @capacity() == (old self).capacity()
+
     wrong += wrong_bits_in(batch, program, max_laps, limit - wrong, edit @rows, edit @runner)
     if wrong > limit { break }
   }
@@ -196,16 +252,26 @@ inline fn wrong_bits_in(
 // Says that there's no room for another quick test.
 pub fn Checker.is_full(self) -> Bool { @count == @batches.size * lane_count }
 
-pub fn Checker.make_room(edit self) { @batches.grow_by(3 * @batches.size, blank_batch) }
+pub fn Checker.make_room(edit self) {
+  proved require @room() <= most_tests
+  claim @room() == 4 * (old self).room()
+
+  @batches.grow_by(3 * @batches.size, blank_batch)
+}
 
 // Runs a program that has passed the quick tests on every input. If one fails, it joins them, and
 // no program is being followed any more.
 pub fn Checker.passes_every_input(edit self, challenge: Challenge, program: [u8]) -> Bool {
   require not @is_full()
 
+  proved require program.size <= @capacity()
+  claim never panics
+  claim terminates
   claim result == challenge.is_matched_by(program)
+  claim if result { @count == old @count }
 
   input = @failing_input(challenge, program) else return true
+  if @count >= max_tests(challenge) { return false }  // Even a wrong quick test can't fill memory.
   @batches[@count / lane_count].set(@count % lane_count, challenge, input)
   @count += 1
   @start_afresh(challenge)
@@ -214,6 +280,11 @@ pub fn Checker.passes_every_input(edit self, challenge: Challenge, program: [u8]
 
 // Drops the tests that have joined since there were this many.
 pub fn Checker.rewind(edit self, challenge: Challenge, count: Size) {
+  proved require starting_count <= count <= min(@room(), most_tests)
+  claim never panics
+  claim terminates
+  claim @count == count
+
   if count == @count { return }
   @count = count
   @start_afresh(challenge)

@@ -37,6 +37,9 @@ pub type Dice {
 }
 
 pub fn Dice.new(seed: u64, stream: Int) -> Dice {
+  claim never panics
+  claim terminates
+
   start = seed +% 4 *% u64.wrap(stream) *% golden_step
   var one = Generators {
     a: [split_mix(start, 1); columns],
@@ -68,6 +71,9 @@ pub fn Dice.mark(self) -> Mark { Mark { page: @this_page, at: @at } }
 
 // Goes back, to give the same numbers again.
 pub fn Dice.rewind(edit self, mark: Mark) {
+  claim never panics
+  claim terminates
+
   (@next_page, @at) = (mark.page, mark.at)
   @turn_page()
 }
@@ -81,11 +87,22 @@ fn split_mix(start: u64, steps: u64) -> u64 {
   mixed ^ (mixed >> 31)
 }
 
+// Less than one number in 256 is unfair, so this many in a row won't be seen. It makes the end
+// sure.
+const max_redraws: u8 = 64
+
 // Returns a number from 0 to n - 1, as `Rng.below` does.
 pub fn Dice.below(edit self, n: Size) -> Size {
   require n > 0
 
+  claim never panics
+  claim terminates
+  claim result < n
+
+  var redraws_left = max_redraws
   loop {
+    decreases redraws_left
+
     place = @place()
     @at = after(place, 1)
     if n.is_power_of_two() and n < 1 << 31 { return (Int(@peek(place, 0)) * n) >> 32 }
@@ -93,7 +110,9 @@ pub fn Dice.below(edit self, n: Size) -> Size {
 
     // A few of the 2^64 numbers are left out, so that each result is as likely as the others.
     number = @whole_number(place)
-    if number *% u64(n) >= (0 -% u64(n)) % u64(n) { return Size(number.mul_high(u64(n))) }
+    is_fair = number *% u64(n) >= (0 -% u64(n)) % u64(n)
+    if is_fair or redraws_left == 0 { return Size(number.mul_high(u64(n))) }
+    redraws_left -= 1
   }
 }
 
@@ -104,12 +123,19 @@ fn Dice.whole_number(self, place: Place) -> u64 {
 }
 
 pub fn Dice.skip(edit self, count: Size) {
+  claim never panics
+  claim terminates
+
   for _ in 0..count / page_size { @turn_page() }
   for _ in 0..count % page_size { _ = @bits(1) }
 }
 
 // This is `below(1 << count)`.
 pub inline fn Dice.bits(edit self, count: BitCount) -> Size {
+  claim never panics
+  claim terminates
+  claim result < 1 << count
+
   place = @place()
   @at = after(place, 1)
   top_bits(@peek(place, 0), count)
@@ -130,6 +156,10 @@ pub inline fn quick_below(half: u32, n: Size) -> Size? {
 
 // Returns the next number's place, for a caller that looks ahead and then calls `go_to`.
 pub inline fn Dice.place(edit self) -> Place {
+  claim never panics
+  claim terminates
+  claim result < page_size + spare_rows * columns
+
   if @at >= page_size {
     @at -= page_size - 1
     if @at % columns == 0 {

@@ -66,6 +66,9 @@ fn recipe_of(mutation: Mutation, is_last: Bool) -> Recipe {
 // followed by another if this many random bits are all 0.
 const repeat_bits = 2
 
+// Chance will never give this many edits at once. It makes the end sure.
+const max_edits = 256
+
 const mutation_bits = 4
 
 // To draw from one of these evenly is to draw by weight.
@@ -117,6 +120,9 @@ fn Draft.update_head(edit self) {
 // Becomes `original`, with one or more random edits.
 pub simd fn Draft.vary(edit self, original: Draft, edit dice: Dice) {
   proved require original.capacity() == @capacity() and @capacity() > 0
+  claim never panics
+  claim terminates
+  claim @shared <= @size
 
   first_place = dice.place()
   if @vary_in_head(original, dice, first_place, splice.wide) is some(place) {
@@ -124,8 +130,11 @@ pub simd fn Draft.vary(edit self, original: Draft, edit dice: Dice) {
   }
 
   @set(original.program())
-  @mutate(edit dice)
-  while dice.bits(repeat_bits) == 0 { @mutate(edit dice) }
+  for _ in 0..max_edits {
+    @mutate(edit dice)
+    if dice.bits(repeat_bits) != 0 { break }
+  }
+
   @update_head()
   different = lanes.lanes_where(k => @head[k] != original.head[k])
   @shared = min(different.trailing_zeros(), min(@size, original.size))
@@ -135,6 +144,9 @@ pub simd fn Draft.vary(edit self, original: Draft, edit dice: Dice) {
 // doesn't move the dice. It returns none if the program is long or the numbers are unusual.
 pub inline fn Draft.vary_quickly(edit self, original: Draft, dice: Dice, place: Place) -> Place? {
   proved require original.capacity() == @capacity() and @capacity() > 0
+  claim never panics
+  claim terminates
+  claim if result is not none { @shared <= @size }
 
   @vary_in_head(original, dice, place, splice.narrow)
 }

@@ -34,8 +34,9 @@ const slacks: [u16; 1 << slack_bits] = lanes.array(i => {
 })
 
 type Price = Int where 0 <= it < 1 << 16
+type BytePrice = Int where 0 <= it < 1 << 11
 
-data Walk { tries: Size, temperature: Price, byte_cost: Price, max_laps: u8 }
+data Walk { tries: Size, temperature: Price, byte_cost: BytePrice, max_laps: u8 }
 
 // A number of candidates, which only proofs keep.
 pub spec data Tally { count: Int }
@@ -50,9 +51,22 @@ pub type Hunter {
 }
   claim @best.capacity() > 0
   claim @current.capacity() == @best.capacity() and @candidate.capacity() == @best.capacity()
+  claim @checker.capacity() == @best.capacity()
+  claim every method { @capacity() == (old self).capacity() }
+  claim every method except [hunt] { @room() == (old self).room() }
+
+// The size of the longest program that it can try.
+pub spec fn Hunter.capacity(self) -> Int { @best.capacity() }
+
+// How many quick tests it has room for.
+pub spec fn Hunter.room(self) -> Int { @checker.room() }
+
+pub spec fn Hunter.has_room(self) -> Bool { @checker.count < @room() }
 
 pub fn Hunter.new(challenge: Challenge, seed: u64, index: Int) -> Hunter {
-  claim result.tried.count == 0
+  claim never panics
+  claim terminates
+  claim result.tried.count == 0 and result.has_room() and result.capacity() > challenge.program.size
 
   capacity = challenge.program.size + spare_bytes
   var dice = Dice.new(seed, index)
@@ -64,16 +78,22 @@ pub fn Hunter.new(challenge: Challenge, seed: u64, index: Int) -> Hunter {
 
 // All that a later hunt depends on.
 pub type Mark { dice: dice.Mark, test_count: Size, pub readonly tried: ProofOnly<Tally> }
+  claim checker.starting_count <= @test_count <= checker.most_tests
+
+pub spec fn Mark.fits(self, room: Int) -> Bool { @test_count < room }
 
 pub fn Hunter.mark(self) -> Mark {
-  claim result.tried == @tried
+  claim result.tried == @tried and result.test_count == @checker.count
 
   Mark { dice: @dice.mark(), test_count: @checker.count, tried: @tried }
 }
 
 // Undoes the hunts since the mark.
 pub fn Hunter.rewind(edit self, challenge: Challenge, mark: Mark) {
-  claim @tried == mark.tried
+  proved require mark.fits(@room())
+  claim never panics
+  claim terminates
+  claim @tried == mark.tried and @has_room() and @best == old @best
 
   @dice.rewind(mark.dice)
   @checker.rewind(challenge, mark.test_count)
@@ -83,19 +103,26 @@ pub fn Hunter.rewind(edit self, challenge: Challenge, mark: Mark) {
 // Tries this many candidates to improve on `best`, which has to give the challenge's answers. Only
 // a patient hunt is sure to wait for a candidate's long loops.
 pub fn Hunter.hunt(edit self, challenge: Challenge, best: [u8], tries: Size, is_patient: Bool) {
-  proved require challenge.is_matched_by(best)
+  proved require challenge.is_matched_by(best) and best.size <= @capacity() and @has_room()
+  claim never panics
+  claim terminates
   claim challenge.is_matched_by(@best.program()) and @best.size <= best.size
   claim @tried.count == old @tried.count + tries
+  claim @has_room() and @room() >= (old self).room()
 
   // Hardly any hunt outgrows the room for quick tests, so one that does just starts again.
-  start = @mark()
   while not @try_hunt(challenge, best, tries, is_patient) {
-    @rewind(challenge, start)
+    invariant @tried == old @tried
+      and @has_room()
+      and @room() >= (old self).room()
+      and @capacity() == (old self).capacity()
+    decreases checker.most_tests - @room()
+
     @checker.make_room()
   }
 }
 
-// Returns false if it ran out of room.
+// If it runs out of room, it undoes the hunt and returns false.
 fn Hunter.try_hunt(
   edit self,
   challenge: Challenge,
@@ -103,22 +130,35 @@ fn Hunter.try_hunt(
   tries: Size,
   is_patient: Bool,
 ) -> Bool {
-  proved require challenge.is_matched_by(best)
+  proved require challenge.is_matched_by(best) and best.size <= @capacity() and @has_room()
+  claim never panics
+  claim terminates
   claim never allocates
   claim challenge.is_matched_by(@best.program()) and @best.size <= best.size
-  claim if result { @tried.count == old @tried.count + tries }
+  claim @has_room()
+  claim if result {
+    @tried.count == old @tried.count + tries
+  } else {
+    @tried == old @tried and @room() <= checker.most_tests
+  }
 
+  start = @mark()
   @best.set(best)
   var left = tries
   while left > 0 {
     invariant challenge.is_matched_by(@best.program()) and @best.size <= best.size
+    invariant @has_room() and @room() == (old self).room() and @capacity() == (old self).capacity()
     invariant left >= 0 and @tried.count + left == old @tried.count + tries
 
     // A walk from the best program finds small savings, and one from nothing finds new ideas.
     if @dice.below(5) < 2 { @current.set([]) } else { @current.set(@best.program()) }
     walk = @plan_walk(left, is_patient)
     @walk(challenge, walk)
-    if @checker.is_full() { return false }
+    if @checker.is_full() {
+      @rewind(challenge, start)
+      return false
+    }
+
     left -= walk.tries
   }
 
@@ -126,7 +166,10 @@ fn Hunter.try_hunt(
 }
 
 fn Hunter.plan_walk(edit self, max_tries: Size, is_patient: Bool) -> Walk {
-  claim result.tries <= max_tries
+  claim never panics
+  claim terminates
+  claim min(max_tries, 1) <= result.tries <= max_tries
+  claim @checker.count == old @checker.count
 
   temperature = temperatures[@dice.below(temperatures.size)]
   needs_laps = @current.size > 0 and @checker.wrong_bits(@current, hasty_laps, 0) > 0
@@ -139,7 +182,9 @@ fn Hunter.plan_walk(edit self, max_tries: Size, is_patient: Bool) -> Walk {
 }
 
 simd fn Hunter.walk(edit self, challenge: Challenge, walk: Walk) {
-  proved require challenge.is_matched_by(@best.program())
+  proved require challenge.is_matched_by(@best.program()) and @has_room()
+  claim never panics
+  claim terminates
   claim challenge.is_matched_by(@best.program()) and @best.size <= old @best.size
 
   // The tally is of the candidates that were really made, and only a lack of room cuts them short.
@@ -149,6 +194,8 @@ simd fn Hunter.walk(edit self, challenge: Challenge, walk: Walk) {
   var cost = @current_cost(walk)
   for _made in 0..walk.tries {
     invariant challenge.is_matched_by(@best.program()) and @best.size <= old @best.size
+    invariant 0 <= cost < 1 << 62
+    invariant @has_room() and @room() == (old self).room() and @capacity() == (old self).capacity()
     invariant @tried.count == old @tried.count + _made
     invariant Draft.vary_quickly.calls.size == _made
 
@@ -185,6 +232,11 @@ simd fn Hunter.walk(edit self, challenge: Challenge, walk: Walk) {
 }
 
 simd fn Hunter.current_cost(edit self, walk: Walk) -> Int {
+  claim never panics
+  claim terminates
+  claim 0 <= result < 1 << 62
+  claim @checker.count == old @checker.count
+
   @checker.follow(@current.program(), 0)
   wrong_bits = @checker.wrong_bits(@current, walk.max_laps, Int.max_value())
   wrong_bits * bit_cost + @current.size * walk.byte_cost

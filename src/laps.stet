@@ -11,7 +11,11 @@ pub const cut_off_score = 8 * lane_count
 const strides: [u8; 6] = [2, 4, 6, 4, 12, 8]
 const late_stride: u8 = 16
 
-// The part of a program from the first place that it jumps back to, to its last jump back.
+// Each stride has a lap, so a lane that's still looping after this many has run out of them.
+const max_strides = 256
+
+// The part of a program from the first place that it jumps back to, to its last jump back. It's
+// empty if there's none.
 data Body { start: u8, end: u8 }
 
 const backward_distances: [u8; 256] = lanes.array(byte => {
@@ -30,7 +34,7 @@ inline fn body_of(program: [u8]) -> Body {
     end = if target >= 0 { at + 1 } else { end }
   }
 
-  Body { start: u8(start), end: u8(end) }
+  Body { start: u8(min(start, end)), end: u8(end) }
 }
 
 // Goes on from a first sweep, and returns the wrong bits, or a lower count that's still over the
@@ -65,6 +69,14 @@ pub simd fn finish(
   limit: Int,
   is_brief: Bool = false,
 ) -> Int? {
+  proved require program.size <= sweep.max_size
+  claim never panics
+  claim terminates
+  claim match result {
+    some(wrong) => 0 <= wrong <= cut_off_score
+    none => is_brief
+  }
+
   size = u8(program.size)
   body = body_of(program)
   (looping, ending) = (program[body.start..body.end], program[body.end..])
@@ -73,11 +85,10 @@ pub simd fn finish(
   var state = swept.rewound(size - body.start), laps_left = [max_laps; lane_count]
   var landmark = state.snapshot(rows), unfinished = state.within(looping)
   may_leap = max_laps > late_stride  // So few laps are quicker to run.
-  var count = 0, has_leapt = false
-  loop {
+  var has_leapt = false
+  for count in 1..=max_strides {
     before = state.snapshot(rows)
-    stride = strides.get(count) else late_stride
-    count += 1
+    stride = strides.get(count - 1) else late_stride
     for _ in 0..stride {
       if unfinished & lanes_where(k => laps_left[k] == 0) != 0 { return cut_off_score }
       state.lap(looping, edit rows)
@@ -126,6 +137,8 @@ pub simd fn finish(
 
     state = now.resume(edit rows)
   }
+
+  cut_off_score
 }
 
 // Moves one lane on by many laps at once, and returns how many. It's then still looping.
@@ -142,10 +155,18 @@ simd fn leap(
   enough: u8,
   edit rows: Rows,
 ) -> Int {
+  proved require stride > 0 and looping.size <= sweep.max_size
+  claim never panics
+  claim terminates
+  claim 0 <= result <= 255 + 255 * lane_count
+
   var here = now.combine(now, (values, _) => [values[lane]; lane_count])
   change = now.combine(before, (values, earlier) => [values[lane] -% earlier[lane]; lane_count])
   var gained = 0
   loop {
+    invariant 0 <= gained <= 255
+    decreases 255 - gained
+
     guesses = here.combine(change, (values, step) => row(k => values[k] +% u8(k) *% step[k]))
     var state = guesses.resume(edit rows)
     for _ in 0..stride { state.lap(looping, edit rows) }

@@ -16,6 +16,7 @@ pub type Key { low: u64, high: u64, hash: u64 }
 
 // n is a power of two.
 pub type Memo<n> { entries: List<Entry> }
+  claim @entries.size == n
 
 // `head` is a program of up to max_size bytes, followed by halts.
 pub inline fn key(head: Row) -> Key {

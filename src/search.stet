@@ -24,6 +24,9 @@ pub fn search(challenge: Challenge, seed: u64, budget: Budget) -> Outcome uses n
     victory.loser == challenge.program and victory.arity == challenge.arity
   }
 
+  claim never panics
+  claim terminates
+
   // It spends the whole budget, unless it has reached the empty program.
   claim result.tried <= budget
   claim result.tried == budget
@@ -34,13 +37,16 @@ pub fn search(challenge: Challenge, seed: u64, budget: Budget) -> Outcome uses n
   if best.size == challenge.program.size { return Outcome { victory: none, tried } }
 
   // So the referee never overrules it.
-  prove referee.beats(best, challenge.program, challenge.arity)
   victory = challenge.judge(best) else panic("the vector interpreter disagrees with the machine")
   Outcome { victory, tried }
 }
 
 // The rounds that are played before the hunters next wait for each other.
-data Stretch { rounds_before: Int, rounds: Int, round_size: Int, budget: Budget }
+data Stretch { rounds_before: Budget, rounds: Rounds, round_size: RoundSize, budget: Budget }
+  where rounds_before + rounds <= Int.max_value()
+
+type Rounds = Int where 1 <= it <= max_stretch
+type RoundSize = Int where 1 <= it <= round_size
 
 fn Stretch.tries_in_first(self, rounds: Int) -> Budget {
   claim result <= @budget
@@ -49,17 +55,22 @@ fn Stretch.tries_in_first(self, rounds: Int) -> Budget {
 }
 
 // A hunter, and where it stood after each round of its last stretch.
-data Player { hunter: Hunter, marks: List<hunter.Mark> = [] }
+type Player { hunter: Hunter, marks: List<hunter.Mark> = [] }
+  claim @hunter.has_room() and every mark in @marks { mark.fits(@hunter.room()) }
 
 // Stops after a round that improves on `best`.
 fn Player.play(edit self, index: Int, challenge: Challenge, best: [u8], stretch: Stretch) {
-  require stretch.rounds > 0
   proved require challenge.is_matched_by(best)
+    and best.size <= @hunter.capacity()
+    and 0 <= index < hunter_count
+  claim never panics
+  claim terminates
+  claim @hunter.capacity() == (old self).hunter.capacity()
   claim @has_played(challenge, stretch, index, old @hunter.tried.count)
 
   @marks.clear()
   for round in 1..=stretch.rounds {
-    invariant @marks.size == round - 1
+    invariant @marks.size == round - 1 and @hunter.capacity() == (old self).hunter.capacity()
     invariant if round == 1 {
       @hunter.tried == old @hunter.tried
     } else {
@@ -82,9 +93,10 @@ fn shortest(
   challenge: Challenge,
   seed: u64,
   budget: Budget,
-  tries_per_round: Int,
+  tries_per_round: RoundSize,
 ) -> (List<u8>, Budget) {
-  require tries_per_round > 0
+  claim never panics
+  claim terminates
   claim challenge.is_matched_by(result.0) and result.0.size <= challenge.program.size
   claim result.1 <= budget
   claim result.1 == budget or result.0.is_empty()
@@ -93,9 +105,11 @@ fn shortest(
     List.filled_by(hunter_count, index => Player { hunter: Hunter.new(challenge, seed, index) })
   var best = copy challenge.program, tried = 0, rounds = 0, last_find = 0
   while tried < budget and not best.is_empty() {
-    invariant players.size == hunter_count
+    invariant players.size == hunter_count and 0 <= last_find <= rounds <= tried <= budget
+    invariant every player in players { best.size <= player.hunter.capacity() }
     invariant challenge.is_matched_by(best) and best.size <= challenge.program.size
     invariant tried == total(index => players[index].tried())
+    decreases budget - tried
 
     rounds_left = (budget - tried - 1) / tries_per_round + 1
     stretch = Stretch {
@@ -124,8 +138,11 @@ fn play_stretch(
   edit best: List<u8>,
   stretch: Stretch,
 ) -> Int {
-  require stretch.rounds > 0
-  proved require challenge.is_matched_by(best)
+  proved require challenge.is_matched_by(best) and players.size == hunter_count
+  proved require every player in players { best.size <= player.hunter.capacity() }
+  claim never panics
+  claim terminates
+  claim every player in players { old best.size <= player.hunter.capacity() }
   claim challenge.is_matched_by(best) and best.size <= old best.size
   claim 0 < result <= stretch.rounds
   claim every i in 0..players.size {
@@ -133,6 +150,7 @@ fn play_stretch(
   }
 
   players.parallel_each((index, edit player) => {
+    invariant every i in 0..players.size { best.size <= players[i].hunter.capacity() }
     invariant every i in index..players.size { players[i] == (old players)[i] }
     invariant every i in 0..index {
       players[i].has_played(challenge, stretch, i, (old players)[i].tried())
@@ -152,6 +170,7 @@ fn play_stretch(
   spec ahead = players
   for index, edit player in players {
     invariant challenge.is_matched_by(best) and best.size <= old best.size
+    invariant every i in 0..players.size { old best.size <= players[i].hunter.capacity() }
     invariant every i in index..players.size { players[i] == ahead[i] }
     invariant every i in 0..index {
       players[i].tried() == (old players)[i].tried() + stretch.share_of_first(played, i)

@@ -287,6 +287,8 @@ pub inline fn Lanes.run(edit self, part: [u8], edit rows: Rows) {
 }
 
 pub inline fn wrong_bits(answers: Row, wanted: Row, counted: Row = [0xff; lane_count]) -> Int {
+  claim 0 <= result <= 8 * lane_count
+
   wrong = row(k => (answers[k] ^ wanted[k]) & counted[k])
   var count = 0
   for k in 0..lane_count { count += wrong[k].count_ones() }

@@ -1,5 +1,7 @@
 // Strips a program of the instructions that can't affect it. A walk collects many of those, so
 // candidates that look different are often the same underneath.
+part proofs/tidy
+
 import ./instructions {
   distance, halt, is_jump, operand, operation, register_a, register_y, register_z, with_distance,
   with_operand,
@@ -97,6 +99,9 @@ pub type ShortSize = Int where 0 <= it <= lane_count
 // The result gives the same answers after the same number of laps, and is cut off on the same
 // inputs. Without `takes_y`, that's only so where the second input is 0.
 pub simd fn tidy(program: Short, takes_y: Bool) -> Short {
+  claim never panics
+  claim terminates
+
   bytes = without_zero_registers(program.bytes, takes_y)
   kept = reachable(bytes, program.size) & useful(bytes, program.size)
   packed(bytes, kept) else program
@@ -120,23 +125,37 @@ inline fn without_zero_registers(bytes: Row, takes_y: Bool) -> Row {
 
 // This and `useful` return a bit for each instruction.
 inline fn reachable(bytes: Row, size: ShortSize) -> u32 {
+  claim terminates
+
   var reached: u64 = 1, visited: u64 = 0
   inside = (u64(1) << size) - 1
   while visited != reached & inside {
+    invariant has_all(reached & inside, visited)
+    decreases u64.max_value() - visited
+
+    spec (earlier, due) = (visited, reached)
     for at in 0..size {
+      invariant has_all(reached & inside, visited) and has_all(reached, due)
+      invariant has_all(visited, earlier) and has_all(visited, due & below(at))
+
       // A hop that leaves by the front goes round to the top bits, where it does no harm.
       effect = effects[bytes[at]]
       here = reached & (u64(1) << at)
+      next = here.rotate_left(Int(effect.hop) & 63) | here.rotate_left(Int(effect.other_hop) & 63)
+      proof visit_keeps_sets(reached, visited, due, earlier, next, at, size)
       visited |= here
-      reached |= here.rotate_left(Int(effect.hop) & 63)
-        | here.rotate_left(Int(effect.other_hop) & 63)
+      reached |= next
     }
+
+    proof pass_visits_more(visited, due, earlier, inside)
   }
 
   u32(visited)
 }
 
 inline fn useful(bytes: Row, size: ShortSize) -> u32 {
+  claim terminates
+
   // Outside the program only the answer matters.
   var needed = [in_a; margin + 2 * lane_count]
   for k in 0..lane_count {
@@ -144,11 +163,17 @@ inline fn useful(bytes: Row, size: ShortSize) -> u32 {
   }
 
   loop {
+    decreases room_left(needed)
+
     var found: u32 = 0, changes: u8 = 0
+    spec earlier = room_left(needed)
     for at in reverse 0..size {
+      invariant room_left(needed) + (if changes == 0 { 0 } else { 1 }) <= earlier
+
       effect = effects[bytes[at]]
       later = needed[margin + at + effect.hop] | needed[margin + at + effect.other_hop]
-      now = needs[bytes[at]][later % in_path]
+      now = needed[margin + at] | needs[bytes[at]][later % in_path]
+      proof set_grows(needed, margin + at, now)
       changes |= now ^ needed[margin + at]
       needed[margin + at] = now
       found = (found <<% 1) | u32(now / in_path)
@@ -160,9 +185,14 @@ inline fn useful(bytes: Row, size: ShortSize) -> u32 {
 
 // Returns none if a jump would be left with only itself to jump to.
 inline fn packed(bytes: Row, kept: u32) -> Short? {
+  claim never panics
+  claim terminates
+
   var out = [halt; lane_count], left = kept
   size = kept.count_ones()
   for to in 0..size {
+    invariant left.count_ones() == size - to
+
     at = left.trailing_zeros()
     left &= left - 1
     out[to] = bytes[at]

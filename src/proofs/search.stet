@@ -9,7 +9,7 @@ spec fn Stretch.share_of_first(self, rounds: Int, index: Int) -> Int {
 }
 
 proof fn shares_add_up(stretch: Stretch, rounds: Int) {
-  require rounds >= 0, stretch.round_size > 0
+  require rounds >= 0
   claim total(index => stretch.share_of_first(rounds, index))
     == min(rounds * stretch.round_size, stretch.budget)
 
