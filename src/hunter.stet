@@ -1,4 +1,5 @@
 // One thread's share of the search: short random walks, with Metropolis acceptance.
+import cost as usage
 import random
 import ./dice { Dice }
 import ./checker { Checker }
@@ -61,11 +62,22 @@ pub spec fn Hunter.capacity(self) -> Int { @best.capacity() }
 // How many quick tests it has room for.
 pub spec fn Hunter.room(self) -> Int { @checker.room() }
 
+// How many more times it can make room. This starts at 5, and undoing a hunt doesn't give one back.
+pub spec fn Hunter.growths_left(self) -> Int { growths_after(@room()) }
+
+spec fn growths_after(room: Int) -> Int {
+  claim result >= 0
+  decreases checker.most_tests - room
+
+  if 0 < room <= checker.most_tests { 1 + growths_after(4 * room) } else { 0 }
+}
+
 pub spec fn Hunter.has_room(self) -> Bool { @checker.count < @room() }
 
 pub fn Hunter.new(challenge: Challenge, seed: u64, index: Int) -> Hunter {
   claim never panics
   claim terminates
+  claim result.growths_left() == 5
   claim result.tried.count == 0 and result.has_room() and result.capacity() > challenge.program.size
 
   capacity = challenge.program.size + spare_bytes
@@ -83,6 +95,7 @@ pub type Mark { dice: dice.Mark, test_count: Size, pub readonly tried: ProofOnly
 pub spec fn Mark.fits(self, room: Int) -> Bool { @test_count < room }
 
 pub fn Hunter.mark(self) -> Mark {
+  claim never allocates
   claim result.tried == @tried and result.test_count == @checker.count
 
   Mark { dice: @dice.mark(), test_count: @checker.count, tried: @tried }
@@ -93,6 +106,7 @@ pub fn Hunter.rewind(edit self, challenge: Challenge, mark: Mark) {
   proved require mark.fits(@room())
   claim never panics
   claim terminates
+  claim never allocates
   claim @tried == mark.tried and @has_room() and @best == old @best
 
   @dice.rewind(mark.dice)
@@ -110,12 +124,17 @@ pub fn Hunter.hunt(edit self, challenge: Challenge, best: [u8], tries: Size, is_
   claim @tried.count == old @tried.count + tries
   claim @has_room() and @room() >= (old self).room()
 
+  // It only takes memory to make room, which it does at most five times in its life.
+  claim if Checker.make_room never called { usage.memory() <= 0 }
+  claim Checker.make_room.calls.size == (old self).growths_left() - @growths_left()
+
   // Hardly any hunt outgrows the room for quick tests, so one that does just starts again.
   while not @try_hunt(challenge, best, tries, is_patient) {
     invariant @tried == old @tried
       and @has_room()
       and @room() >= (old self).room()
       and @capacity() == (old self).capacity()
+    invariant Checker.make_room.calls.size == (old self).growths_left() - @growths_left()
     decreases checker.most_tests - @room()
 
     @checker.make_room()
