@@ -25,13 +25,20 @@ pub fn assembly(instruction: u8) -> Text {
   }
 }
 
-// Returns a title with the program's size and hex, and then a line for each instruction.
+fn line(instruction: u8) -> Text { "  {codec.hex([instruction])}  {assembly(instruction)}\n" }
+
+// A title with the program's size and hex, and then a line for each instruction, in order.
+pub spec fn listed(title: [u8], program: [u8]) -> [u8] {
+  size = decimal_with_commas(program.size) + if program.size == 1 { " byte" } else { " bytes" }
+  hex = if program.is_empty() { [] } else { ": " + codec.hex_of(program) }
+  title + ", " + size + hex + "\n" + program.flat_map(instruction => line(instruction).bytes)
+}
+
 pub fn listing(title: Str, program: [u8]) -> Text {
+  claim result == listed(title, program)
+
   var text = "{title}, {program.size.with_noun("byte")}"
   text.add(if program.is_empty() { "\n" } else { ": {codec.hex(program)}\n" })
-  for instruction in program {
-    text.add("  {instruction.hex(2)}  {assembly(instruction)}\n")
-  }
-
+  for instruction in program { text.add(line(instruction)) }
   text
 }

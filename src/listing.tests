@@ -13,3 +13,25 @@ test "a listing has a line for each instruction" {
 test "no two instructions read alike" {
   expect Set.of(List.filled_by(256, byte => assembly(u8(byte)))).size == 256
 }
+
+test "every instruction is listed as README.md names it" {
+  names = "ld add adc sub sbc mul and or xor shl shr jmp jz jnz jc".split(' ').list()
+  values = "0 1 2 3 4 5 6 7 8 9 10 11 a x y z".split(' ').list()
+  distances = "+1 +2 +3 +4 +5 +6 +7 +8 -8 -7 -6 -5 -4 -3 -2 -1".split(' ').list()
+  last_row = "halt,not,neg,swap,lsr,asr,rol,ror,rcl,rcr,st x,st y,st z,xch x,xch y,xch z"
+  for byte in 0..256 {
+    (high, low) = (byte / 16, byte % 16)
+    name = match high {
+      0xf => "{last_row.split(',').list()[low]}"
+      0xb..=0xe => "{names[high]} {distances[low]}"
+      else => "{names[high]} {values[low]}"
+    }
+
+    expect line(u8(byte)) == "  {byte.hex(2)}  {name}\n"
+  }
+}
+
+test "the hex in a listing can be handed back as the same program" (program: List<u8>) {
+  (_, hex) = listing("Mine", program).lines()[0].cut(':')
+  expect parse_hex(hex else "") == program
+}

@@ -1,4 +1,6 @@
 // The command line. Only this module reads or prints.
+part replies
+
 import cli
 import io
 import system
@@ -40,6 +42,8 @@ Run is cli.Cli { x as "-x", y as "-y" }
 type Failure = bad_program(Text) | cut_off(machine.Input)
 
 fn read_program(hex: Text?, file: cli.FileOrDash?) -> List<u8> {
+  claim if succeeds and hex is some(digits) { listing.parse_hex(digits) == result }
+
   match (hex, file) {
     (some(digits), none) =>
       listing.parse_hex(digits) else fail Failure.bad_program("write each byte as two hex digits")
@@ -51,6 +55,13 @@ fn read_program(hex: Text?, file: cli.FileOrDash?) -> List<u8> {
 }
 
 fn play(program: [u8], options: Beat) -> Text {
+  claim never panics
+  claim terminates
+  claim if succeeds { has_played(result, program, options) }
+  claim if fails :cut_off(input) {
+    referee.is_possible(input, options.inputs) and machine.run(program, input) is none
+  }
+
   challenge = Challenge.new(program, options.inputs) catch e { fail Failure.cut_off(e.input) }
   outcome = search.search(challenge, options.seed, options.budget)
   yours = listing.listing("Yours", program)
@@ -60,6 +71,8 @@ fn play(program: [u8], options: Beat) -> Text {
     return "{yours}\n{effort}, and found nothing shorter.\n{concession}\n"
   }
 
+  prove referee.beats(victory.winner, program, options.inputs)
+  prove challenge.answers.size == 256.power(options.inputs) by { cases options.inputs }
   mine = listing.listing("Mine", victory.winner)
   inputs = challenge.answers.size.with_commas()
   checked = "Mine matches yours on {inputs} of {inputs} inputs."
@@ -67,12 +80,18 @@ fn play(program: [u8], options: Beat) -> Text {
 }
 
 fn run_once(program: [u8], options: Run) -> Text {
+  claim never panics
+  claim terminates
+  claim if succeeds { has_run(result, program, options) }
+
   input = machine.input_of(options.x, options.y)
   answer = machine.run(program, input) else fail Failure.cut_off(input)
   "{listing.listing("Yours", program)}\nAnswer: {answer}\n"
 }
 
 fn respond(options: Options) -> Text {
+  claim if succeeds { has_replied(result, options) }
+
   match options.command {
     :beat(hex, beat) => play(read_program(hex, options.file), beat)
     :run(hex, run) => run_once(read_program(hex, options.file), run)
@@ -90,6 +109,15 @@ fn report(failure: Failure) -> u8 {
 }
 
 fn main() -> u8 {
+  claim never uses files except [files.read]
+
+  // If it exits with 0, other than after --help, it has printed its reply and nothing else.
+  claim if result == 0 {
+    cli.read failed _ or any cli.read<Options>(_, _, _, _, _) returned options {
+      io.printed() is some(text) and has_replied(text, options)
+    }
+  }
+
   options = cli.read<Options>("smug") catch e { return cli.report(e) }
   output = respond(options) catch failure { return report(failure) }
   io.with_stdout(add => add(output)) catch e { return io.report(3, "smug: output was lost: {e}") }

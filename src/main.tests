@@ -35,6 +35,16 @@ test "beat shows its winner and gloats" with scenarios {
   })
 }
 
+test "the winner is for the number of inputs that was asked for" with scenarios {
+  // This is not (x + y), and then ld a. With fewer inputs, less of it is needed.
+  (inputs, mine, count) =
+    each((0, "1 byte", "1"), (1, "1 byte: f1", "256"), (2, "2 bytes", "65,536"))
+  with_tool(() => {
+    stdout = run_command("beat 1ef10c --inputs {inputs} --budget 4000").stdout
+    expect stdout.contains("\nMine, {mine}") and stdout.contains(" {count} of {count} inputs.\n")
+  })
+}
+
 test "beat concedes if it finds nothing" with scenarios {
   with_tool(() => {
     stdout = """

@@ -1,0 +1,61 @@
+// What each command has to print. The claims in main.stet hold it to these, to the byte.
+part of main
+
+// The text is the reply to this command line, about the program that it gives.
+spec fn has_replied(text: [u8], options: Options) -> Bool {
+  any read_program(given, file) returned program {
+    file == options.file and match options.command {
+      :beat(hex, beat) => given == hex and has_played(text, program, beat)
+      :run(hex, run) => given == hex and has_run(text, program, run)
+    }
+  }
+}
+
+spec fn has_played(text: [u8], program: [u8], options: Beat) -> Bool {
+  any search.search(challenge, seed, budget) returned outcome {
+    challenge.program == program
+      and challenge.arity == options.inputs
+      and seed == options.seed
+      and budget == options.budget
+      and is_verdict(text, program, options, outcome)
+  }
+}
+
+// The text shows a program that beats the golfer's on the inputs that were asked for, or concedes.
+spec fn is_verdict(text: [u8], program: [u8], options: Beat, outcome: search.Outcome) -> Bool {
+  noun = if outcome.tried == 1 { " candidate" } else { " candidates" }
+  start = listing.listed("Yours", program) + "\n"
+  effort = "I tried "
+    + decimal_with_commas(outcome.tried)
+    + noun
+    + " with seed "
+    + signed_decimal(options.seed)
+  victory = outcome.victory
+    else return text
+      == start
+        + effort
+        + ", and found nothing shorter.\n"
+        + taunts.concede(program, options.seed)
+        + "\n"
+
+  inputs = decimal_with_commas(256.power(options.inputs))
+  referee.beats(victory.winner, program, options.inputs)
+    and text
+      == start
+        + listing.listed("Mine", victory.winner)
+        + "\n"
+        + effort
+        + ".\n"
+        + "Mine matches yours on "
+        + inputs
+        + " of "
+        + inputs
+        + " inputs.\n"
+        + taunts.gloat(victory, options.seed)
+        + "\n"
+}
+
+spec fn has_run(text: [u8], program: [u8], options: Run) -> Bool {
+  machine.answer(program, options.x, options.y, machine.max_laps) is some(answer)
+    and text == listing.listed("Yours", program) + "\nAnswer: " + signed_decimal(answer) + "\n"
+}
