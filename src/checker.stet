@@ -34,6 +34,7 @@ pub type Checker {
   pub readonly count: Size,
   stream: Rng,  // This is never moved. Its nth number is the nth random test.
 }
+  claim sweep.are_intact(@rows) and every step in @trail { sweep.is_mask(step.lanes.carry) }
   claim starting_count <= @count <= min(@batches.size * lane_count, most_tests)
   claim starting_batches <= @batches.size <= 4 * most_tests / lane_count
   claim every method { @capacity() == (old self).capacity() }
@@ -94,6 +95,10 @@ pub inline fn Checker.follow(edit self, program: [u8], shared: Shared) {
 
   var state = @trail[shared].resume(edit @rows)
   for at in shared..min(program.size, trail_size - 1) {
+    invariant sweep.are_intact(@rows)
+      and sweep.is_mask(state.carry)
+      and every step in @trail { sweep.is_mask(step.lanes.carry) }
+
     state.run(program[at..at + 1], edit @rows)
     @trail[at + 1] = state.snapshot(@rows)
   }
@@ -172,7 +177,7 @@ simd fn Checker.wrong_bits_after(
   max_laps: u8,
   limit: Int,
 ) -> Int {
-  proved require limit >= 0
+  proved require limit >= 0 and sweep.is_mask(swept.carry)
   claim never panics
   claim terminates
   claim 0 <= result <= 1 << 20
@@ -220,6 +225,7 @@ simd fn Checker.wrong_bits_from(
 
   var wrong = 0
   for _done, batch in @batches[first_batch..@count.ceil_div(lane_count)] {
+    invariant sweep.are_intact(@rows)
     invariant 0 <= wrong <= laps.cut_off_score * _done and @capacity() == (old self).capacity()
 
     wrong += wrong_bits_in(batch, program, max_laps, limit - wrong, edit @rows, edit @runner)
@@ -237,6 +243,9 @@ inline fn wrong_bits_in(
   edit rows: Rows,
   edit runner: Runner,
 ) -> Int {
+  proved require sweep.are_intact(rows)
+  claim sweep.are_intact(rows)
+
   if program.size <= sweep.max_size {
     var state = sweep.start(batch.x, batch.y).resume(edit rows)
     state.run(program, edit rows)

@@ -333,5 +333,9 @@ pub inline fn mask(is_set: Bool) -> u8 {
 }
 
 pub inline fn pick(chosen: Row, these: Row, others: Row) -> Row {
+  claim every k in 0..lane_count {
+    (chosen[k] != 0 or result[k] == others[k]) and (chosen[k] != 0xff or result[k] == these[k])
+  }
+
   row(k => ((these[k] ^ others[k]) & chosen[k]) ^ others[k])
 }

@@ -1,7 +1,7 @@
 // Scores a program that loops, while running as few of its laps as it can.
 import ./instructions { distance, is_jump }
 import ./lanes { Lane, Row, lane_count, lanes_where, mask, row }
-import ./sweep { Lanes, Rows, Snapshot, wrong_bits }
+import ./sweep { Lanes, Rows, Snapshot, are_intact, is_mask, wrong_bits }
 
 // If one test is cut off, every bit of its batch counts as wrong.
 pub const cut_off_score = 8 * lane_count
@@ -47,6 +47,9 @@ pub inline fn score(
   max_laps: u8,
   limit: Int,
 ) -> Int {
+  proved require program.size <= sweep.max_size and are_intact(rows) and is_mask(swept.carry)
+  claim are_intact(rows)
+
   (wrong, is_finished) = first_score(u8(program.size), swept, answers)
   if is_finished or wrong > limit { return wrong }
   finish(program, swept, edit rows, answers, max_laps, limit) else panic("it isn't a brief try")
@@ -69,9 +72,10 @@ pub simd fn finish(
   limit: Int,
   is_brief: Bool = false,
 ) -> Int? {
-  proved require program.size <= sweep.max_size
+  proved require program.size <= sweep.max_size and are_intact(rows) and is_mask(swept.carry)
   claim never panics
   claim terminates
+  claim are_intact(rows)
   claim match result {
     some(wrong) => 0 <= wrong <= cut_off_score
     none => is_brief
@@ -87,9 +91,13 @@ pub simd fn finish(
   may_leap = max_laps > late_stride  // So few laps are quicker to run.
   var has_leapt = false
   for count in 1..=max_strides {
+    invariant are_intact(rows) and is_mask(state.carry)
+
     before = state.snapshot(rows)
     stride = strides.get(count - 1) else late_stride
     for _ in 0..stride {
+      invariant are_intact(rows) and is_mask(state.carry)
+
       if unfinished & lanes_where(k => laps_left[k] == 0) != 0 { return cut_off_score }
       state.lap(looping, edit rows)
       laps_left = row(k => laps_left[k] -% 1)
@@ -120,6 +128,11 @@ pub simd fn finish(
     )
     var samples = if limit < 32 { 1 + limit / 2 } else { 0 }
     while steady != 0 and may_leap and 1 < count <= strides.size {
+      invariant are_intact(rows) and is_mask(now.lanes.carry)
+      invariant every k in 0..lane_count {
+        if has_bit32(steady, k) { now.lanes.carry[k] == before.lanes.carry[k] }
+      }
+
       lane = steady.trailing_zeros()
       steady &= steady - 1
       gained = leap(looping, edit now, before, stride, lane, laps_left[lane], edit rows)
@@ -156,20 +169,30 @@ simd fn leap(
   edit rows: Rows,
 ) -> Int {
   proved require stride > 0 and looping.size <= sweep.max_size
+  proved require are_intact(rows)
+    and is_mask(now.lanes.carry)
+    and now.lanes.carry[lane] == before.lanes.carry[lane]
   claim never panics
   claim terminates
+  claim are_intact(rows) and now.lanes.carry == old now.lanes.carry
   claim 0 <= result <= 255 + 255 * lane_count
 
   var here = now.combine(now, (values, _) => [values[lane]; lane_count])
   change = now.combine(before, (values, earlier) => [values[lane] -% earlier[lane]; lane_count])
   var gained = 0
   loop {
-    invariant 0 <= gained <= 255
+    invariant 0 <= gained <= 255 and are_intact(rows)
+    invariant every k in 0..lane_count { here.lanes.carry[k] == now.lanes.carry[lane] }
     decreases 255 - gained
 
     guesses = here.combine(change, (values, step) => row(k => values[k] +% u8(k) *% step[k]))
     var state = guesses.resume(edit rows)
-    for _ in 0..stride { state.lap(looping, edit rows) }
+    for _ in 0..stride {
+      invariant are_intact(rows) and is_mask(state.carry)
+
+      state.lap(looping, edit rows)
+    }
+
     next = guesses.combine(change, (values, step) => row(k => values[k] +% step[k]))
     right = u8((~state.snapshot(rows).lanes_same_as(next)).trailing_zeros())
     here = here.combine(change, (values, step) => row(k => values[k] +% right *% step[k]))

@@ -4,10 +4,13 @@
 // A sweep goes down the program once, with 32 inputs in vector lanes. A lane that jumps sits out
 // until the sweep reaches its target. If that's behind it, it waits for the next sweep, so the
 // lanes that haven't finished after n sweeps have all jumped back exactly n times.
+part proofs/sweep
+
 import ./instructions {
   Operation, distance, is_jump, operand, operation, register_a, register_x, register_y, register_z,
 }
 import ./lanes { Row, lane_count, lanes_where, mask, pick, row }
+import ./machine { Registers }
 
 // A lane's position has to fit in a byte, even once it has halted or left by either end.
 pub const max_size = 120
@@ -218,6 +221,9 @@ pub inline fn start(x: Row, y: Row) -> Snapshot {
 }
 
 pub inline fn Snapshot.resume(self, edit rows: Rows) -> Lanes {
+  proved require are_intact(rows)
+  claim are_intact(rows) and result == @lanes and result.snapshot(rows) == self
+
   rows[register_x] = @x
   rows[register_y] = @y
   rows[register_z] = @z
@@ -267,13 +273,25 @@ pub inline fn Lanes.within(self, part: [u8]) -> u32 {
 
 // Sweeps a part of the program, and goes back to its start.
 pub inline fn Lanes.lap(edit self, part: [u8], edit rows: Rows) {
+  proved require are_intact(rows) and is_mask(@carry)
+  claim are_intact(rows) and is_mask(@carry)
+
   @run_by_shortcuts(part, edit rows)
   self = @rewound(u8(part.size))
 }
 
 pub inline fn Lanes.run_by_shortcuts(edit self, part: [u8], edit rows: Rows) {
+  proved require are_intact(rows) and is_mask(@carry)
+  claim are_intact(rows) and is_mask(@carry)
+  claim every k in 0..lane_count { @solo(rows, k) == (old self).solo(old rows, k).swept(part) }
+
   var a = @a, carry = @carry, wait = @wait
-  for instruction in part {
+  for _done, instruction in part {
+    invariant are_intact(rows) and is_mask(carry)
+    invariant every k in 0..lane_count {
+      solo_of(a, carry, wait, rows, k) == (old self).solo(old rows, k).swept(part[.._done])
+    }
+
     step_by_shortcut(instruction, edit a, edit carry, edit wait, edit rows)
   }
 
@@ -281,8 +299,20 @@ pub inline fn Lanes.run_by_shortcuts(edit self, part: [u8], edit rows: Rows) {
 }
 
 pub inline fn Lanes.run(edit self, part: [u8], edit rows: Rows) {
+  proved require are_intact(rows) and is_mask(@carry)
+  claim are_intact(rows) and is_mask(@carry)
+  claim every k in 0..lane_count { @solo(rows, k) == (old self).solo(old rows, k).swept(part) }
+
   var a = @a, carry = @carry, wait = @wait
-  for instruction in part { step(instruction, edit a, edit carry, edit wait, edit rows) }
+  for _done, instruction in part {
+    invariant are_intact(rows) and is_mask(carry)
+    invariant every k in 0..lane_count {
+      solo_of(a, carry, wait, rows, k) == (old self).solo(old rows, k).swept(part[.._done])
+    }
+
+    step(instruction, edit a, edit carry, edit wait, edit rows)
+  }
+
   self = Lanes { a, carry, wait }
 }
 
@@ -297,6 +327,13 @@ pub inline fn wrong_bits(answers: Row, wanted: Row, counted: Row = [0xff; lane_c
 
 // Runs an instruction in the lanes that the sweep has reached.
 inline fn step(instruction: u8, edit a: Row, edit carry: Row, edit wait: Row, edit rows: Rows) {
+  proved require are_intact(rows) and is_mask(carry)
+  claim are_intact(rows) and is_mask(carry)
+  claim every k in 0..lane_count {
+    solo_of(a, carry, wait, rows, k)
+      == solo_of(old a, old carry, old wait, old rows, k).after(instruction)
+  }
+
   route = routes[instruction]
   masks = mask_rows[route.masks]
   value = copy rows[route.source]
@@ -317,6 +354,21 @@ inline fn step(instruction: u8, edit a: Row, edit carry: Row, edit wait: Row, ed
   a = row(k => a[k] ^ ((sum[k] ^ a[k]) & running[k]))
   carry = row(k => carry[k] ^ (((running[k] & carry[k]) ^ flag[k]) & masks.sets_carry[k]))
   wait = row(k => wait[k].saturating_sub(1) +% (value[k] & flag[k] & masks.jumps[k]))
+
+  proof tables_are_right(instruction)
+  prove every k in 0..lane_count { own[k] == own_part(instruction, (old a)[k], value[k]) }
+  prove every k in 0..lane_count {
+    (a[k], carry[k], wait[k]) == by_formula(
+      masks_of(instruction),
+      own[k],
+      (old a)[k],
+      (old carry)[k],
+      (old wait)[k],
+      value[k],
+    )
+  }
+
+  proof step_is_right(instruction, old a, old carry, old wait, old rows, a, carry, wait, rows)
 }
 
 // Does what `step` does. It's faster in a loop, where its branches can be predicted.
@@ -327,10 +379,23 @@ inline fn step_by_shortcut(
   edit wait: Row,
   edit rows: Rows,
 ) {
+  proved require are_intact(rows) and is_mask(carry)
+  claim are_intact(rows) and is_mask(carry)
+  claim every k in 0..lane_count {
+    solo_of(a, carry, wait, rows, k)
+      == solo_of(old a, old carry, old wait, old rows, k).after(instruction)
+  }
+
   route = routes[instruction]
   masks = mask_rows[route.masks]
   value = copy rows[route.source]
   running = row(k => mask(wait[k] == 0))
+  proof tables_are_right(instruction)
+  prove every k in 0..lane_count {
+    was = solo_of(a, carry, wait, rows, k).registers
+    value[k] == value_for(instruction, was) and carry[k] == mask(was.carry == 1)
+  }
+
   var next = row(k => wait[k].saturating_sub(1))
   match route.shortcut {
     :look_up => a = pick(running, looked_up(instruction, a), a)
@@ -362,6 +427,28 @@ inline fn step_by_shortcut(
   }
 
   wait = next
+  prove every k in 0..lane_count {
+    was = solo_of(old a, old carry, old wait, old rows, k)
+    solo_of(a, carry, wait, rows, k)
+      == if was.wait == 0 {
+        by_shortcut(was.registers, instruction)
+      } else {
+        Solo { ..was, wait: was.wait - 1 }
+      }
+  } by {
+    cases route.shortcut, (old wait)[k] == 0
+  }
+
+  prove every k in 0..lane_count {
+    solo_of(a, carry, wait, rows, k)
+      == solo_of(old a, old carry, old wait, old rows, k).after(instruction)
+  } by {
+    shortcut_suffices(
+      solo_of(old a, old carry, old wait, old rows, k),
+      solo_of(a, carry, wait, rows, k),
+      instruction,
+    )
+  }
 }
 
 // Returns the carry out of each bit of a sum. AVX-512 has logic instructions with three inputs, and
@@ -375,11 +462,15 @@ inline fn carries(a: u8, b: u8, sum: u8) -> u8 {
 }
 
 inline fn looked_up(instruction: u8, a: Row) -> Row {
+  claim every k in 0..lane_count { result[k] == part_from(a[k], instruction) }
+
   row(k => low_parts[instruction][a[k] & 15] +% high_parts[instruction][a[k] >> 4])
 }
 
 // Multiplies or shifts by a register, which is too rare and too costly to be in the formula.
 inline fn scaled(instruction: u8, a: Row, value: Row) -> Row {
+  claim every k in 0..lane_count { result[k] == scaled_part(instruction, a[k], value[k]) }
+
   by_a = mask(operand(instruction) == register_a)
   amount = row(k => value[k] | (a[k] & by_a))
   if instruction < 0x90 { return row(k => a[k] *% amount[k]) }
