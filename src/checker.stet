@@ -1,8 +1,10 @@
 // Tries candidates against a challenge: first on a few quick tests, and then on every input.
+part proofs/checker
+
 import random { Rng }
 import ./draft { Draft, Shared }
 import ./lanes { Lane, Row, Runner, lane_count, row }
-import ./laps
+import ./laps { is_first_sweep, stands_for }
 import ./machine { Input }
 import ./memo { Memo }
 import ./referee { Challenge }
@@ -11,13 +13,6 @@ import ./tidy { Short, tidy }
 
 // A test in each lane.
 type Batch { x: Row, y: Row, answers: Row }
-
-spec fn Batch.tests(self, lane: Lane, challenge: Challenge, input: Int) -> Bool {
-  0 <= input < challenge.answers.size
-    and @x[lane] == machine.first_byte(u16(input))
-    and @y[lane] == machine.second_byte(u16(input))
-    and @answers[lane] == challenge.answers[input]
-}
 
 const blank_batch = Batch { x: [0; lane_count], y: [0; lane_count], answers: [0; lane_count] }
 
@@ -33,13 +28,22 @@ pub type Checker {
   batches: List<Batch>,
   pub readonly count: Size,
   stream: Rng,  // This is never moved. Its nth number is the nth random test.
+  pub readonly followed: ProofOnly<List<u8>> = proof_only([]),
 }
   claim sweep.are_intact(@rows) and every step in @trail { sweep.is_mask(step.lanes.carry) }
   claim starting_count <= @count <= min(@batches.size * lane_count, most_tests)
   claim starting_batches <= @batches.size <= 4 * most_tests / lane_count
+  claim @first_answers == @batches[0].answers
+    and is_trail(@trail, @followed, lane_count, @batches[0])
+  claim every method except [follow, passes_every_input, rewind, start_afresh] {
+    @followed == old @followed
+  }
+  claim every method except [make_room, passes_every_input, rewind, start_afresh] {
+    @batches == old @batches
+  }
   claim every method { @capacity() == (old self).capacity() }
   claim every method except [make_room] { @room() == (old self).room() }
-  claim every method except [passes_every_input, rewind] { @count == old @count }
+  claim every method except [passes_every_input, rewind, start_afresh] { @count == old @count }
 
 // The size of the longest program that it can check.
 pub spec fn Checker.capacity(self) -> Int { @runner.capacity() }
@@ -49,6 +53,15 @@ pub spec fn Checker.room(self) -> Int { @batches.size * lane_count }
 
 const trail_size = lane_count + 1
 const starting_batches = 4
+
+// A program's wrong bits in the quick tests, by the plain machine.
+pub spec fn Checker.plain_score(self, program: [u8], max_laps: u8) -> Int {
+  plain_total(@batches[..@count.ceil_div(lane_count)], program, max_laps)
+}
+
+pub spec fn Checker.can_resume(self, program: [u8], shared: Shared) -> Bool {
+  shared <= program.size and shared <= @followed.size and program[..shared] == @followed[..shared]
+}
 
 // These leave room in the first batch for the first inputs that fail.
 pub const starting_count = 24
@@ -90,18 +103,24 @@ pub fn Checker.new(challenge: Challenge, max_program_size: Size, stream: Rng) ->
 
 // Remembers how a program starts, so that a candidate can be run from its first different byte.
 pub inline fn Checker.follow(edit self, program: [u8], shared: Shared) {
+  proved require @can_resume(program, shared)
   claim never panics
   claim terminates
+  claim @followed == program
 
   var state = @trail[shared].resume(edit @rows)
+  prove every at in 0..=shared { program[..at] == @followed[..at] }
   for at in shared..min(program.size, trail_size - 1) {
-    invariant sweep.are_intact(@rows)
-      and sweep.is_mask(state.carry)
-      and every step in @trail { sweep.is_mask(step.lanes.carry) }
+    invariant sweep.are_intact(@rows) and sweep.is_mask(state.carry)
+    invariant every step in @trail { sweep.is_mask(step.lanes.carry) }
+    invariant is_trail(@trail, program, at, @batches[0]) and @trail[at] == state.snapshot(@rows)
 
     state.run(program[at..at + 1], edit @rows)
+    proof sweep_goes_on(program, at, at + 1, @batches[0], @trail[at], state.snapshot(@rows))
     @trail[at + 1] = state.snapshot(@rows)
   }
+
+  @followed = proof_only(program)
 }
 
 // Counts the wrong output bits in the quick tests, and may stop early once they're over `limit`. If
@@ -114,10 +133,12 @@ pub inline fn Checker.wrong_bits(
   limit: Int,
   shared: Shared = 0,
 ) -> Int {
-  proved require shared <= draft.size <= @capacity() and limit >= 0
+  proved require @can_resume(draft.program(), shared) and draft.size <= @capacity() and limit >= 0
   claim never panics
   claim terminates
   claim 0 <= result <= 1 << 20
+  claim Checker.wrong_bits_once_tidied called
+    or stands_for(result, @plain_score(draft.program(), max_laps), limit)
 
   if draft.size > lane_count {
     return @wrong_bits_of_long(draft.program(), max_laps, limit, shared)
@@ -125,6 +146,19 @@ pub inline fn Checker.wrong_bits(
 
   var state = @trail[shared].resume(edit @rows)
   state.run(draft.head[shared..draft.size], edit @rows)
+  spec program = draft.program()
+  prove program[shared..draft.size] == draft.head[shared..draft.size]
+    and program[..draft.size] == program
+  proof sweep_goes_on(
+    program,
+    shared,
+    draft.size,
+    @batches[0],
+    @trail[shared],
+    state.snapshot(@rows),
+  )
+  proof first_sweep_scores(program, @batches[0], state.snapshot(@rows), max_laps)
+  proof first_and_later(self, program, max_laps)
 
   (wrong, is_finished) = laps.first_score(u8(draft.size), state, @first_answers)
   if wrong > limit { return wrong }
@@ -139,16 +173,27 @@ simd fn Checker.wrong_bits_of_long(
   limit: Int,
   shared: Shared,
 ) -> Int {
-  proved require shared <= program.size <= @capacity() and limit >= 0
+  proved require @can_resume(program, shared) and program.size <= @capacity() and limit >= 0
   claim never panics
   claim terminates
   claim 0 <= result <= 1 << 20
+  claim stands_for(result, @plain_score(program, max_laps), limit)
 
   if program.size > sweep.max_size { return @wrong_bits_from(0, program, max_laps, limit) }
 
   // So much of a long program is unchanged that the branches of the shortcuts are predicted.
   var state = @trail[shared].resume(edit @rows)
   state.run_by_shortcuts(program[shared..], edit @rows)
+  prove program[shared..program.size] == program[shared..] and program[..program.size] == program
+  proof sweep_goes_on(
+    program,
+    shared,
+    program.size,
+    @batches[0],
+    @trail[shared],
+    state.snapshot(@rows),
+  )
+  proof first_sweep_scores(program, @batches[0], state.snapshot(@rows), max_laps)
   wrong = laps.score(program, state, edit @rows, @first_answers, max_laps, limit)
   @with_later_batches(wrong, program, max_laps, limit)
 }
@@ -160,11 +205,14 @@ inline fn Checker.with_later_batches(
   max_laps: u8,
   limit: Int,
 ) -> Int {
-  proved require program.size <= sweep.max_size and 0 <= first <= laps.cut_off_score and limit >= 0
+  proved require program.size <= sweep.max_size and limit >= 0
+  proved require stands_for(first, @batches[0].plain_score(program, max_laps), limit)
   claim never panics
   claim terminates
   claim 0 <= result <= 1 << 20
+  claim stands_for(result, @plain_score(program, max_laps), limit)
 
+  proof first_and_later(self, program, max_laps)
   if first > limit or @count <= lane_count { return first }
   first + @wrong_bits_from(1, program, max_laps, limit - first)
 }
@@ -178,11 +226,20 @@ simd fn Checker.wrong_bits_after(
   limit: Int,
 ) -> Int {
   proved require limit >= 0 and sweep.is_mask(swept.carry)
+  proved require is_first_sweep(
+    short.bytes[..short.size],
+    @batches[0].x,
+    @batches[0].y,
+    swept.snapshot(@rows),
+  )
   claim never panics
   claim terminates
   claim 0 <= result <= 1 << 20
+  claim Checker.wrong_bits_once_tidied called
+    or stands_for(result, @plain_score(short.bytes[..short.size], max_laps), limit)
 
   program = short.bytes[..short.size]
+  proof first_sweep_scores(program, @batches[0], swept.snapshot(@rows), max_laps)
   (so_far, is_finished) = laps.first_score(u8(short.size), swept, @first_answers)
   var wrong = so_far
   if not is_finished {
@@ -216,19 +273,26 @@ simd fn Checker.wrong_bits_from(
   max_laps: u8,
   limit: Int,
 ) -> Int {
-  proved require first_batch <= 1
-    and program.size <= max(@capacity(), sweep.max_size)
-    and limit >= 0
+  proved require first_batch <= 1 and limit >= 0
+  proved require program.size <= max(@capacity(), sweep.max_size)
   claim never panics
   claim terminates
   claim 0 <= result <= 8 * most_tests
+  claim stands_for(
+    result,
+    plain_total(@batches[first_batch..@count.ceil_div(lane_count)], program, max_laps),
+    limit,
+  )
 
   var wrong = 0
+  spec tests = @batches[first_batch..@count.ceil_div(lane_count)]
   for _done, batch in @batches[first_batch..@count.ceil_div(lane_count)] {
-    invariant sweep.are_intact(@rows)
-    invariant 0 <= wrong <= laps.cut_off_score * _done and @capacity() == (old self).capacity()
+    invariant sweep.are_intact(@rows) and @runner.capacity() == (old self).capacity()
+    invariant wrong <= min(limit, laps.cut_off_score * _done)
+      and wrong == plain_total(tests[.._done], program, max_laps)
 
     wrong += wrong_bits_in(batch, program, max_laps, limit - wrong, edit @rows, edit @runner)
+    proof total_splits(tests, _done + 1, program, max_laps)
     if wrong > limit { break }
   }
 
@@ -245,14 +309,18 @@ inline fn wrong_bits_in(
 ) -> Int {
   proved require sweep.are_intact(rows)
   claim sweep.are_intact(rows)
+  claim stands_for(result, batch.plain_score(program, max_laps), limit)
 
   if program.size <= sweep.max_size {
     var state = sweep.start(batch.x, batch.y).resume(edit rows)
     state.run(program, edit rows)
+    proof first_sweep_scores(program, batch, state.snapshot(rows), max_laps)
     return laps.score(program, state, edit rows, batch.answers, max_laps, limit)
   }
 
-  match runner.run(program, batch.x, batch.y, max_laps) {
+  outcome = runner.run(program, batch.x, batch.y, max_laps)
+  proof run_scores(program, batch, outcome, max_laps)
+  match outcome {
     :answers(answers) => sweep.wrong_bits(answers, batch.answers)
     :cut_off(_) => laps.cut_off_score
   }
@@ -277,13 +345,11 @@ pub fn Checker.passes_every_input(edit self, challenge: Challenge, program: [u8]
   claim never panics
   claim terminates
   claim result == challenge.is_matched_by(program)
-  claim if result { @count == old @count }
+  claim if result { @count == old @count and @followed == old @followed }
 
   input = @failing_input(challenge, program) else return true
   if @count >= max_tests(challenge) { return false }  // Even a wrong quick test can't fill memory.
-  @batches[@count / lane_count].set(@count % lane_count, challenge, input)
-  @count += 1
-  @start_afresh(challenge)
+  @start_afresh(challenge, joining: input)
   false
 }
 
@@ -299,8 +365,20 @@ pub fn Checker.rewind(edit self, challenge: Challenge, count: Size) {
   @start_afresh(challenge)
 }
 
-// Fills up the last batch with random tests, and forgets all that depended on the old ones.
-fn Checker.start_afresh(edit self, challenge: Challenge) {
+// Adds any test that's joining, fills up the last batch with random ones, and forgets all that
+// depended on the old ones.
+fn Checker.start_afresh(edit self, challenge: Challenge, joining: Int? = none) {
+  proved require if joining is some(input) {
+    0 <= input < challenge.answers.size and @count < min(@room(), most_tests)
+  }
+
+  claim @count == old @count + if joining is none { 0 } else { 1 }
+
+  if joining is some(failed) {
+    @batches[@count / lane_count].set(@count % lane_count, challenge, failed)
+    @count += 1
+  }
+
   var rng = copy @stream
   for at in 0..@count.round_up(lane_count) {
     input = rng.below(challenge.answers.size)
@@ -312,6 +390,7 @@ fn Checker.start_afresh(edit self, challenge: Challenge) {
   @trail[0] = sweep.start(@batches[0].x, @batches[0].y)
   @first_answers = @batches[0].answers
   @tidy_scores.clear()
+  @followed = proof_only([])
 }
 
 simd fn Checker.failing_input(edit self, challenge: Challenge, program: [u8]) -> Int? {

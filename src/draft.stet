@@ -19,6 +19,17 @@ pub type Draft {
 // The size of the longest program that it can hold.
 pub spec fn Draft.capacity(self) -> Int { @buffer.size }
 
+// A program that's too long for the head has its start there.
+pub spec fn Draft.is_in_step(self) -> Bool {
+  every k in 0..min(@size, lane_count) { @head[k] == @program()[k] }
+}
+
+pub spec fn Draft.starts_like(self, original: Draft) -> Bool {
+  @is_in_step()
+    and @shared <= min(@size, original.size)
+    and every k in 0..@shared { @head[k] == original.head[k] }
+}
+
 pub type Shared = Int where 0 <= it <= lane_count
 
 table Mutation    | weight: Size {
@@ -103,7 +114,7 @@ pub inline fn Draft.program(self) -> [u8] {
 pub fn Draft.set(edit self, program: [u8]) {
   require program.size <= @buffer.size
 
-  claim @program() == program
+  claim @program() == program and @is_in_step()
 
   @buffer[..program.size].copy_from(program)
   @size = program.size
@@ -111,7 +122,7 @@ pub fn Draft.set(edit self, program: [u8]) {
 }
 
 fn Draft.update_head(edit self) {
-  claim @program() == @buffer[..@size]
+  claim @program() == @buffer[..@size] and @is_in_step()
 
   @head = [instructions.halt; lane_count]
   @head[..min(@size, lane_count)].copy_from(@buffer[..min(@size, lane_count)])
@@ -122,7 +133,7 @@ pub simd fn Draft.vary(edit self, original: Draft, edit dice: Dice) {
   proved require original.capacity() == @capacity() and @capacity() > 0
   claim never panics
   claim terminates
-  claim @shared <= @size
+  claim @starts_like(original)
 
   first_place = dice.place()
   if @vary_in_head(original, dice, first_place, splice.wide) is some(place) {
@@ -146,7 +157,7 @@ pub inline fn Draft.vary_quickly(edit self, original: Draft, dice: Dice, place: 
   proved require original.capacity() == @capacity() and @capacity() > 0
   claim never panics
   claim terminates
-  claim if result is not none { @shared <= @size }
+  claim if result is not none { @starts_like(original) }
 
   @vary_in_head(original, dice, place, splice.narrow)
 }
@@ -159,6 +170,7 @@ inline fn Draft.vary_in_head<n>(
   splices: Splices<n>,
 ) -> Place? {
   proved require original.capacity() == @capacity() and @capacity() > 0
+  claim if result is not none { @starts_like(original) }
 
   var place = first_place, bytes = [u8(0); n], size: Int = original.size
   for k in 0..n { bytes[k] = original.head[k] }
@@ -206,6 +218,11 @@ inline fn Draft.vary_in_head<n>(
 
   var same: u32 = 0
   for k in 0..n {
+    invariant every j in 0..lane_count {
+      has_bit32(same, j) == (j < k and bytes[j] == original.head[j])
+    }
+
+    proof set_bit_if32(same, k, bytes[k] == original.head[k])
     same |= if bytes[k] == original.head[k] { u32(1) << k } else { 0 }
   }
 

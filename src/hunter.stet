@@ -52,6 +52,7 @@ pub type Hunter {
 }
   claim @best.capacity() > 0
   claim @current.capacity() == @best.capacity() and @candidate.capacity() == @best.capacity()
+  claim @current.is_in_step()
   claim @checker.capacity() == @best.capacity()
   claim every method { @capacity() == (old self).capacity() }
   claim every method except [hunt] { @room() == (old self).room() }
@@ -213,7 +214,7 @@ simd fn Hunter.walk(edit self, challenge: Challenge, walk: Walk) {
   var cost = @current_cost(walk)
   for _made in 0..walk.tries {
     invariant challenge.is_matched_by(@best.program()) and @best.size <= old @best.size
-    invariant 0 <= cost < 1 << 62
+    invariant 0 <= cost < 1 << 62 and @checker.followed == @current.program()
     invariant @has_room() and @room() == (old self).room() and @capacity() == (old self).capacity()
     invariant @tried.count == old @tried.count + _made
     invariant Draft.vary_quickly.calls.size == _made
@@ -253,7 +254,7 @@ simd fn Hunter.walk(edit self, challenge: Challenge, walk: Walk) {
 simd fn Hunter.current_cost(edit self, walk: Walk) -> Int {
   claim never panics
   claim terminates
-  claim 0 <= result < 1 << 62
+  claim 0 <= result < 1 << 62 and @checker.followed == @current.program()
   claim @checker.count == old @checker.count
 
   @checker.follow(@current.program(), 0)

@@ -248,6 +248,10 @@ pub inline fn Snapshot.combine(self, other: Snapshot, join: fn(Row, Row) -> Row)
 }
 
 pub inline fn Snapshot.lanes_same_as(self, other: Snapshot) -> u32 {
+  claim every k in 0..lane_count {
+    if has_bit32(result, k) { @solo(k) == other.solo(k) }
+  }
+
   bits = @combine(other, (ours, theirs) => row(k => ours[k] ^ theirs[k]))
   lanes_where(
     k => bits.lanes.a[k]
@@ -267,6 +271,8 @@ pub inline fn Lanes.rewound(self, count: u8) -> Lanes {
 
 // Returns the lanes that are in a part of the program, when the sweep is at its start.
 pub inline fn Lanes.within(self, part: [u8]) -> u32 {
+  claim every k in 0..lane_count { has_bit32(result, k) == (@wait[k] < part.size) }
+
   size = u8(part.size)
   lanes_where(k => @wait[k] < size)
 }
@@ -275,6 +281,7 @@ pub inline fn Lanes.within(self, part: [u8]) -> u32 {
 pub inline fn Lanes.lap(edit self, part: [u8], edit rows: Rows) {
   proved require are_intact(rows) and is_mask(@carry)
   claim are_intact(rows) and is_mask(@carry)
+  claim every k in 0..lane_count { @solo(rows, k) == (old self).solo(old rows, k).lapped(part) }
 
   @run_by_shortcuts(part, edit rows)
   self = @rewound(u8(part.size))
@@ -318,10 +325,16 @@ pub inline fn Lanes.run(edit self, part: [u8], edit rows: Rows) {
 
 pub inline fn wrong_bits(answers: Row, wanted: Row, counted: Row = [0xff; lane_count]) -> Int {
   claim 0 <= result <= 8 * lane_count
+  claim result == bits_in_first(lane_count, answers, wanted, counted)
 
   wrong = row(k => (answers[k] ^ wanted[k]) & counted[k])
   var count = 0
-  for k in 0..lane_count { count += wrong[k].count_ones() }
+  for k in 0..lane_count {
+    invariant count == bits_in_first(k, answers, wanted, counted)
+
+    count += wrong[k].count_ones()
+  }
+
   count
 }
 

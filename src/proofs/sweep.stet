@@ -10,6 +10,13 @@ pub spec fn Lanes.solo(self, rows: Rows, k: Int) -> Solo {
   solo_of(@a, @carry, @wait, rows, k)
 }
 
+pub spec fn Snapshot.solo(self, k: Int) -> Solo {
+  require 0 <= k < lane_count
+
+  registers = Registers { a: @lanes.a[k], x: @x[k], y: @y[k], z: @z[k], carry: @lanes.carry[k] & 1 }
+  Solo { registers, wait: @lanes.wait[k] }
+}
+
 spec fn solo_of(a: Row, carry: Row, wait: Row, rows: Rows, k: Int) -> Solo {
   require 0 <= k < lane_count
 
@@ -442,4 +449,19 @@ proof fn shortcut_suffices(was: Solo, now: Solo, instruction: u8) {
 pub spec fn Solo.swept(self, code: [u8]) -> Solo {
   last = code.last() else return self
   @swept(code[..code.size - 1]).after(last)
+}
+
+// The same, once the sweep has gone back to that part's start.
+pub spec fn Solo.lapped(self, code: [u8]) -> Solo {
+  next = @swept(code)
+  Solo { registers: next.registers, wait: u8.wrap(next.wait + code.size) }
+}
+
+pub spec fn bits_in_first(count: Int, answers: Row, wanted: Row, counted: Row) -> Int {
+  require 0 <= count <= lane_count
+  claim 0 <= result <= 8 * count
+
+  if count == 0 { return 0 }
+  k = count - 1
+  bits_in_first(k, answers, wanted, counted) + ((answers[k] ^ wanted[k]) & counted[k]).count_ones()
 }
