@@ -7,6 +7,7 @@ import ./instructions {
   with_operand,
 }
 import ./lanes { Row, lane_count, lanes_where, row }
+import ./machine { answer, answer_from }
 
 // A set of registers. `path` stands for which way the jumps go, which always matters.
 type Registers = u8
@@ -94,6 +95,8 @@ fn needed_before(effect: Effect, later: u8) -> u8 {
 
 // A program, followed by halts.
 pub data Short { bytes: Row, size: ShortSize }
+pub spec fn Short.program(self) -> [u8] { @bytes[..@size] }
+
 pub type ShortSize = Int where 0 <= it <= lane_count
 
 // The result gives the same answers after the same number of laps, and is cut off on the same
@@ -101,14 +104,29 @@ pub type ShortSize = Int where 0 <= it <= lane_count
 pub simd fn tidy(program: Short, takes_y: Bool) -> Short {
   claim never panics
   claim terminates
+  claim every x: u8, y: u8, laps: u8 {
+    if takes_y or y == 0 {
+      answer(result.program(), x, y, laps) == answer(program.program(), x, y, laps)
+    }
+  }
 
   bytes = without_zero_registers(program.bytes, takes_y)
-  kept = reachable(bytes, program.size) & useful(bytes, program.size)
-  packed(bytes, kept) else program
+  reached = reachable(bytes, program.size)
+  (needed, _sets) = useful(bytes, program.size)
+  short = packed(bytes, reached & needed) else return program
+  spec plan = Plan { bytes, size: program.size, reached, needed, sets: _sets, short }
+  prove plan.is_sound() by { unfold plan.is_sound() }
+  proof tidying_keeps_answers(program, takes_y, plan)
+  short
 }
 
 // A register that starts as 0 and is never written might as well be the number 0.
 inline fn without_zero_registers(bytes: Row, takes_y: Bool) -> Row {
+  claim every k in 0..lane_count {
+    result[k]
+      == zeroed(bytes[k], not takes_y and never_writes(bytes, 0xfb), never_writes(bytes, 0xfc))
+  }
+
   writes_y = lanes_where(k => (bytes[k] == 0xfb) | (bytes[k] == 0xfe)) != 0
   writes_z = lanes_where(k => (bytes[k] == 0xfc) | (bytes[k] == 0xff)) != 0
   zero_y = if takes_y | writes_y { 0 } else { register_y }
@@ -126,23 +144,27 @@ inline fn without_zero_registers(bytes: Row, takes_y: Bool) -> Row {
 // This and `useful` return a bit for each instruction.
 inline fn reachable(bytes: Row, size: ShortSize) -> u32 {
   claim terminates
+  claim is_closed(bytes, size, result)
 
   var reached: u64 = 1, visited: u64 = 0
   inside = (u64(1) << size) - 1
   while visited != reached & inside {
     invariant has_all(reached & inside, visited)
+    invariant has_bit(reached, 0) and are_followed(bytes, size, visited, reached)
     decreases u64.max_value() - visited
 
     spec (earlier, due) = (visited, reached)
     for at in 0..size {
       invariant has_all(reached & inside, visited) and has_all(reached, due)
       invariant has_all(visited, earlier) and has_all(visited, due & below(at))
+      invariant has_bit(reached, 0) and are_followed(bytes, size, visited, reached)
 
       // A hop that leaves by the front goes round to the top bits, where it does no harm.
       effect = effects[bytes[at]]
       here = reached & (u64(1) << at)
       next = here.rotate_left(Int(effect.hop) & 63) | here.rotate_left(Int(effect.other_hop) & 63)
       proof visit_keeps_sets(reached, visited, due, earlier, next, at, size)
+      proof visit_is_followed(bytes, size, visited, reached, at)
       visited |= here
       reached |= next
     }
@@ -150,11 +172,17 @@ inline fn reachable(bytes: Row, size: ShortSize) -> u32 {
     proof pass_visits_more(visited, due, earlier, inside)
   }
 
+  proof ends_closed(bytes, size, visited, reached)
   u32(visited)
 }
 
-inline fn useful(bytes: Row, size: ShortSize) -> u32 {
+inline fn useful(bytes: Row, size: ShortSize) -> (u32, ProofOnly<Sets>) {
   claim terminates
+  claim ends_need_a(result.1, size)
+  claim every at in 0..size {
+    is_settled(bytes, result.1, at)
+      and has_bit32(result.0, at) == (result.1[margin + at] >= in_path)
+  }
 
   // Outside the program only the answer matters.
   var needed = [in_a; margin + 2 * lane_count]
@@ -163,23 +191,35 @@ inline fn useful(bytes: Row, size: ShortSize) -> u32 {
   }
 
   loop {
+    invariant ends_need_a(needed, size) and every set in needed { set < 2 * in_path }
     decreases room_left(needed)
 
     var found: u32 = 0, changes: u8 = 0
-    spec earlier = room_left(needed)
+    spec earlier = needed
+    spec room = room_left(needed)
     for at in reverse 0..size {
-      invariant room_left(needed) + (if changes == 0 { 0 } else { 1 }) <= earlier
+      invariant room_left(needed) + (if changes == 0 { 0 } else { 1 }) <= room
+      invariant ends_need_a(needed, size) and every set in needed { set < 2 * in_path }
+      invariant if changes == 0 {
+        needed == earlier and every done in at..size { is_settled(bytes, earlier, done) }
+      }
+
+      invariant every k in 0..size - at {
+        has_bit32(found, k) == (needed[margin + at + k] >= in_path)
+      }
 
       effect = effects[bytes[at]]
       later = needed[margin + at + effect.hop] | needed[margin + at + effect.other_hop]
       now = needed[margin + at] | needs[bytes[at]][later % in_path]
-      proof set_grows(needed, margin + at, now)
+      proof set_grows(needed, margin + at, now, changes)
+      proof needs_are_small(bytes[at], later % in_path)
+      proof bit_is_shifted_in(found, now)
       changes |= now ^ needed[margin + at]
       needed[margin + at] = now
       found = (found <<% 1) | u32(now / in_path)
     }
 
-    if changes == 0 { return found }
+    if changes == 0 { return (found, proof_only(needed)) }
   }
 }
 
@@ -187,23 +227,48 @@ inline fn useful(bytes: Row, size: ShortSize) -> u32 {
 inline fn packed(bytes: Row, kept: u32) -> Short? {
   claim never panics
   claim terminates
+  claim if result is some(short) {
+    is_packed(bytes, kept, short) and every k in short.size..lane_count { short.bytes[k] == halt }
+  }
 
   var out = [halt; lane_count], left = kept
   size = kept.count_ones()
+  spec var from = 0
+  proof ranks_rise(kept)
   for to in 0..size {
-    invariant left.count_ones() == size - to
+    invariant 0 <= from <= lane_count and rank(kept, from) == to
+    invariant every k in 0..lane_count { has_bit32(left, k) == (k >= from and has_bit32(kept, k)) }
+    invariant every k in 0..from {
+      if has_bit32(kept, k) { out[rank(kept, k)] == bytes[k] }
+    }
 
+    invariant every k in to..lane_count { out[k] == halt }
+
+    proof next_is_first(kept, left, from)
     at = left.trailing_zeros()
     left &= left - 1
     out[to] = bytes[at]
+    spec from = at + 1
   }
 
   var jumps = kept & lanes_where(k => is_jump(bytes[k]))
   while jumps != 0 {
+    invariant every k in size..lane_count { out[k] == halt }
+    invariant every k in 0..lane_count {
+      if has_bit32(jumps, k) { has_bit32(kept, k) and is_jump(bytes[k]) }
+    }
+
+    invariant every k in 0..lane_count {
+      if has_bit32(kept, k) and not has_bit32(jumps, k) {
+        aimed(bytes[k], kept, k) == out[rank(kept, k)]
+      }
+    }
+
     at = jumps.trailing_zeros()
     jumps &= jumps - 1
     target = at + effects[bytes[at]].hop
     to = count_below(kept, at)
+    proof hops_are_right(bytes[at])
     out[to] = try with_distance(bytes[at], count_below(kept, max(target, 0)) - Int(target < 0) - to)
   }
 
@@ -211,5 +276,9 @@ inline fn packed(bytes: Row, kept: u32) -> Short? {
 }
 
 inline fn count_below(bits: u32, end: Size) -> Int {
+  proved require end < 64
+  claim result == rank(bits, end)
+
+  proof rank_is_count(bits, end)
   (u64(bits) & ((u64(1) << end) - 1)).count_ones()
 }
