@@ -19,9 +19,11 @@ pub type Draft {
 // The size of the longest program that it can hold.
 pub spec fn Draft.capacity(self) -> Int { @buffer.size }
 
-// A program that's too long for the head has its start there.
+// The head has as much of the program as fits, and then halts.
 pub spec fn Draft.is_in_step(self) -> Bool {
-  every k in 0..min(@size, lane_count) { @head[k] == @program()[k] }
+  every k in 0..lane_count {
+    @head[k] == if k < @size { @program()[k] } else { instructions.halt }
+  }
 }
 
 pub spec fn Draft.starts_like(self, original: Draft) -> Bool {
@@ -130,7 +132,7 @@ fn Draft.update_head(edit self) {
 
 // Becomes `original`, with one or more random edits.
 pub simd fn Draft.vary(edit self, original: Draft, edit dice: Dice) {
-  proved require original.capacity() == @capacity() and @capacity() > 0
+  proved require original.capacity() == @capacity() and @capacity() > 0 and original.is_in_step()
   claim never panics
   claim terminates
   claim @starts_like(original)
@@ -154,7 +156,7 @@ pub simd fn Draft.vary(edit self, original: Draft, edit dice: Dice) {
 // Does what `vary` would with the numbers from `place` on, and returns the place after them. It
 // doesn't move the dice. It returns none if the program is long or the numbers are unusual.
 pub inline fn Draft.vary_quickly(edit self, original: Draft, dice: Dice, place: Place) -> Place? {
-  proved require original.capacity() == @capacity() and @capacity() > 0
+  proved require original.capacity() == @capacity() and @capacity() > 0 and original.is_in_step()
   claim never panics
   claim terminates
   claim if result is not none { @starts_like(original) }
@@ -170,12 +172,13 @@ inline fn Draft.vary_in_head<n>(
   splices: Splices<n>,
 ) -> Place? {
   proved require original.capacity() == @capacity() and @capacity() > 0
+  proved require original.is_in_step() and splices.only_shifts() and n <= lane_count
   claim if result is not none { @starts_like(original) }
 
   var place = first_place, bytes = [u8(0); n], size: Int = original.size
   for k in 0..n { bytes[k] = original.head[k] }
   loop {
-    invariant 0 <= size <= @buffer.size
+    invariant 0 <= size <= @buffer.size and splice.ends_at(bytes, size)
 
     if not can_peek(place, 5) { return none }
     var instruction = instruction_pool[try quick_below(dice.peek(place, 0), instruction_pool.size)]

@@ -19,6 +19,32 @@ data Splice<n> {
 
 pub type Splices<n> { by_kind: [[Splice<n>; n]; 5] }
 
+// No splice moves a byte forward, other than by inserting, or changes one but at its own position.
+pub spec fn Splices.only_shifts<n>(self) -> Bool {
+  opaque
+
+  every kind in 0..5 {
+    every at in 0..n {
+      every k in at + 1..n {
+        splice = @by_kind[kind][at]
+        splice.new_bits[k] == 0 and min(k - growth(Kind.all[kind]), n - 1) <= splice.from[k] < n
+      }
+    }
+  }
+    and every at in 0..n {
+      splice = @by_kind[Int(Kind.delete)][at]
+      splice.new_bits[at] == 0 and min(at + 1, n - 1) <= splice.from[at] < n
+    }
+}
+
+pub spec fn growth(kind: Kind) -> Int {
+  if kind is :insert { 1 } else if kind is :delete | :merge { -1 } else { 0 }
+}
+
+pub spec fn ends_at(bytes: [u8], size: Int) -> Bool {
+  every k in max(size, 0)..bytes.size { bytes[k] == instructions.halt }
+}
+
 // Most programs fit the narrow ones, whose bytes are quicker to shuffle.
 pub const narrow: Splices<16> = plan_all()
 pub const wide: Splices<32> = plan_all()
@@ -78,6 +104,14 @@ pub inline fn Splices.apply<n>(
   at: Size,
   instruction: u8,
 ) -> [u8; n] {
+  proved require @only_shifts()
+  claim every size in 0..n {
+    if ends_at(bytes, size) and at < size + growth(kind) + (if kind is :delete { 1 } else { 0 }) {
+      ends_at(result, size + growth(kind))
+    }
+  }
+
+  proof unfold @only_shifts()
   splice = @by_kind[Int(kind)][at]
   var out = shuffled(bytes, splice.from)
   for k in 0..n {
@@ -94,6 +128,8 @@ pub inline fn Splices.apply<n>(
 }
 
 pub inline fn swapped<n>(bytes: [u8; n], one: Size, other: Size) -> [u8; n] {
+  claim every k in max(one, other) + 1..n { result[k] == bytes[k] }
+
   (first, second) = (u8(one), u8(other))
   var from = [u8(0); n]
   for k in 0..n {
@@ -104,6 +140,10 @@ pub inline fn swapped<n>(bytes: [u8; n], one: Size, other: Size) -> [u8; n] {
 }
 
 inline fn shuffled<n>(bytes: [u8; n], from: [u8; n]) -> [u8; n] {
+  claim every k in 0..n {
+    if from[k] < n { result[k] == bytes[from[k]] }
+  }
+
   var out = [u8(0); n]
   for k in 0..n { out[k] = bytes[from[k] & u8(n - 1)] }
   out
