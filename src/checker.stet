@@ -3,11 +3,13 @@ part proofs/checker
 
 import random { Rng }
 import ./draft { Draft, Shared }
+import ./instructions
 import ./lanes { Lane, Row, Runner, lane_count, row }
 import ./laps { is_first_sweep, stands_for }
 import ./machine { Input }
 import ./memo { Memo }
 import ./referee { Challenge }
+import ./splice { ends_at }
 import ./sweep { Lanes, Rows, Snapshot }
 import ./tidy { Short, tidy }
 
@@ -23,7 +25,7 @@ pub type Checker {
   trail: [Snapshot; trail_size],  // The first batch, at each step of the program that's followed.
   first_answers: Row,
   tidy_scores: Memo<512>,  // These are with every lap allowed.
-  takes_y: Bool,
+  pub readonly takes_y: Bool,
   runner: Runner,
   batches: List<Batch>,
   pub readonly count: Size,
@@ -41,7 +43,11 @@ pub type Checker {
   claim every method except [make_room, passes_every_input, rewind, start_afresh] {
     @batches == old @batches
   }
-  claim every method { @capacity() == (old self).capacity() }
+  claim is_right(@tidy_scores, @batches[..@count.ceil_div(lane_count)])
+  claim @takes_y or every batch in @batches { batch.has_no_y() }
+  claim every method {
+    @capacity() == (old self).capacity() and @takes_y == old @takes_y
+  }
   claim every method except [make_room] { @room() == (old self).room() }
   claim every method except [passes_every_input, rewind, start_afresh] { @count == old @count }
 
@@ -77,6 +83,7 @@ pub fn max_tests(challenge: Challenge) -> Size {
 pub const most_tests = 65_536 + lane_count
 
 pub fn Checker.new(challenge: Challenge, max_program_size: Size, stream: Rng) -> Checker {
+  claim result.takes_y == (challenge.arity == 2)
   claim result.capacity() == max_program_size
     and result.room() == 128
     and result.count == starting_count
@@ -133,12 +140,12 @@ pub inline fn Checker.wrong_bits(
   limit: Int,
   shared: Shared = 0,
 ) -> Int {
+  proved require draft.is_in_step()
   proved require @can_resume(draft.program(), shared) and draft.size <= @capacity() and limit >= 0
   claim never panics
   claim terminates
   claim 0 <= result <= 1 << 20
-  claim Checker.wrong_bits_once_tidied called
-    or stands_for(result, @plain_score(draft.program(), max_laps), limit)
+  claim stands_for(result, @plain_score(draft.program(), max_laps), limit)
 
   if draft.size > lane_count {
     return @wrong_bits_of_long(draft.program(), max_laps, limit, shared)
@@ -225,7 +232,7 @@ simd fn Checker.wrong_bits_after(
   max_laps: u8,
   limit: Int,
 ) -> Int {
-  proved require limit >= 0 and sweep.is_mask(swept.carry)
+  proved require limit >= 0 and sweep.is_mask(swept.carry) and ends_at(short.bytes, short.size)
   proved require is_first_sweep(
     short.bytes[..short.size],
     @batches[0].x,
@@ -235,8 +242,7 @@ simd fn Checker.wrong_bits_after(
   claim never panics
   claim terminates
   claim 0 <= result <= 1 << 20
-  claim Checker.wrong_bits_once_tidied called
-    or stands_for(result, @plain_score(short.bytes[..short.size], max_laps), limit)
+  claim stands_for(result, @plain_score(short.bytes[..short.size], max_laps), limit)
 
   program = short.bytes[..short.size]
   proof first_sweep_scores(program, @batches[0], swept.snapshot(@rows), max_laps)
@@ -252,17 +258,26 @@ simd fn Checker.wrong_bits_after(
 }
 
 simd fn Checker.wrong_bits_once_tidied(edit self, untidy: Short, limit: Int) -> Int {
-  proved require limit >= 0
+  proved require limit >= 0 and ends_at(untidy.bytes, untidy.size)
   claim never panics
   claim terminates
   claim 0 <= result <= 1 << 20
+  claim stands_for(result, @plain_score(untidy.program(), machine.max_laps), limit)
 
   short = tidy(untidy, @takes_y)
   key = memo.key(short.bytes)
   is_short = short.size <= memo.max_size
+  spec tests = @batches[..@count.ceil_div(lane_count)]
+  proof scores_alike(tests, short.program(), untidy.program(), @takes_y)
+  proof if is_short { recalls_rightly(@tidy_scores, tests, short, limit) }
   if is_short and @tidy_scores.get(key, limit) is some(known) { return known }
   wrong = @wrong_bits_from(0, short.bytes[..short.size], machine.max_laps, limit)
-  if is_short { @tidy_scores.put(key, wrong, wrong <= limit) }
+  if is_short {
+    spec earlier = @tidy_scores
+    @tidy_scores.put(key, wrong, wrong <= limit)
+    proof stays_right(earlier, @tidy_scores, tests, short, wrong, wrong <= limit)
+  }
+
   wrong
 }
 
@@ -334,6 +349,7 @@ pub fn Checker.make_room(edit self) {
   claim @room() == 4 * (old self).room()
 
   @batches.grow_by(3 * @batches.size, blank_batch)
+  prove @batches[..@count.ceil_div(lane_count)] == (old @batches)[..@count.ceil_div(lane_count)]
 }
 
 // Runs a program that has passed the quick tests on every input. If one fails, it joins them, and
@@ -341,7 +357,7 @@ pub fn Checker.make_room(edit self) {
 pub fn Checker.passes_every_input(edit self, challenge: Challenge, program: [u8]) -> Bool {
   require not @is_full()
 
-  proved require program.size <= @capacity()
+  proved require program.size <= @capacity() and @takes_y == (challenge.arity == 2)
   claim never panics
   claim terminates
   claim result == challenge.is_matched_by(program)
@@ -349,31 +365,31 @@ pub fn Checker.passes_every_input(edit self, challenge: Challenge, program: [u8]
 
   input = @failing_input(challenge, program) else return true
   if @count >= max_tests(challenge) { return false }  // Even a wrong quick test can't fill memory.
-  @start_afresh(challenge, joining: input)
+  @start_afresh(challenge, @count, joining: input)
   false
 }
 
 // Drops the tests that have joined since there were this many.
 pub fn Checker.rewind(edit self, challenge: Challenge, count: Size) {
   proved require starting_count <= count <= min(@room(), most_tests)
+    and @takes_y == (challenge.arity == 2)
   claim never panics
   claim terminates
   claim @count == count
 
-  if count == @count { return }
-  @count = count
-  @start_afresh(challenge)
+  if count != @count { @start_afresh(challenge, count) }
 }
 
-// Adds any test that's joining, fills up the last batch with random ones, and forgets all that
-// depended on the old ones.
-fn Checker.start_afresh(edit self, challenge: Challenge, joining: Int? = none) {
-  proved require if joining is some(input) {
-    0 <= input < challenge.answers.size and @count < min(@room(), most_tests)
-  }
+// Keeps the first tests, adds any that's joining, and fills up the last batch with random ones. It
+// forgets all that depended on the old ones.
+fn Checker.start_afresh(edit self, challenge: Challenge, kept: Size, joining: Int? = none) {
+  spec count = kept + if joining is none { 0 } else { 1 }
+  proved require starting_count <= count <= min(@room(), most_tests)
+    and @takes_y == (challenge.arity == 2)
+  proved require if joining is some(input) { 0 <= input < challenge.answers.size }
+  claim @count == count
 
-  claim @count == old @count + if joining is none { 0 } else { 1 }
-
+  @count = kept
   if joining is some(failed) {
     @batches[@count / lane_count].set(@count % lane_count, challenge, failed)
     @count += 1
@@ -381,6 +397,8 @@ fn Checker.start_afresh(edit self, challenge: Challenge, joining: Int? = none) {
 
   var rng = copy @stream
   for at in 0..@count.round_up(lane_count) {
+    invariant @takes_y or every batch in @batches { batch.has_no_y() }
+
     input = rng.below(challenge.answers.size)
     if at >= @count {
       @batches[at / lane_count].set(at % lane_count, challenge, input)
@@ -394,6 +412,9 @@ fn Checker.start_afresh(edit self, challenge: Challenge, joining: Int? = none) {
 }
 
 simd fn Checker.failing_input(edit self, challenge: Challenge, program: [u8]) -> Int? {
+  proved require program.size <= @capacity()
+  claim never panics
+  claim terminates
   claim match result {
     some(input) => 0 <= input < challenge.answers.size
       and machine.run(program, u16(input)) != challenge.answers[input]
@@ -403,22 +424,19 @@ simd fn Checker.failing_input(edit self, challenge: Challenge, program: [u8]) ->
   // The number of inputs is a power of two. If it's less than a batch, this mask repeats them.
   last = challenge.answers.size - 1
   for first in 0..=last by lane_count {
-    invariant every input: Input {
-      if input < first and input <= last { machine.run(program, input) == challenge.answers[input] }
-    }
+    invariant @runner.capacity() == (old self).capacity() and first % lane_count == 0
+    invariant passes_first(first, challenge, program)
 
     batch = batch_of(challenge, lane => (first + lane) & last)
-    prove every lane in 0..lane_count { batch.tests(lane, challenge, (first + lane) & last) }
+    proof batch_is_next(batch, challenge, first, program)
     match @runner.run(program, batch.x, batch.y, machine.max_laps) {
       :cut_off(lane) => return (first + lane) & last
-      :answers(answers) => for lane in 0..lane_count {
-        invariant every input: Input {
-          if input < first + lane and input <= last {
-            machine.run(program, input) == challenge.answers[input]
-          }
+      :answers(answers) => {
+        for lane in 0..lane_count {
+          if answers[lane] != batch.answers[lane] { return (first + lane) & last }
         }
 
-        if answers[lane] != batch.answers[lane] { return (first + lane) & last }
+        proof batch_has_passed(batch, challenge, first, program)
       }
     }
   }
@@ -433,6 +451,8 @@ inline fn batch_of(challenge: Challenge, input_in: fn(Lane) -> Int) -> Batch {
 }
 
 inline fn Batch.set(edit self, lane: Lane, challenge: Challenge, input: Int) {
+  claim if input < 256 and (old self).has_no_y() { @has_no_y() }
+
   @x[lane] = machine.first_byte(Input(input))
   @y[lane] = machine.second_byte(Input(input))
   @answers[lane] = challenge.answers[input]

@@ -54,11 +54,17 @@ pub type Hunter {
   claim @current.capacity() == @best.capacity() and @candidate.capacity() == @best.capacity()
   claim @current.is_in_step()
   claim @checker.capacity() == @best.capacity()
-  claim every method { @capacity() == (old self).capacity() }
+  claim every method { @made_for() == (old self).made_for() }
   claim every method except [hunt] { @room() == (old self).room() }
 
-// The size of the longest program that it can try.
-pub spec fn Hunter.capacity(self) -> Int { @best.capacity() }
+// The size of the golfer's program, and whether it takes a second input.
+pub spec fn Hunter.made_for(self) -> (Int, Bool) {
+  (@best.capacity() - spare_bytes, @checker.takes_y)
+}
+
+pub spec fn Hunter.suits(self, challenge: Challenge) -> Bool {
+  @made_for() == (challenge.program.size, challenge.arity == 2)
+}
 
 // How many quick tests it has room for.
 pub spec fn Hunter.room(self) -> Int { @checker.room() }
@@ -79,7 +85,7 @@ pub fn Hunter.new(challenge: Challenge, seed: u64, index: Int) -> Hunter {
   claim never panics
   claim terminates
   claim result.growths_left() == 5
-  claim result.tried.count == 0 and result.has_room() and result.capacity() > challenge.program.size
+  claim result.tried.count == 0 and result.has_room() and result.suits(challenge)
 
   capacity = challenge.program.size + spare_bytes
   var dice = Dice.new(seed, index)
@@ -104,7 +110,7 @@ pub fn Hunter.mark(self) -> Mark {
 
 // Undoes the hunts since the mark.
 pub fn Hunter.rewind(edit self, challenge: Challenge, mark: Mark) {
-  proved require mark.fits(@room())
+  proved require @suits(challenge) and mark.fits(@room())
   claim never panics
   claim terminates
   claim never allocates
@@ -118,7 +124,8 @@ pub fn Hunter.rewind(edit self, challenge: Challenge, mark: Mark) {
 // Tries this many candidates to improve on `best`, which has to give the challenge's answers. Only
 // a patient hunt is sure to wait for a candidate's long loops.
 pub fn Hunter.hunt(edit self, challenge: Challenge, best: [u8], tries: Size, is_patient: Bool) {
-  proved require challenge.is_matched_by(best) and best.size <= @capacity() and @has_room()
+  proved require challenge.is_matched_by(best) and best.size <= challenge.program.size
+  proved require @suits(challenge) and @has_room()
   claim never panics
   claim terminates
   claim challenge.is_matched_by(@best.program()) and @best.size <= best.size
@@ -134,7 +141,7 @@ pub fn Hunter.hunt(edit self, challenge: Challenge, best: [u8], tries: Size, is_
     invariant @tried == old @tried
       and @has_room()
       and @room() >= (old self).room()
-      and @capacity() == (old self).capacity()
+      and @made_for() == (old self).made_for()
     invariant Checker.make_room.calls.size == (old self).growths_left() - @growths_left()
     decreases checker.most_tests - @room()
 
@@ -150,7 +157,8 @@ fn Hunter.try_hunt(
   tries: Size,
   is_patient: Bool,
 ) -> Bool {
-  proved require challenge.is_matched_by(best) and best.size <= @capacity() and @has_room()
+  proved require challenge.is_matched_by(best) and best.size <= challenge.program.size
+  proved require @suits(challenge) and @has_room()
   claim never panics
   claim terminates
   claim never allocates
@@ -167,7 +175,7 @@ fn Hunter.try_hunt(
   var left = tries
   while left > 0 {
     invariant challenge.is_matched_by(@best.program()) and @best.size <= best.size
-    invariant @has_room() and @room() == (old self).room() and @capacity() == (old self).capacity()
+    invariant @has_room() and @room() == (old self).room() and @made_for() == (old self).made_for()
     invariant left >= 0 and @tried.count + left == old @tried.count + tries
 
     // A walk from the best program finds small savings, and one from nothing finds new ideas.
@@ -202,7 +210,7 @@ fn Hunter.plan_walk(edit self, max_tries: Size, is_patient: Bool) -> Walk {
 }
 
 simd fn Hunter.walk(edit self, challenge: Challenge, walk: Walk) {
-  proved require challenge.is_matched_by(@best.program()) and @has_room()
+  proved require challenge.is_matched_by(@best.program()) and @suits(challenge) and @has_room()
   claim never panics
   claim terminates
   claim challenge.is_matched_by(@best.program()) and @best.size <= old @best.size
@@ -215,7 +223,7 @@ simd fn Hunter.walk(edit self, challenge: Challenge, walk: Walk) {
   for _made in 0..walk.tries {
     invariant challenge.is_matched_by(@best.program()) and @best.size <= old @best.size
     invariant 0 <= cost < 1 << 62 and @checker.followed == @current.program()
-    invariant @has_room() and @room() == (old self).room() and @capacity() == (old self).capacity()
+    invariant @has_room() and @room() == (old self).room() and @made_for() == (old self).made_for()
     invariant @tried.count == old @tried.count + _made
     invariant Draft.vary_quickly.calls.size == _made
 

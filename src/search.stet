@@ -49,7 +49,7 @@ type Rounds = Int where 1 <= it <= max_stretch
 type RoundSize = Int where 1 <= it <= round_size
 
 fn Stretch.tries_in_first(self, rounds: Int) -> Budget {
-  claim result <= @budget
+  require 0 <= rounds <= max_stretch
 
   min(rounds * @round_size, @budget)
 }
@@ -61,16 +61,17 @@ type Player { hunter: Hunter, marks: List<hunter.Mark> = [] }
 // Stops after a round that improves on `best`.
 fn Player.play(edit self, index: Int, challenge: Challenge, best: [u8], stretch: Stretch) {
   proved require challenge.is_matched_by(best)
-    and best.size <= @hunter.capacity()
+    and best.size <= challenge.program.size
+    and @hunter.suits(challenge)
     and 0 <= index < hunter_count
   claim never panics
   claim terminates
-  claim @hunter.capacity() == (old self).hunter.capacity()
+  claim @hunter.suits(challenge)
   claim @has_played(challenge, stretch, index, old @hunter.tried.count)
 
   @marks.clear()
   for round in 1..=stretch.rounds {
-    invariant @marks.size == round - 1 and @hunter.capacity() == (old self).hunter.capacity()
+    invariant @marks.size == round - 1 and @hunter.suits(challenge)
     invariant if round == 1 {
       @hunter.tried == old @hunter.tried
     } else {
@@ -106,7 +107,7 @@ fn shortest(
   var best = copy challenge.program, tried = 0, rounds = 0, last_find = 0
   while tried < budget and not best.is_empty() {
     invariant players.size == hunter_count and 0 <= last_find <= rounds <= tried <= budget
-    invariant every player in players { best.size <= player.hunter.capacity() }
+    invariant every player in players { player.hunter.suits(challenge) }
     invariant challenge.is_matched_by(best) and best.size <= challenge.program.size
     invariant tried == total(index => players[index].tried())
     decreases budget - tried
@@ -138,11 +139,12 @@ fn play_stretch(
   edit best: List<u8>,
   stretch: Stretch,
 ) -> Int {
-  proved require challenge.is_matched_by(best) and players.size == hunter_count
-  proved require every player in players { best.size <= player.hunter.capacity() }
+  proved require challenge.is_matched_by(best) and best.size <= challenge.program.size
+  proved require players.size == hunter_count
+  proved require every player in players { player.hunter.suits(challenge) }
   claim never panics
   claim terminates
-  claim every player in players { old best.size <= player.hunter.capacity() }
+  claim every player in players { player.hunter.suits(challenge) }
   claim challenge.is_matched_by(best) and best.size <= old best.size
   claim 0 < result <= stretch.rounds
   claim every i in 0..players.size {
@@ -150,7 +152,7 @@ fn play_stretch(
   }
 
   players.parallel_each((index, edit player) => {
-    invariant every i in 0..players.size { best.size <= players[i].hunter.capacity() }
+    invariant every i in 0..players.size { players[i].hunter.suits(challenge) }
     invariant every i in index..players.size { players[i] == (old players)[i] }
     invariant every i in 0..index {
       players[i].has_played(challenge, stretch, i, (old players)[i].tried())
@@ -170,7 +172,7 @@ fn play_stretch(
   spec ahead = players
   for index, edit player in players {
     invariant challenge.is_matched_by(best) and best.size <= old best.size
-    invariant every i in 0..players.size { old best.size <= players[i].hunter.capacity() }
+    invariant every i in 0..players.size { players[i].hunter.suits(challenge) }
     invariant every i in index..players.size { players[i] == ahead[i] }
     invariant every i in 0..index {
       players[i].tried() == (old players)[i].tried() + stretch.share_of_first(played, i)

@@ -8,6 +8,7 @@ import ./instructions {
 }
 import ./lanes { Row, lane_count, lanes_where, row }
 import ./machine { answer, answer_from }
+import ./splice
 
 // A set of registers. `path` stands for which way the jumps go, which always matters.
 type Registers = u8
@@ -104,6 +105,7 @@ pub type ShortSize = Int where 0 <= it <= lane_count
 pub simd fn tidy(program: Short, takes_y: Bool) -> Short {
   claim never panics
   claim terminates
+  claim if splice.ends_at(program.bytes, program.size) { splice.ends_at(result.bytes, result.size) }
   claim every x: u8, y: u8, laps: u8 {
     if takes_y or y == 0 {
       answer(result.program(), x, y, laps) == answer(program.program(), x, y, laps)

@@ -114,3 +114,176 @@ proof fn first_and_later(checker: Checker, program: [u8], max_laps: u8) {
 
   total_splits(checker.batches[..checker.count.ceil_div(lane_count)], 1, program, max_laps)
 }
+
+spec fn Batch.has_no_y(self) -> Bool {
+  every k in 0..lane_count { @y[k] == 0 }
+}
+
+// Every score that the memo would give is right for these tests.
+spec fn is_right(scores: Memo<512>, tests: [Batch]) -> Bool {
+  opaque
+
+  every head: Row, limit: Int {
+    if limit >= 0 and scores.get(memo.key(head), limit) is some(known) {
+      known >= 0
+        and stands_for(known, plain_total(tests, head[..memo.max_size], machine.max_laps), limit)
+    }
+  }
+}
+
+proof fn scores_alike(tests: [Batch], one: [u8], other: [u8], takes_y: Bool) {
+  require takes_y or every batch in tests { batch.has_no_y() }
+  require every x: u8, y: u8 {
+    if takes_y or y == 0 {
+      machine.answer(one, x, y, machine.max_laps) == machine.answer(other, x, y, machine.max_laps)
+    }
+  }
+
+  claim plain_total(tests, one, machine.max_laps) == plain_total(tests, other, machine.max_laps)
+
+  prove every batch in tests {
+    batch.plain_score(one, machine.max_laps) == batch.plain_score(other, machine.max_laps)
+  } by {
+    unfold batch.plain_score(one, machine.max_laps)
+    unfold batch.plain_score(other, machine.max_laps)
+    prove range_list(0, lane_count)
+        .map(k => machine.answer(one, batch.x[k], batch.y[k], machine.max_laps))
+      == range_list(0, lane_count)
+        .map(k => machine.answer(other, batch.x[k], batch.y[k], machine.max_laps))
+  }
+}
+
+proof fn halts_change_nothing(
+  padded: [u8],
+  size: Int,
+  registers: machine.Registers,
+  at: Int,
+  laps_left: Int,
+) {
+  require 0 <= size <= padded.size, ends_at(padded, size)
+  claim machine.answer_from(padded, registers, at, laps_left)
+    == machine.answer_from(padded[..size], registers, at, laps_left)
+  decreases (laps_left, size - at)
+
+  unfold machine.answer_from(padded, registers, at, laps_left)
+  unfold machine.answer_from(padded[..size], registers, at, laps_left)
+  if 0 <= at < size {
+    target = at + instructions.distance(padded[at])
+    halts_change_nothing(padded, size, registers.after(padded[at]), at + 1, laps_left)
+    if target > at {
+      halts_change_nothing(padded, size, registers, target, laps_left)
+    }
+
+    if laps_left > 0 {
+      halts_change_nothing(padded, size, registers, target, laps_left - 1)
+    }
+  }
+}
+
+proof fn padding_keeps_score(tests: [Batch], short: Short) {
+  require short.size <= memo.max_size, ends_at(short.bytes, short.size)
+
+  spec padded = short.bytes[..memo.max_size]
+  claim plain_total(tests, padded, machine.max_laps)
+    == plain_total(tests, short.program(), machine.max_laps)
+
+  prove padded[..short.size] == short.program()
+  prove every x: u8, y: u8 {
+    machine.answer(padded, x, y, machine.max_laps)
+      == machine.answer(short.program(), x, y, machine.max_laps)
+  } by {
+    halts_change_nothing(padded, short.size, machine.Registers { a: x, x, y }, 0, machine.max_laps)
+  }
+
+  scores_alike(tests, padded, short.program(), true)
+}
+
+proof fn recalls_rightly(scores: Memo<512>, tests: [Batch], short: Short, limit: Int) {
+  require is_right(scores, tests),
+    short.size <= memo.max_size,
+    ends_at(short.bytes, short.size),
+    0 <= limit <= Int.max_value()
+  claim if scores.get(memo.key(short.bytes), limit) is some(known) {
+    known >= 0 and stands_for(known, plain_total(tests, short.program(), machine.max_laps), limit)
+  }
+
+  unfold is_right(scores, tests)
+  padding_keeps_score(tests, short)
+}
+
+proof fn stays_right(
+  was: Memo<512>,
+  now: Memo<512>,
+  tests: [Batch],
+  short: Short,
+  score: Int,
+  is_exact: Bool,
+) {
+  spec exact = plain_total(tests, short.program(), machine.max_laps)
+
+  require is_right(was, tests), short.size <= memo.max_size, ends_at(short.bytes, short.size)
+  require score <= exact and (score == exact or not is_exact)
+  require every wanted: memo.Key, limit: Int {
+    if now.get(wanted, limit) is some(known) and was.get(wanted, limit) != known {
+      wanted.is_same_as(memo.key(short.bytes))
+        and 0 <= known <= score
+        and (known > limit or (is_exact and known == score))
+    }
+  }
+
+  claim is_right(now, tests)
+
+  padding_keeps_score(tests, short)
+  unfold is_right(was, tests)
+  prove every head: Row, limit: Int {
+    if limit >= 0 and now.get(memo.key(head), limit) is some(known) {
+      known >= 0
+        and stands_for(known, plain_total(tests, head[..memo.max_size], machine.max_laps), limit)
+    }
+  } by {
+    if memo.key(head).is_same_as(memo.key(short.bytes)) { memo.key_is_whole(head, short.bytes) }
+  }
+
+  unfold is_right(now, tests)
+}
+
+spec fn passes_first(count: Int, challenge: Challenge, program: [u8]) -> Bool {
+  every input: Input {
+    if input < count and input < challenge.answers.size {
+      machine.run(program, input) == challenge.answers[input]
+    }
+  }
+}
+
+spec fn Batch.starts_at(self, first: Size, challenge: Challenge) -> Bool {
+  every lane in 0..lane_count {
+    @tests(lane, challenge, (first + lane) & (challenge.answers.size - 1))
+  }
+}
+
+proof fn batch_is_next(batch: Batch, challenge: Challenge, first: Size, program: [u8]) {
+  require batch.starts_at(first, challenge)
+  claim every lane in 0..lane_count {
+    input = (first + lane) & (challenge.answers.size - 1)
+    machine.run(program, u16(input))
+      == machine.answer(program, batch.x[lane], batch.y[lane], machine.max_laps)
+  }
+}
+
+proof fn batch_has_passed(batch: Batch, challenge: Challenge, first: Size, program: [u8]) {
+  require batch.starts_at(first, challenge), passes_first(first, challenge, program)
+  require every lane in 0..lane_count {
+    machine.answer(program, batch.x[lane], batch.y[lane], machine.max_laps) == batch.answers[lane]
+  }
+
+  claim passes_first(first + lane_count, challenge, program)
+
+  prove every input: Input {
+    if first <= input < min(first + lane_count, challenge.answers.size) {
+      machine.run(program, input) == challenge.answers[input]
+    }
+  } by {
+    prove Int(input) & (challenge.answers.size - 1) == input by { cases challenge.arity }
+    prove batch.tests(input - first, challenge, input)
+  }
+}
