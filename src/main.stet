@@ -58,8 +58,10 @@ fn play(program: [u8], options: Beat) -> Text {
   claim never panics
   claim terminates
   claim if succeeds { has_played(result, program, options) }
-  claim if fails :cut_off(input) {
-    referee.is_possible(input, options.inputs) and machine.run(program, input) is none
+  claim if fails problem {
+    problem is :cut_off(input)
+      and referee.is_possible(input, options.inputs)
+      and machine.run(program, input) is none
   }
 
   challenge = Challenge.new(program, options.inputs) catch e { fail Failure.cut_off(e.input) }
@@ -83,6 +85,9 @@ fn run_once(program: [u8], options: Run) -> Text {
   claim never panics
   claim terminates
   claim if succeeds { has_run(result, program, options) }
+  claim if fails {
+    machine.answer(program, options.x, options.y, machine.max_laps) is none
+  }
 
   input = machine.input_of(options.x, options.y)
   answer = machine.run(program, input) else fail Failure.cut_off(input)
