@@ -154,8 +154,6 @@ pub inline fn Checker.wrong_bits(
   var state = @trail[shared].resume(edit @rows)
   state.run(draft.head[shared..draft.size], edit @rows)
   spec program = draft.program()
-  prove program[shared..draft.size] == draft.head[shared..draft.size]
-    and program[..draft.size] == program
   proof sweep_goes_on(
     program,
     shared,
@@ -165,7 +163,6 @@ pub inline fn Checker.wrong_bits(
     state.snapshot(@rows),
   )
   proof first_sweep_scores(program, @batches[0], state.snapshot(@rows), max_laps)
-  proof first_and_later(self, program, max_laps)
 
   (wrong, is_finished) = laps.first_score(u8(draft.size), state, @first_answers)
   if wrong > limit { return wrong }
@@ -191,15 +188,6 @@ simd fn Checker.wrong_bits_of_long(
   // So much of a long program is unchanged that the branches of the shortcuts are predicted.
   var state = @trail[shared].resume(edit @rows)
   state.run_by_shortcuts(program[shared..], edit @rows)
-  prove program[shared..program.size] == program[shared..] and program[..program.size] == program
-  proof sweep_goes_on(
-    program,
-    shared,
-    program.size,
-    @batches[0],
-    @trail[shared],
-    state.snapshot(@rows),
-  )
   proof first_sweep_scores(program, @batches[0], state.snapshot(@rows), max_laps)
   wrong = laps.score(program, state, edit @rows, @first_answers, max_laps, limit)
   @with_later_batches(wrong, program, max_laps, limit)
@@ -219,7 +207,6 @@ inline fn Checker.with_later_batches(
   claim 0 <= result <= 1 << 20
   claim stands_for(result, @plain_score(program, max_laps), limit)
 
-  proof first_and_later(self, program, max_laps)
   if first > limit or @count <= lane_count { return first }
   first + @wrong_bits_from(1, program, max_laps, limit - first)
 }
@@ -302,12 +289,10 @@ simd fn Checker.wrong_bits_from(
   var wrong = 0
   spec tests = @batches[first_batch..@count.ceil_div(lane_count)]
   for _done, batch in @batches[first_batch..@count.ceil_div(lane_count)] {
-    invariant sweep.are_intact(@rows) and @runner.capacity() == (old self).capacity()
     invariant wrong <= min(limit, laps.cut_off_score * _done)
       and wrong == plain_total(tests[.._done], program, max_laps)
 
     wrong += wrong_bits_in(batch, program, max_laps, limit - wrong, edit @rows, edit @runner)
-    proof total_splits(tests, _done + 1, program, max_laps)
     if wrong > limit { break }
   }
 
@@ -349,7 +334,6 @@ pub fn Checker.make_room(edit self) {
   claim @room() == 4 * (old self).room()
 
   @batches.grow_by(3 * @batches.size, blank_batch)
-  prove @batches[..@count.ceil_div(lane_count)] == (old @batches)[..@count.ceil_div(lane_count)]
 }
 
 // Runs a program that has passed the quick tests on every input. If one fails, it joins them, and

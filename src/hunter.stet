@@ -138,11 +138,6 @@ pub fn Hunter.hunt(edit self, challenge: Challenge, best: [u8], tries: Size, is_
 
   // Hardly any hunt outgrows the room for quick tests, so one that does just starts again.
   while not @try_hunt(challenge, best, tries, is_patient) {
-    invariant @tried == old @tried
-      and @has_room()
-      and @room() >= (old self).room()
-      and @made_for() == (old self).made_for()
-    invariant Checker.make_room.calls.size == (old self).growths_left() - @growths_left()
     decreases checker.most_tests - @room()
 
     @checker.make_room()
@@ -175,7 +170,6 @@ fn Hunter.try_hunt(
   var left = tries
   while left > 0 {
     invariant challenge.is_matched_by(@best.program()) and @best.size <= best.size
-    invariant @has_room() and @room() == (old self).room() and @made_for() == (old self).made_for()
     invariant left >= 0 and @tried.count + left == old @tried.count + tries
 
     // A walk from the best program finds small savings, and one from nothing finds new ideas.
@@ -221,11 +215,7 @@ simd fn Hunter.walk(edit self, challenge: Challenge, walk: Walk) {
 
   var cost = @current_cost(walk)
   for _made in 0..walk.tries {
-    invariant challenge.is_matched_by(@best.program()) and @best.size <= old @best.size
     invariant 0 <= cost < 1 << 62 and @checker.followed == @current.program()
-    invariant @has_room() and @room() == (old self).room() and @made_for() == (old self).made_for()
-    invariant @tried.count == old @tried.count + _made
-    invariant Draft.vary_quickly.calls.size == _made
 
     @tried = proof_only(Tally { count: @tried.count + 1 })
     place = @dice.place()

@@ -298,9 +298,6 @@ pub inline fn lanes_where(holds: fn(Lane) -> Bool) -> u32 {
 
   var found: u32 = 0
   for k in 0..lane_count {
-    invariant every j in 0..lane_count { has_bit32(found, j) == (j < k and holds(j)) }
-
-    proof set_bit_if32(found, k, holds(k))
     found |= if holds(k) { u32(1) << k } else { 0 }
   }
 

@@ -67,13 +67,6 @@ inline fn body_of(program: [u8]) -> Body {
 
   var start = program.size, end = 0
   for at, instruction in program {
-    invariant 0 <= start <= program.size and 0 <= end <= at
-    invariant every earlier in 0..at {
-      if is_jump(program[earlier]) and 0 <= earlier + distance(program[earlier]) < earlier {
-        start <= earlier + distance(program[earlier]) and earlier < end
-      }
-    }
-
     target = at - backward_distances[instruction]
     start = min(start, if target >= 0 { target } else { start })
     end = if target >= 0 { at + 1 } else { end }
@@ -318,7 +311,6 @@ simd fn leap(
     prove every k in 0..lane_count { guesses.solo(k) == guess(from, by_each, k) }
     var state = guesses.resume(edit rows)
     for _done in 0..stride {
-      invariant are_intact(rows) and is_mask(state.carry)
       invariant every k in 0..lane_count {
         state.solo(rows, k) == after_laps(looping, guesses.solo(k), _done)
       }

@@ -31,11 +31,6 @@ pub inline fn key(head: Row) -> Key {
 pub proof fn key_is_whole(one: Row, other: Row) {
   require key(one).is_same_as(key(other))
   claim one[..max_size] == other[..max_size]
-
-  loads_same(one, 0, other, 0)
-  loads_64(one, 8)
-  loads_64(other, 8)
-  prove every k in 8..max_size { one[k] == other[k] } by { cases k }
 }
 
 pub spec fn Memo.is_blank<n>(self) -> Bool {

@@ -152,8 +152,6 @@ fn play_stretch(
   }
 
   players.parallel_each((index, edit player) => {
-    invariant every i in 0..players.size { players[i].hunter.suits(challenge) }
-    invariant every i in index..players.size { players[i] == (old players)[i] }
     invariant every i in 0..index {
       players[i].has_played(challenge, stretch, i, (old players)[i].tried())
     }
@@ -171,14 +169,12 @@ fn play_stretch(
 
   spec ahead = players
   for index, edit player in players {
-    invariant challenge.is_matched_by(best) and best.size <= old best.size
     invariant every i in 0..players.size { players[i].hunter.suits(challenge) }
     invariant every i in index..players.size { players[i] == ahead[i] }
     invariant every i in 0..index {
       players[i].tried() == (old players)[i].tried() + stretch.share_of_first(played, i)
     }
 
-    prove ahead[index].has_played(challenge, stretch, index, (old players)[index].tried())
     if player.marks.size > played {
       player.hunter.rewind(challenge, player.marks[played - 1])
     } else if player.hunter.best.size < best.size {

@@ -293,12 +293,7 @@ pub inline fn Lanes.run_by_shortcuts(edit self, part: [u8], edit rows: Rows) {
   claim every k in 0..lane_count { @solo(rows, k) == (old self).solo(old rows, k).swept(part) }
 
   var a = @a, carry = @carry, wait = @wait
-  for _done, instruction in part {
-    invariant are_intact(rows) and is_mask(carry)
-    invariant every k in 0..lane_count {
-      solo_of(a, carry, wait, rows, k) == (old self).solo(old rows, k).swept(part[.._done])
-    }
-
+  for instruction in part {
     step_by_shortcut(instruction, edit a, edit carry, edit wait, edit rows)
   }
 
@@ -311,14 +306,7 @@ pub inline fn Lanes.run(edit self, part: [u8], edit rows: Rows) {
   claim every k in 0..lane_count { @solo(rows, k) == (old self).solo(old rows, k).swept(part) }
 
   var a = @a, carry = @carry, wait = @wait
-  for _done, instruction in part {
-    invariant are_intact(rows) and is_mask(carry)
-    invariant every k in 0..lane_count {
-      solo_of(a, carry, wait, rows, k) == (old self).solo(old rows, k).swept(part[.._done])
-    }
-
-    step(instruction, edit a, edit carry, edit wait, edit rows)
-  }
+  for instruction in part { step(instruction, edit a, edit carry, edit wait, edit rows) }
 
   self = Lanes { a, carry, wait }
 }

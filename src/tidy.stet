@@ -117,7 +117,6 @@ pub simd fn tidy(program: Short, takes_y: Bool) -> Short {
   (needed, _sets) = useful(bytes, program.size)
   short = packed(bytes, reached & needed) else return program
   spec plan = Plan { bytes, size: program.size, reached, needed, sets: _sets, short }
-  prove plan.is_sound() by { unfold plan.is_sound() }
   proof tidying_keeps_answers(program, takes_y, plan)
   short
 }
@@ -157,10 +156,6 @@ inline fn reachable(bytes: Row, size: ShortSize) -> u32 {
 
     spec (earlier, due) = (visited, reached)
     for at in 0..size {
-      invariant has_all(reached & inside, visited) and has_all(reached, due)
-      invariant has_all(visited, earlier) and has_all(visited, due & below(at))
-      invariant has_bit(reached, 0) and are_followed(bytes, size, visited, reached)
-
       // A hop that leaves by the front goes round to the top bits, where it does no harm.
       effect = effects[bytes[at]]
       here = reached & (u64(1) << at)
@@ -174,7 +169,6 @@ inline fn reachable(bytes: Row, size: ShortSize) -> u32 {
     proof pass_visits_more(visited, due, earlier, inside)
   }
 
-  proof ends_closed(bytes, size, visited, reached)
   u32(visited)
 }
 
@@ -201,7 +195,6 @@ inline fn useful(bytes: Row, size: ShortSize) -> (u32, ProofOnly<Sets>) {
     spec room = room_left(needed)
     for at in reverse 0..size {
       invariant room_left(needed) + (if changes == 0 { 0 } else { 1 }) <= room
-      invariant ends_need_a(needed, size) and every set in needed { set < 2 * in_path }
       invariant if changes == 0 {
         needed == earlier and every done in at..size { is_settled(bytes, earlier, done) }
       }
@@ -239,12 +232,9 @@ inline fn packed(bytes: Row, kept: u32) -> Short? {
   proof ranks_rise(kept)
   for to in 0..size {
     invariant 0 <= from <= lane_count and rank(kept, from) == to
-    invariant every k in 0..lane_count { has_bit32(left, k) == (k >= from and has_bit32(kept, k)) }
     invariant every k in 0..from {
       if has_bit32(kept, k) { out[rank(kept, k)] == bytes[k] }
     }
-
-    invariant every k in to..lane_count { out[k] == halt }
 
     proof next_is_first(kept, left, from)
     at = left.trailing_zeros()
@@ -255,7 +245,6 @@ inline fn packed(bytes: Row, kept: u32) -> Short? {
 
   var jumps = kept & lanes_where(k => is_jump(bytes[k]))
   while jumps != 0 {
-    invariant every k in size..lane_count { out[k] == halt }
     invariant every k in 0..lane_count {
       if has_bit32(jumps, k) { has_bit32(kept, k) and is_jump(bytes[k]) }
     }

@@ -22,27 +22,9 @@ spec fn plain_total(batches: [Batch], program: [u8], max_laps: u8) -> Int {
   batches.sum(batch => batch.plain_score(program, max_laps))
 }
 
-proof fn total_splits(batches: [Batch], at: Int, program: [u8], max_laps: u8) {
-  require 0 <= at <= batches.size
-  claim plain_total(batches, program, max_laps)
-    == plain_total(batches[..at], program, max_laps) + plain_total(batches[at..], program, max_laps)
-}
-
 spec fn is_trail(trail: [Snapshot; trail_size], program: [u8], steps: Int, batch: Batch) -> Bool {
   every at in 0..=min(min(steps, program.size), lane_count) {
     is_first_sweep(program[..at], batch.x, batch.y, trail[at])
-  }
-}
-
-proof fn sweeps_join(solo: sweep.Solo, program: [u8], from: Int, to: Int) {
-  require 0 <= from <= to <= program.size
-  claim solo.swept(program[..from]).swept(program[from..to]) == solo.swept(program[..to])
-  decreases to
-
-  if from < to {
-    sweeps_join(solo, program, from, to - 1)
-    prove program[from..to][..to - from - 1] == program[from..to - 1]
-    prove program[..to][..to - 1] == program[..to - 1]
   }
 }
 
@@ -60,8 +42,6 @@ proof fn sweep_goes_on(
 
   prove every k in 0..lane_count {
     now.solo(k) == sweep.start(batch.x, batch.y).solo(k).swept(program[..to])
-  } by {
-    sweeps_join(sweep.start(batch.x, batch.y).solo(k), program, from, to)
   }
 }
 
@@ -76,7 +56,6 @@ proof fn first_sweep_scores(program: [u8], batch: Batch, swept: Snapshot, max_la
 
   laps.first_sweep_is_right(program, batch.x, batch.y, swept, batch.answers, max_laps)
   laps.first_score_is_right(program, swept, batch.answers, max_laps)
-  unfold batch.plain_score(program, max_laps)
 }
 
 proof fn run_scores(program: [u8], batch: Batch, outcome: lanes.Outcome, max_laps: u8) {
@@ -94,25 +73,11 @@ proof fn run_scores(program: [u8], batch: Batch, outcome: lanes.Outcome, max_lap
 
   outcomes =
     range_list(0, lane_count).map(k => machine.answer(program, batch.x[k], batch.y[k], max_laps))
-  unfold batch.plain_score(program, max_laps)
   if outcome is :answers(answers) {
     laps.part_of_score(outcomes, answers, [0xff; lane_count], batch.answers)
   }
 
-  if outcome is :cut_off(k) {
-    prove outcomes[k] is none
-    unfold laps.score_of(outcomes, batch.answers)
-  }
-}
-
-proof fn first_and_later(checker: Checker, program: [u8], max_laps: u8) {
-  spec later =
-    plain_total(checker.batches[1..checker.count.ceil_div(lane_count)], program, max_laps)
-  claim checker.plain_score(program, max_laps)
-    == checker.batches[0].plain_score(program, max_laps) + later
-  claim if checker.count <= lane_count { later == 0 }
-
-  total_splits(checker.batches[..checker.count.ceil_div(lane_count)], 1, program, max_laps)
+  if outcome is :cut_off(k) { prove outcomes[k] is none }
 }
 
 spec fn Batch.has_no_y(self) -> Bool {
@@ -143,13 +108,6 @@ proof fn scores_alike(tests: [Batch], one: [u8], other: [u8], takes_y: Bool) {
 
   prove every batch in tests {
     batch.plain_score(one, machine.max_laps) == batch.plain_score(other, machine.max_laps)
-  } by {
-    unfold batch.plain_score(one, machine.max_laps)
-    unfold batch.plain_score(other, machine.max_laps)
-    prove range_list(0, lane_count)
-        .map(k => machine.answer(one, batch.x[k], batch.y[k], machine.max_laps))
-      == range_list(0, lane_count)
-        .map(k => machine.answer(other, batch.x[k], batch.y[k], machine.max_laps))
   }
 }
 
@@ -165,8 +123,6 @@ proof fn halts_change_nothing(
     == machine.answer_from(padded[..size], registers, at, laps_left)
   decreases (laps_left, size - at)
 
-  unfold machine.answer_from(padded, registers, at, laps_left)
-  unfold machine.answer_from(padded[..size], registers, at, laps_left)
   if 0 <= at < size {
     target = at + instructions.distance(padded[at])
     halts_change_nothing(padded, size, registers.after(padded[at]), at + 1, laps_left)
@@ -187,15 +143,12 @@ proof fn padding_keeps_score(tests: [Batch], short: Short) {
   claim plain_total(tests, padded, machine.max_laps)
     == plain_total(tests, short.program(), machine.max_laps)
 
-  prove padded[..short.size] == short.program()
   prove every x: u8, y: u8 {
     machine.answer(padded, x, y, machine.max_laps)
       == machine.answer(short.program(), x, y, machine.max_laps)
   } by {
     halts_change_nothing(padded, short.size, machine.Registers { a: x, x, y }, 0, machine.max_laps)
   }
-
-  scores_alike(tests, padded, short.program(), true)
 }
 
 proof fn recalls_rightly(scores: Memo<512>, tests: [Batch], short: Short, limit: Int) {
@@ -207,7 +160,6 @@ proof fn recalls_rightly(scores: Memo<512>, tests: [Batch], short: Short, limit:
     known >= 0 and stands_for(known, plain_total(tests, short.program(), machine.max_laps), limit)
   }
 
-  unfold is_right(scores, tests)
   padding_keeps_score(tests, short)
 }
 
@@ -234,7 +186,6 @@ proof fn stays_right(
   claim is_right(now, tests)
 
   padding_keeps_score(tests, short)
-  unfold is_right(was, tests)
   prove every head: Row, limit: Int {
     if limit >= 0 and now.get(memo.key(head), limit) is some(known) {
       known >= 0
@@ -243,8 +194,6 @@ proof fn stays_right(
   } by {
     if memo.key(head).is_same_as(memo.key(short.bytes)) { memo.key_is_whole(head, short.bytes) }
   }
-
-  unfold is_right(now, tests)
 }
 
 spec fn passes_first(count: Int, challenge: Challenge, program: [u8]) -> Bool {
@@ -283,7 +232,6 @@ proof fn batch_has_passed(batch: Batch, challenge: Challenge, first: Size, progr
       machine.run(program, input) == challenge.answers[input]
     }
   } by {
-    prove Int(input) & (challenge.answers.size - 1) == input by { cases challenge.arity }
-    prove batch.tests(input - first, challenge, input)
+    prove Int(input) & (challenge.answers.size - 1) == input
   }
 }

@@ -74,8 +74,6 @@ proof fn goes_straight_on(program: [u8], at: Int) {
   claim every registers: Registers, left: u8 {
     answer_from(program, registers, at, left)
       == answer_from(program, registers.after(program[at]), at + 1, left)
-  } by {
-    unfold answer_from(program, registers, at, left)
   }
 }
 
@@ -95,7 +93,5 @@ proof fn may_leave(program: [u8], at: Int, target: Int) {
       } else {
         answer_from(program, registers, if target < 0 { program.size } else { target }, left)
       }
-  } by {
-    unfold answer_from(program, registers, at, left)
   }
 }

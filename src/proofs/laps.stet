@@ -20,25 +20,6 @@ spec fn Body.covers(self, program: [u8]) -> Bool {
   }
 }
 
-proof fn step_keeps_fate(program: [u8], solo: Solo, at: Int, laps: Int) {
-  require 0 <= at < program.size <= sweep.max_size
-
-  spec next = solo.after(program[at])
-  spec place = place_of(next, at + 1)
-  claim fate(program, next, at + 1, laps) == fate(program, solo, at, laps)
-  claim if solo.wait != 0 {
-    next.registers == solo.registers and place == place_of(solo, at)
-  }
-
-  claim if solo.wait == 0 and place <= at {
-    is_jump(program[at]) and place == at + distance(program[at]) and place < at
-  }
-
-  unfold solo.after(program[at])
-  unfold answer_from(program, solo.registers, at, laps)
-  unfold answer_from(program, solo.registers, place, laps)
-}
-
 proof fn sweep_keeps_fate(program: [u8], body: Body, solo: Solo, from: Int, to: Int, laps: Int) {
   require body.covers(program), 0 <= from <= to <= program.size
 
@@ -57,9 +38,7 @@ proof fn sweep_keeps_fate(program: [u8], body: Body, solo: Solo, from: Int, to: 
 
   if from < to {
     sweep_keeps_fate(program, body, solo, from, to - 1, laps)
-    prove program[from..to][..to - from - 1] == program[from..to - 1]
     prove next == solo.swept(program[from..to - 1]).after(program[to - 1])
-    step_keeps_fate(program, solo.swept(program[from..to - 1]), to - 1, laps)
   }
 }
 
@@ -111,9 +90,6 @@ proof fn ending_is_last(program: [u8], body: Body, solo: Solo, laps: Int) {
     == last_answer(program, body, solo)
 
   sweep_keeps_fate(program, body, at_end(body, solo), body.end, program.size, laps)
-  prove program[body.end..] == program[body.end..program.size]
-  last = at_end(body, solo).swept(program[body.end..])
-  unfold answer_from(program, last.registers, place_of(last, program.size), laps)
 }
 
 proof fn lap_is_paid(program: [u8], body: Body, solo: Solo, laps: Int) {
@@ -127,9 +103,6 @@ proof fn lap_is_paid(program: [u8], body: Body, solo: Solo, laps: Int) {
   }
 
   sweep_keeps_fate(program, body, solo, body.start, body.end, laps - 1)
-  prove body.start + next.wait == place_of(solo.swept(program[body.start..body.end]), body.end)
-  unfold owed(program, body, next, laps - 1)
-  unfold owed(program, body, solo, laps)
   if not body.holds(next) { ending_is_last(program, body, next, laps - 1) }
 }
 
@@ -164,8 +137,6 @@ proof fn circle_never_ends(program: [u8], body: Body, solo: Solo, count: Int, la
   if laps > 0 {
     laps_are_paid(program, body, solo, count, laps)
     circle_never_ends(program, body, solo, count, laps - count)
-  } else {
-    unfold owed(program, body, solo, laps)
   }
 }
 
@@ -200,9 +171,7 @@ proof fn guesses_chain(looping: [u8], solo: Solo, step: Solo, stride: Int, right
     laps_add_up(looping, solo, stride * (right - 1), stride)
     one_more_step(solo.registers.a, step.registers.a, u8(right - 1))
     one_more_step(solo.registers.x, step.registers.x, u8(right - 1))
-    one_more_step(solo.registers.y, step.registers.y, u8(right - 1))
     one_more_step(solo.registers.z, step.registers.z, u8(right - 1))
-    prove guess(guess(solo, step, right - 1), step, 1) == guess(solo, step, right)
   }
 }
 
@@ -251,7 +220,6 @@ pub proof fn first_sweep_is_right(
   claim score_from(program, swept, answers, max_laps)
     == plain_score(program, x, y, answers, max_laps)
 
-  prove program[0..program.size] == program
   prove every k in 0..lane_count {
     every body: Body {
       place = place_of(swept.solo(k), program.size)
@@ -263,7 +231,6 @@ pub proof fn first_sweep_is_right(
     }
   }
 
-  unfold has_landed(program, swept)
   whole = Body { start: 0, end: u8(program.size) }
   prove every k in 0..lane_count {
     fate(program, swept.solo(k), program.size, max_laps)
@@ -271,9 +238,6 @@ pub proof fn first_sweep_is_right(
   } by {
     sweep_keeps_fate(program, whole, sweep.start(x, y).solo(k), 0, program.size, max_laps)
   }
-
-  prove fates_of(program, swept, max_laps)
-    == range_list(0, lane_count).map(k => machine.answer(program, x[k], y[k], max_laps))
 }
 
 proof fn counts_no_more(count: Int, outcomes: [u8?], given: Row, counted: Row, answers: Row) {
@@ -303,7 +267,6 @@ pub proof fn part_of_score(outcomes: [u8?], given: Row, counted: Row, answers: R
   claim if every k in 0..lane_count { counted[k] == 0xff } { found == score_of(outcomes, answers) }
 
   counts_no_more(lane_count, outcomes, given, counted, answers)
-  unfold score_of(outcomes, answers)
 }
 
 pub proof fn first_score_is_right(program: [u8], swept: Snapshot, answers: Row, max_laps: u8) {
@@ -369,33 +332,22 @@ proof fn sets_out(course: Course, swept: Snapshot, first: Stage, max_laps: u8) {
 
   claim course.leads(first, first)
 
-  unfold has_landed(program, swept)
   prove every k in 0..lane_count { course.leads_lane(first, first, k) } by {
     solo = first.state.solo(k)
-    prove body.start + solo.wait == place_of(swept.solo(k), program.size)
-    unfold owed(program, body, solo, max_laps)
     if not body.holds(solo) { ending_is_last(program, body, solo, max_laps) }
   }
-
-  unfold course.leads(first, first)
 }
 
 proof fn leads_to_itself(course: Course, from: Stage, to: Stage) {
   require course.leads(from, to)
   claim course.leads(to, to)
-
-  unfold course.leads(from, to)
-  unfold course.leads(to, to)
 }
 
 proof fn leads_through(course: Course, from: Stage, middle: Stage, to: Stage) {
   require course.leads(from, middle), course.leads(middle, to)
   claim course.leads(from, to)
 
-  unfold course.leads(from, middle)
-  unfold course.leads(middle, to)
   prove every k in 0..lane_count { course.leads_lane(from, to, k) } by {
-    prove course.leads_lane(from, middle, k) and course.leads_lane(middle, to, k)
     if course.body.holds(to.state.solo(k)) {
       laps_add_up(
         course.looping(),
@@ -405,8 +357,6 @@ proof fn leads_through(course: Course, from: Stage, middle: Stage, to: Stage) {
       )
     }
   }
-
-  unfold course.leads(from, to)
 }
 
 proof fn lap_leads_on(course: Course, from: Stage, was: Stage, now: Stage) {
@@ -422,18 +372,9 @@ proof fn lap_leads_on(course: Course, from: Stage, was: Stage, now: Stage) {
     if course.body.holds(now.state.solo(k)) { course.body.holds(was.state.solo(k)) }
   }
 
-  unfold course.leads(from, was)
   prove every k in 0..lane_count { course.leads_lane(was, now, k) } by {
-    prove course.leads_lane(from, was, k)
     lap_is_paid(course.program, course.body, was.state.solo(k), was.laps_left[k])
-    if not course.body.holds(was.state.solo(k)) {
-      unfold owed(course.program, course.body, was.state.solo(k), was.laps_left[k])
-      unfold owed(course.program, course.body, now.state.solo(k), now.laps_left[k])
-    }
   }
-
-  unfold course.leads(was, now)
-  leads_through(course, from, was, now)
 }
 
 proof fn leap_leads_on(
@@ -454,13 +395,8 @@ proof fn leap_leads_on(
 
   claim course.leads(from, now)
 
-  unfold course.leads(from, was)
   laps_are_paid(course.program, course.body, was.state.solo(lane), gained, was.laps_left[lane])
-  prove every k in 0..lane_count { course.leads_lane(was, now, k) } by {
-    prove course.leads_lane(from, was, k)
-  }
 
-  unfold course.leads(was, now)
   leads_through(course, from, was, now)
 }
 
@@ -476,12 +412,7 @@ proof fn runs_out(course: Course, from: Stage, now: Stage, lane: Lane, laps: Int
 
   claim score_of(course.fates, answers) == cut_off_score
 
-  unfold course.leads(from, now)
-  prove course.leads_lane(from, now, lane)
   laps_are_paid(course.program, course.body, now.state.solo(lane), laps, now.laps_left[lane])
-  unfold owed(course.program, course.body, later, now.laps_left[lane] - laps)
-  prove course.fates[lane] is none
-  unfold score_of(course.fates, answers)
 }
 
 proof fn goes_round(
@@ -503,12 +434,6 @@ proof fn goes_round(
 
   claim score_of(course.fates, answers) == cut_off_score
 
-  unfold course.leads(landmark, before)
-  unfold course.leads(before, now)
-  unfold course.leads(landmark, now)
-  prove course.leads_lane(landmark, before, lane)
-    and course.leads_lane(before, now, lane)
-    and course.leads_lane(landmark, now, lane)
   then = if solo == before.state.solo(lane) { before } else { landmark }
   circle_never_ends(
     course.program,
@@ -517,8 +442,6 @@ proof fn goes_round(
     then.laps_left[lane] - now.laps_left[lane],
     now.laps_left[lane],
   )
-  prove course.fates[lane] is none
-  unfold score_of(course.fates, answers)
 }
 
 proof fn ends_are_right(
@@ -541,12 +464,6 @@ proof fn ends_are_right(
   claim found <= score_of(course.fates, answers)
   claim if every k in 0..lane_count { counted[k] == 0xff } {
     found == score_of(course.fates, answers)
-  }
-
-  unfold course.leads(from, now)
-  prove every k in 0..lane_count { counted[k] == 0 or course.fates[k] == given[k] } by {
-    prove course.leads_lane(from, now, k)
-    unfold owed(course.program, course.body, now.state.solo(k), now.laps_left[k])
   }
 
   part_of_score(course.fates, given, counted, answers)

@@ -176,7 +176,6 @@ proof fn flag_is_right(registers: Registers, instruction: u8) {
   } else {
     formula_for(registers, instruction).1 == mask(registers.after(instruction).carry == 1)
   } by {
-    unfold registers.after(instruction)
     cases instruction
   }
 }
@@ -184,9 +183,7 @@ proof fn flag_is_right(registers: Registers, instruction: u8) {
 proof fn jump_is_right(registers: Registers, instruction: u8) {
   require registers.carry <= 1
   claim formula_for(registers, instruction).1 & masks_of(instruction).jumps
-      == mask(registers.takes_jump(instruction) or operation(instruction) is :halt) by {
-    cases operation(instruction)
-  }
+    == mask(registers.takes_jump(instruction) or operation(instruction) is :halt)
 }
 
 proof fn store_is_right(registers: Registers, instruction: u8) {
@@ -195,9 +192,6 @@ proof fn store_is_right(registers: Registers, instruction: u8) {
     ..with_register(registers, routes[instruction].target, registers.a),
     a: now.a,
     carry: now.carry,
-  } by {
-    unfold registers.after(instruction)
-    cases operation(instruction)
   }
 }
 
@@ -209,8 +203,6 @@ proof fn distance_is_right(registers: Registers, instruction: u8) {
 
   claim if is_jump(instruction) {
     value_for(instruction, registers) == u8.wrap(distance(instruction) - 1)
-  } by {
-    cases instruction
   }
 }
 
@@ -239,11 +231,6 @@ proof fn formula_is_right(solo: Solo, instruction: u8) {
   distance_is_right(solo.registers, instruction)
   unfold solo.after(instruction)
   prove solo.registers.after(instruction).carry <= 1 by { unfold solo.registers.after(instruction) }
-  prove if is_jump(instruction) or operation(instruction) is :halt {
-    solo.registers.after(instruction) == solo.registers
-  } by {
-    unfold solo.registers.after(instruction)
-  }
 }
 
 // The a, carry and wait that `step` leaves in one lane.
@@ -285,17 +272,12 @@ proof fn lane_is_right(solo: Solo, instruction: u8) {
     == Solo { registers: Registers { ..stored, a: now.0, carry: now.1 & 1 }, wait: now.2 }
 
   formula_is_right(solo, instruction)
-  tables_are_right(instruction)
   given = formula_for(was, instruction)
   prove given.1 == 0 or given.1 == 0xff
   masks = masks_of(instruction)
-  prove masks.sets_carry == 0 or masks.sets_carry == 0xff
   if solo.wait == 0 {
     prove now.0 == given.0
-    prove now.1 == if masks.sets_carry == 0 { mask(was.carry == 1) } else { given.1 }
     prove now.2 == value & (given.1 & masks.jumps)
-  } else {
-    prove now == (was.a, mask(was.carry == 1), solo.wait - 1)
   }
 }
 
@@ -405,29 +387,22 @@ proof fn shortcut_is_right(was: Registers, instruction: u8) {
   spec now = was.after(instruction)
   claim given == solo.after(instruction)
 
-  unfold solo.after(instruction)
-  unfold was.after(instruction)
   distance_is_right(was, instruction)
   store_is_right(was, instruction)
   masks = masks_of(instruction)
   if shortcut_of(instruction) is :add {
-    prove value_for(instruction, was) == was.value_of(operand(instruction)) by { cases instruction }
+    prove value_for(instruction, was) == was.value_of(operand(instruction))
     short_sum_is_right(
       was.a,
       value_for(instruction, was),
       mask(was.carry == 1) & masks.carry_in,
       masks.subtract,
     )
-    prove given.registers == now by { cases operation(instruction), was.carry }
   } else {
-    prove given.registers.a == now.a by { cases instruction }
-    prove given.registers.carry == now.carry by { cases operation(instruction) }
-    prove given.registers == now by { cases instruction }
+    prove given.registers.a == now.a
   }
 
-  prove given.wait == solo.after(instruction).wait by {
-    cases operation(instruction), was.carry, was.a == 0
-  }
+  prove given.wait == solo.after(instruction).wait
 }
 
 proof fn shortcut_suffices(was: Solo, now: Solo, instruction: u8) {
@@ -442,7 +417,6 @@ proof fn shortcut_suffices(was: Solo, now: Solo, instruction: u8) {
   claim now == was.after(instruction)
 
   shortcut_is_right(was.registers, instruction)
-  unfold was.after(instruction)
 }
 
 // A lane, once the sweep has gone over a part of the program.

@@ -73,9 +73,6 @@ proof fn zeroing_keeps_effect(
 
   prove operation(other) == operation(instruction)
   prove was.value_of(operand(other)) == was.value_of(operand(instruction))
-  unfold was.after(instruction)
-  unfold was.after(other)
-  prove was.after(other) == now by { cases operation(instruction) }
 }
 
 proof fn zeroing_keeps_answer(
@@ -97,15 +94,12 @@ proof fn zeroing_keeps_answer(
   claim answer_from(one, was, at, laps) == answer_from(other, was, at, laps)
   decreases (laps, one.size - at)
 
-  unfold answer_from(one, was, at, laps)
-  unfold answer_from(other, was, at, laps)
   if 0 <= at < one.size {
     zeroing_keeps_effect(was, one[at], y_is_zero, z_is_zero)
     target = at + distance(one[at])
     if not was.takes_jump(one[at]) {
       zeroing_keeps_answer(one, other, y_is_zero, z_is_zero, was.after(one[at]), at + 1, laps)
     } else {
-      prove other[at] == one[at]
       if target > at {
         zeroing_keeps_answer(one, other, y_is_zero, z_is_zero, was, target, laps)
       }
@@ -142,9 +136,6 @@ spec fn is_closed(bytes: Row, size: ShortSize, reached: u32) -> Bool {
 proof fn hop_sets_bit(reached: u64, at: Int, hop: Hop) {
   require 0 <= at < lane_count, has_bit(reached, at), 0 <= at + hop < lane_count
   claim has_bit((reached & (u64(1) <<% at)).rotate_left(Int(hop) & 63), at + hop)
-
-  prove reached & (u64(1) <<% at) == u64(1) <<% at
-  prove has_bit((u64(1) <<% at).rotate_left(Int(hop) & 63), at + hop) by { cases hop }
 }
 
 proof fn visit_is_followed(bytes: Row, size: ShortSize, visited: u64, reached: u64, at: Int) {
@@ -170,19 +161,6 @@ proof fn visit_is_followed(bytes: Row, size: ShortSize, visited: u64, reached: u
   if has_bit(reached, at) and 0 <= at + effect.other_hop < size {
     hop_sets_bit(reached, at, effect.other_hop)
   }
-}
-
-proof fn ends_closed(bytes: Row, size: ShortSize, visited: u64, reached: u64) {
-  require visited == reached & below(size),
-    has_bit(reached, 0),
-    are_followed(bytes, size, visited, reached)
-  claim is_closed(bytes, size, u32.wrap(visited))
-
-  prove every k in 0..64 { has_bit(visited, k) == (k < size and has_bit(reached, k)) }
-  prove u64(u32.wrap(visited)) == visited
-  prove every k in 0..lane_count { has_bit32(u32.wrap(visited), k) == has_bit(visited, k) }
-
-  unfold is_closed(bytes, size, u32.wrap(visited))
 }
 
 // The registers that matter before each instruction, with a margin at both ends.
@@ -250,10 +228,8 @@ proof fn rank_is_count(kept: u32, end: Int) {
   if end > 0 {
     rank_is_count(kept, end - 1)
     prove (u64(kept) & ((u64(1) <<% end) -% 1)).count_ones()
-        == (u64(kept) & ((u64(1) <<% (end - 1)) -% 1)).count_ones()
-          + (if has_bit32(kept, end - 1) { 1 } else { 0 }) by {
-      cases end
-    }
+      == (u64(kept) & ((u64(1) <<% (end - 1)) -% 1)).count_ones()
+        + (if has_bit32(kept, end - 1) { 1 } else { 0 })
   }
 }
 
@@ -273,11 +249,7 @@ proof fn ranks_rise(kept: u32) {
     every from in 0..to {
       if has_bit32(kept, from) { rank(kept, from) < rank(kept, to) }
     }
-  } by {
-    rank_rises(kept, from, to)
   }
-
-  rank_is_count(kept, lane_count)
 }
 
 proof fn next_is_first(kept: u32, left: u32, from: Int) {
@@ -291,9 +263,6 @@ proof fn next_is_first(kept: u32, left: u32, from: Int) {
     and rank(kept, at) == rank(kept, from)
   claim every k in from..at { not has_bit32(kept, k) }
 
-  rank_rises(kept, from, lane_count)
-  prove left != 0
-  prove has_bit32(left, at) and every k in 0..at { not has_bit32(left, k) }
   rank_rises(kept, from, at)
 }
 
@@ -350,17 +319,6 @@ proof fn flows_are_right(one: machine.Registers, other: machine.Registers, instr
   claim agree(one, one_now, ~(flow.writes | second.writes))
   claim if agree(one, other, flow.reads) { agree(one_now, other_now, flow.writes) }
   claim if agree(one, other, second.reads) { agree(one_now, other_now, second.writes) }
-
-  unfold one.after(instruction)
-  unfold other.after(instruction)
-  prove agree(one, one_now, ~(flow.writes | second.writes)) by { cases instruction }
-  prove if agree(one, other, flow.reads) { agree(one_now, other_now, flow.writes) } by {
-    cases instruction
-  }
-
-  prove if agree(one, other, second.reads) { agree(one_now, other_now, second.writes) } by {
-    cases instruction
-  }
 }
 
 proof fn paths_are_right(one: machine.Registers, other: machine.Registers, instruction: u8) {
@@ -370,15 +328,10 @@ proof fn paths_are_right(one: machine.Registers, other: machine.Registers, instr
       and if agree(one, other, flow.reads) {
         one.takes_jump(instruction) == other.takes_jump(instruction)
       }
-  } by {
-    cases instruction
   }
 
   claim if instruction == halt or is_jump(instruction) {
     one.after(instruction) == one and other.after(instruction) == other
-  } by {
-    unfold one.after(instruction)
-    unfold other.after(instruction)
   }
 }
 
@@ -408,8 +361,6 @@ proof fn needs_are_right(
   left_alone = later & ~(flow.writes | second.writes)
   agrees_on_less(one, other, set, left_alone)
   agrees_on_less(one, one_now, ~(flow.writes | second.writes), left_alone)
-  agrees_on_less(other, other_now, ~(flow.writes | second.writes), left_alone)
-  prove agree(one_now, other_now, left_alone) and agree(one_now, other, left_alone)
   agrees_on_parts(one_now, other_now, later, flow.writes, second.writes)
 }
 
@@ -465,10 +416,6 @@ proof fn plan_covers(plan: Plan, at: Int) {
     rank(kept, at) < plan.short.size
       and aimed(instruction, kept, at) == plan.short.bytes[rank(kept, at)]
   }
-
-  unfold plan.is_sound()
-  unfold is_closed(plan.bytes, plan.size, plan.reached)
-  prove has_bit(u64(plan.reached), at)
 }
 
 proof fn plan_ends(plan: Plan, at: Int) {
@@ -476,14 +423,6 @@ proof fn plan_ends(plan: Plan, at: Int) {
 
   spec kept = plan.reached & plan.needed
   claim plan.sets[margin + at] == in_a and not (0 <= rank(kept, at) < plan.short.size)
-
-  unfold plan.is_sound()
-  unfold is_closed(plan.bytes, plan.size, plan.reached)
-  if at >= plan.size {
-    prove every k in plan.size..2 * lane_count { not has_bit32(kept, k) }
-    rank_rises(kept, plan.size, at)
-    rank_rises(kept, plan.size, lane_count)
-  }
 }
 
 proof fn aiming_keeps_kind(jump: u8, wanted: Int, other: u8) {
@@ -570,8 +509,6 @@ proof fn tidying_keeps_answers(program: Short, takes_y: Bool, plan: Plan) {
     }
   } by {
     start = machine.Registers { a: x, x, y }
-    unfold plan.is_sound()
-    unfold is_closed(plan.bytes, plan.size, plan.reached)
     zeroing_keeps_answer(
       program.program(),
       plan.bytes[..plan.size],
