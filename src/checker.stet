@@ -32,24 +32,26 @@ pub type Checker {
   stream: Rng,  // This is never moved. Its nth number is the nth random test.
   pub readonly followed: ProofOnly<List<u8>> = proof_only([]),
 }
-  claim sweep.are_intact(@rows) and every step in @trail { sweep.is_mask(step.lanes.carry) }
   claim starting_count <= @count <= min(@batches.size * lane_count, most_tests)
   claim starting_batches <= @batches.size <= 4 * most_tests / lane_count
-  claim @first_answers == @batches[0].answers
-    and is_trail(@trail, @followed, lane_count, @batches[0])
-  claim every method except [follow, passes_every_input, rewind, start_afresh] {
-    @followed == old @followed
-  }
-  claim every method except [make_room, passes_every_input, rewind, start_afresh] {
-    @batches == old @batches
-  }
-  claim is_right(@tidy_scores, @batches[..@count.ceil_div(lane_count)])
   claim @takes_y or every batch in @batches { batch.has_no_y() }
+  claim sweep.are_intact(@rows) and every step in @trail { sweep.is_mask(step.lanes.carry) }
+  // Nothing that it remembers is out of date.
+  claim @first_answers == @batches[0].answers
+  claim is_trail(@trail, @followed, lane_count, @batches[0])
+  claim is_right(@tidy_scores, @batches[..@count.ceil_div(lane_count)])
+  // What each method leaves alone.
   claim every method {
     @capacity() == (old self).capacity() and @takes_y == old @takes_y
   }
   claim every method except [make_room] { @room() == (old self).room() }
   claim every method except [passes_every_input, rewind, start_afresh] { @count == old @count }
+  claim every method except [make_room, passes_every_input, rewind, start_afresh] {
+    @batches == old @batches
+  }
+  claim every method except [follow, passes_every_input, rewind, start_afresh] {
+    @followed == old @followed
+  }
 
 // The size of the longest program that it can check.
 pub spec fn Checker.capacity(self) -> Int { @runner.capacity() }
@@ -57,17 +59,18 @@ pub spec fn Checker.capacity(self) -> Int { @runner.capacity() }
 // How many quick tests it has room for.
 pub spec fn Checker.room(self) -> Int { @batches.size * lane_count }
 
-const trail_size = lane_count + 1
-const starting_batches = 4
-
 // A program's wrong bits in the quick tests, by the plain machine.
 pub spec fn Checker.plain_score(self, program: [u8], max_laps: u8) -> Int {
   plain_total(@batches[..@count.ceil_div(lane_count)], program, max_laps)
 }
 
+// The program's first `shared` bytes are those of the one that's followed.
 pub spec fn Checker.can_resume(self, program: [u8], shared: Shared) -> Bool {
   shared <= program.size and shared <= @followed.size and program[..shared] == @followed[..shared]
 }
+
+const trail_size = lane_count + 1
+const starting_batches = 4
 
 // These leave room in the first batch for the first inputs that fail.
 pub const starting_count = 24
@@ -80,6 +83,7 @@ pub fn max_tests(challenge: Challenge) -> Size {
   (starting_count + challenge.answers.size).round_up(lane_count)
 }
 
+// That number, for two inputs.
 pub const most_tests = 65_536 + lane_count
 
 pub fn Checker.new(challenge: Challenge, max_program_size: Size, stream: Rng) -> Checker {

@@ -23,36 +23,20 @@ spec fn has_played(text: [u8], program: [u8], options: Beat) -> Bool {
 
 // The text shows a program that beats the golfer's on the inputs that were asked for, or concedes.
 spec fn is_verdict(text: [u8], program: [u8], options: Beat, outcome: search.Outcome) -> Bool {
-  noun = if outcome.tried == 1 { " candidate" } else { " candidates" }
-  start = listing.listed("Yours", program) + "\n"
-  effort = "I tried "
-    + decimal_with_commas(outcome.tried)
-    + noun
-    + " with seed "
-    + signed_decimal(options.seed)
-  victory = outcome.victory
-    else return text
-      == start
-        + effort
-        + ", and found nothing shorter.\n"
-        + taunts.concede(program, options.seed)
-        + "\n"
+  yours = listing.listed("Yours", program) + "\n"
+  tried = decimal_with_commas(outcome.tried)
+    + if outcome.tried == 1 { " candidate" } else { " candidates" }
+  effort = "I tried " + tried + " with seed " + signed_decimal(options.seed)
+  victory = outcome.victory else {
+    concession = taunts.concede(program, options.seed) + "\n"
+    return text == yours + effort + ", and found nothing shorter.\n" + concession
+  }
 
+  mine = listing.listed("Mine", victory.winner) + "\n"
   inputs = decimal_with_commas(256.power(options.inputs))
+  checked = "Mine matches yours on " + inputs + " of " + inputs + " inputs.\n"
   referee.beats(victory.winner, program, options.inputs)
-    and text
-      == start
-        + listing.listed("Mine", victory.winner)
-        + "\n"
-        + effort
-        + ".\n"
-        + "Mine matches yours on "
-        + inputs
-        + " of "
-        + inputs
-        + " inputs.\n"
-        + taunts.gloat(victory, options.seed)
-        + "\n"
+    and text == yours + mine + effort + ".\n" + checked + taunts.gloat(victory, options.seed) + "\n"
 }
 
 spec fn has_run(text: [u8], program: [u8], options: Run) -> Bool {

@@ -36,7 +36,7 @@ pub fn search(challenge: Challenge, seed: u64, budget: Budget) -> Outcome uses n
   (best, tried) = shortest(challenge, seed, budget, round_size)
   if best.size == challenge.program.size { return Outcome { victory: none, tried } }
 
-  // So the referee never overrules it.
+  // The full check is proved to agree with the referee, so this panic is never reached.
   victory = challenge.judge(best) else panic("the vector interpreter disagrees with the machine")
   Outcome { victory, tried }
 }

@@ -19,7 +19,7 @@ data Splice<n> {
 
 pub type Splices<n> { by_kind: [[Splice<n>; n]; 5] }
 
-// No splice moves a byte forward, other than by inserting, or changes one but at its own position.
+// After its own position, a splice only moves the bytes along, so the halts stay at the end.
 pub spec fn Splices.only_shifts<n>(self) -> Bool {
   opaque
 
@@ -41,6 +41,7 @@ pub spec fn growth(kind: Kind) -> Int {
   if kind is :insert { 1 } else if kind is :delete | :merge { -1 } else { 0 }
 }
 
+// There are only halts after the program.
 pub spec fn ends_at(bytes: [u8], size: Int) -> Bool {
   every k in max(size, 0)..bytes.size { bytes[k] == instructions.halt }
 }

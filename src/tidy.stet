@@ -96,9 +96,9 @@ fn needed_before(effect: Effect, later: u8) -> u8 {
 
 // A program, followed by halts.
 pub data Short { bytes: Row, size: ShortSize }
-pub spec fn Short.program(self) -> [u8] { @bytes[..@size] }
-
 pub type ShortSize = Int where 0 <= it <= lane_count
+
+pub spec fn Short.program(self) -> [u8] { @bytes[..@size] }
 
 // The result gives the same answers after the same number of laps, and is cut off on the same
 // inputs. Without `takes_y`, that's only so where the second input is 0.
@@ -172,6 +172,7 @@ inline fn reachable(bytes: Row, size: ShortSize) -> u32 {
   u32(visited)
 }
 
+// For the proof, it also returns the registers that matter at each.
 inline fn useful(bytes: Row, size: ShortSize) -> (u32, ProofOnly<Sets>) {
   claim terminates
   claim ends_need_a(result.1, size)
