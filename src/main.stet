@@ -95,6 +95,7 @@ fn run_once(program: [u8], options: Run) -> Text {
 
 fn respond(options: Options) -> Text {
   claim if succeeds { has_replied(result, options) }
+  claim succeeds or read_program failed _ or play failed _ or run_once failed _
 
   match options.command {
     :beat(hex, beat) => play(read_program(hex, options.file), beat)

@@ -33,6 +33,11 @@ pub fn search(challenge: Challenge, seed: u64, budget: Budget) -> Outcome uses n
     or challenge.program.is_empty()
     or (result.victory is some(victory) and victory.winner.is_empty())
 
+  // It reports the hunters' own count, and only concedes if their best is no shorter.
+  claim any shortest(_, _, _, _) returned found {
+    found.1 == result.tried and (result.victory is none) == (found.0.size == challenge.program.size)
+  }
+
   (best, tried) = shortest(challenge, seed, budget, round_size)
   if best.size == challenge.program.size { return Outcome { victory: none, tried } }
 
@@ -101,6 +106,7 @@ fn shortest(
   claim challenge.is_matched_by(result.0) and result.0.size <= challenge.program.size
   claim result.1 <= budget
   claim result.1 == budget or result.0.is_empty()
+  claim were_all_made(_tried: result.1) called
 
   var players =
     List.filled_by(hunter_count, index => Player { hunter: Hunter.new(challenge, seed, index) })
