@@ -11,7 +11,8 @@
    as a failure.
 4. The same program, seed and budget give the same result, however many cores there are.
 5. It tries millions of candidates in seconds, and allocates nothing for each one.
-6. If it finds nothing, it says so.
+6. If it finds nothing, it says so, and only after it has spent the whole budget, unless my program
+   is empty.
 
 ## Other rules
 - The search stops before its budget is spent only when it reaches the empty program, and then at
