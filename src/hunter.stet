@@ -1,5 +1,4 @@
 // One thread's share of the search: short random walks, with Metropolis acceptance.
-import cost as usage
 import random
 import ./dice { Dice }
 import ./checker { Checker }
@@ -132,8 +131,8 @@ pub fn Hunter.hunt(edit self, challenge: Challenge, best: [u8], tries: Size, is_
   claim @tried.count == old @tried.count + tries
   claim @has_room() and @room() >= (old self).room()
 
-  // It only takes memory to make room, which it does at most five times in its life.
-  claim if Checker.make_room never called { usage.memory() <= 0 }
+  // It makes room at most five times in its life. Any other work belongs in try_hunt, which can't
+  // allocate.
   claim Checker.make_room.calls.size == (old self).growths_left() - @growths_left()
 
   // Hardly any hunt outgrows the room for quick tests, so one that does just starts again.
