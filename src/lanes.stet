@@ -77,6 +77,8 @@ pub simd fn Runner.run(edit self, program: [u8], x: Row, y: Row, max_laps: u8) -
         == answer(program, x[k], y[k], max_laps)
     }
 
+    // It stops with the last lane, so the bytes after an early halt cost nothing.
+    invariant at == program.size or any k in 0..lane_count { places[k] < program.size }
     decreases (lane_count * 255 - laps_in_first(laps, lane_count), program.size - at)
 
     if @waiting[at] != 0 {
