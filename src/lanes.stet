@@ -64,6 +64,7 @@ pub simd fn Runner.run(edit self, program: [u8], x: Row, y: Row, max_laps: u8) -
 
   // `running` and `active` say the same thing, as bits and as a row.
   var running = Lanes.max_value(), active = [u8(0xff); lane_count], at = 0
+  var unfinished = Lanes.max_value()  // These are running or waiting.
   spec var places = moved(range_list(0, lane_count), running, 0)
   while at < program.size {
     invariant 0 <= at <= program.size
@@ -76,6 +77,12 @@ pub simd fn Runner.run(edit self, program: [u8], x: Row, y: Row, max_laps: u8) -
       answer_from(program, registers_in(k, a, carry, @operands), places[k], max_laps - laps[k])
         == answer(program, x[k], y[k], max_laps)
     }
+
+    invariant at == program.size
+      or every k in 0..lane_count { has_bit32(unfinished, k) == (places[k] < program.size) }
+
+    invariant unfinished != 0
+    invariant at == program.size or places[unfinished.trailing_zeros()] < program.size
 
     // It stops with the last lane, so the bytes after an early halt cost nothing.
     invariant at == program.size or any k in 0..lane_count { places[k] < program.size }
@@ -113,7 +120,8 @@ pub simd fn Runner.run(edit self, program: [u8], x: Row, y: Row, max_laps: u8) -
       at = next
     } else if 0 <= target < at {
       if leaving != running {
-        if next < program.size { @waiting[next] |= running & ~leaving }
+        going_on = running & ~leaving
+        if next < program.size { @waiting[next] |= going_on } else { unfinished &= ~going_on }
         running = leaving
         active = mask_of(running)
       }
@@ -129,7 +137,18 @@ pub simd fn Runner.run(edit self, program: [u8], x: Row, y: Row, max_laps: u8) -
       proof more_laps(earlier, laps, lane_count, running.trailing_zeros())
       at = target
     } else {
-      if 0 <= target < program.size { @waiting[target] |= leaving }
+      if 0 <= target < program.size { @waiting[target] |= leaving } else { unfinished &= ~leaving }
+      prove every k in 0..lane_count {
+        answer_from(program, registers_in(k, a, carry, @operands), places[k], max_laps - laps[k])
+          == answer(program, x[k], y[k], max_laps)
+      }
+
+      if unfinished == 0 {
+        prove every k in 0..lane_count { not has_bit32(unfinished, k) }
+        prove every k in 0..lane_count { places[k] >= program.size }
+        break
+      }
+
       running &= ~leaving
       active = mask_of(running)
       at = next
