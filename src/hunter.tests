@@ -121,3 +121,22 @@ test "a hunt that outgrows the room for quick tests takes the plain hunter's ste
   expect hunter.checker.count == model.count and model.count > 128
   expect hunter.current.program() == model.current and hunter.best.program() == model.best
 }
+
+// Returns the size of the best after a strict walk. With two inputs, a full check costs as much as
+// 2,048 candidates, so there mustn't be one for every byte. One input is enough to count them.
+fn size_after_shedding(program: [u8], seed: u64) -> Size {
+  tested claim Checker.passes_every_input.calls.size <= 64
+
+  challenge = Challenge.new(program, 1)
+  var hunter = Hunter.new(challenge, seed, 0)
+  hunter.best.set(program)
+  hunter.current.set(program)
+  walk = Walk { tries: 600, temperature: 16, byte_cost: 96, max_laps: machine.max_laps }
+  hunter.walk(challenge, walk)
+  hunter.best.size
+}
+
+test "it sheds work that's overwritten, with few full checks" {
+  program = List.filled_by(500, at => [u8(0x1e), 0x8d, 0xf6, 0xfe][at % 4]) + [0x05]  // ld 5
+  expect size_after_shedding(program, 1) <= program.size - 128
+}
