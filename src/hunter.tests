@@ -140,3 +140,19 @@ test "it sheds work that's overwritten, with few full checks" {
   program = List.filled_by(500, at => [u8(0x1e), 0x8d, 0xf6, 0xfe][at % 4]) + [0x05]  // ld 5
   expect size_after_shedding(program, 1) <= program.size - 128
 }
+
+test "it sheds any padding with few full checks" (seed: u64) {
+  set_time_limit(120s)
+  var rng = random.new(seed)
+  size = 400 + rng.below(200)
+  idle = List.filled_by(size, _ => [u8(0x0c), 0x51, 0x70, 0x80, 0xb0, 0xfc][rng.below(6)])
+  work = plain.long_program(edit rng, size)
+  program = match rng.below(4) {
+    0 => concat([idle, [0xf1]])           // It does nothing.
+    1 => concat([work, [0x05]])           // It's overwritten.
+    2 => concat([[0xf1, 0xf0], work])     // It comes after a halt.
+    else => concat([[0xf1, 0xb8], work])  // It comes after a jump out.
+  }
+
+  expect size_after_shedding(program, seed) < program.size
+}
