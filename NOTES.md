@@ -19,4 +19,6 @@
   the end of that round. The count that it prints is what it really tried.
 - Most of the time the search gives up on a candidate after 16 jumps back, unless the program that
   it started from needs more. So a winner with a long loop may take a larger budget to find.
+- While the best is over 128 bytes, a walk that has saved eight bytes or more only checks larger
+  savings. So it may leave its last few bytes for a later walk to find again.
 - The remark depends on the size of the win, the seed and the golfer's program.

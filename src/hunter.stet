@@ -23,6 +23,9 @@ const byte_prices = [1, 2, 4, 24]
 // Most long loops are endless, and waiting for them all would take most of the time.
 const hasty_laps: u8 = 16
 
+// Up to this size, full checks are cheap enough to spend one on every byte that's saved.
+const max_cheap_size = 128
+
 // Evenly spaced values of -ln(u) for u between 0 and 1, times slack_scale.
 const slack_scale = 256
 
@@ -212,6 +215,7 @@ simd fn Hunter.walk(edit self, challenge: Challenge, walk: Walk) {
   claim @tried.count == old @tried.count + Draft.vary_quickly.calls.size
   claim @checker.is_full() or @tried.count == old @tried.count + walk.tries
 
+  starting_size = @best.size
   var cost = @current_cost(walk)
   for _made in 0..walk.tries {
     invariant 0 <= cost < 1 << 62 and @checker.followed == @current.program()
@@ -232,7 +236,7 @@ simd fn Hunter.walk(edit self, challenge: Challenge, walk: Walk) {
     wrong_bits = @checker.wrong_bits(@candidate, walk.max_laps, limit, @candidate.shared)
     if wrong_bits > limit { continue }
 
-    if wrong_bits == 0 and @candidate.size < @best.size {
+    if wrong_bits == 0 and is_worth_checking(@candidate.size, @best.size, starting_size) {
       if not @checker.passes_every_input(challenge, @candidate.program()) {
         if @checker.is_full() { return }
         cost = @current_cost(walk)  // There's a new quick test.
@@ -246,6 +250,19 @@ simd fn Hunter.walk(edit self, challenge: Challenge, walk: Walk) {
     @checker.follow(@current.program(), @current.shared)
     cost = wrong_bits * bit_cost + length_cost
   }
+}
+
+// Says whether a candidate saves enough to be run on every input. A walk that's shedding thousands
+// of bytes can't afford that for each one, so the more it has saved, the more it asks for.
+// `starting_size` is the size of the best when the walk began.
+inline fn is_worth_checking(size: Size, best_size: Size, starting_size: Size) -> Bool {
+  claim if result { size < best_size }
+
+  // A saving is only passed over once the walk has found another, so that never costs a win.
+  claim if size < best_size and not result { best_size < starting_size }
+
+  if size >= best_size { return false }
+  best_size <= max_cheap_size or best_size - size > min(starting_size - best_size, best_size) / 8
 }
 
 simd fn Hunter.current_cost(edit self, walk: Walk) -> Int {

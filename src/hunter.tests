@@ -125,6 +125,8 @@ test "a hunt that outgrows the room for quick tests takes the plain hunter's ste
 // Returns the size of the best after a strict walk. With two inputs, a full check costs as much as
 // 2,048 candidates, so there mustn't be one for every byte. One input is enough to count them.
 fn size_after_shedding(program: [u8], seed: u64) -> Size {
+  require program.size >= 400  // A short program does get a full check for each byte.
+
   tested claim Checker.passes_every_input.calls.size <= 64
 
   challenge = Challenge.new(program, 1)
@@ -155,4 +157,10 @@ test "it sheds any padding with few full checks" (seed: u64) {
   }
 
   expect size_after_shedding(program, seed) < program.size
+}
+
+test "while it sheds padding, it takes the plain hunter's steps" {
+  size = each(max_cheap_size + 20, 300)
+  challenge = Challenge.new(List.filled(size, u8(0x0c)) + plain.samples[0].0, 1)
+  expect_plain_steps(challenge, u64(each(1..=3)), 4, 600)
 }

@@ -138,6 +138,7 @@ fn Hunter.walk(
   byte_cost: Int,
   laps: u8,
 ) {
+  starting_size = @best.size
   var cost = 64 * @wrong_bits(challenge, @current, laps) + byte_cost * @current.size
   for _ in 0..tries {
     var candidate = copy @current
@@ -152,7 +153,8 @@ fn Hunter.walk(
     new_cost = 64 * wrong_bits + byte_cost * candidate.size
     if new_cost > cost + slack * temperature / 256 { continue }
 
-    if wrong_bits == 0 and candidate.size < @best.size {
+    margin = if @best.size > 128 { min(starting_size - @best.size, @best.size) / 8 } else { 0 }
+    if wrong_bits == 0 and candidate.size + margin < @best.size {
       if @failing_input(challenge, candidate) is some(input) {
         @inputs[@count] = input
         @count += 1
