@@ -1,3 +1,4 @@
+import sim
 import ./machine
 import ./plain
 
@@ -65,4 +66,12 @@ test "rounds that are played ahead and undone leave no trace" {
 test "any budget is spent to the last candidate, however it divides into rounds" {
   (budget, tries_per_round) = (each(0, 1, 7, 8, 9, 23, 24, 25, 1001), each(1, 5, 24))
   expect shortest(Challenge.new([0xf2], 1), 1, budget, tries_per_round) == ([0xf2], budget)
+}
+
+test "the same rounds take the same memory, however many candidates they have" {
+  challenge = Challenge.new([0xf2], 1)
+  (few, many) = (8, 800)
+  _ = shortest(challenge, 1, few, few)  // A test's first search takes a few bytes more.
+  expect sim.bytes_allocated(() => { _ = shortest(challenge, 1, 20 * many, many) })
+    == sim.bytes_allocated(() => { _ = shortest(challenge, 1, 20 * few, few) })
 }
