@@ -177,6 +177,8 @@ fn play_stretch(
   for index, edit player in players {
     invariant every i in 0..players.size { players[i].hunter.suits(challenge) }
     invariant every i in index..players.size { players[i] == ahead[i] }
+
+    // These players' tallies only have the rounds that count.
     invariant every i in 0..index {
       players[i].tried() == (old players)[i].tried() + stretch.share_of_first(played, i)
     }

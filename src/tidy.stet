@@ -246,6 +246,7 @@ inline fn packed(bytes: Row, kept: u32) -> Short? {
 
   var jumps = kept & lanes_where(k => is_jump(bytes[k]))
   while jumps != 0 {
+    // `jumps` has the kept jumps that haven't been aimed yet.
     invariant every k in 0..lane_count {
       if has_bit32(jumps, k) { has_bit32(kept, k) and is_jump(bytes[k]) }
     }

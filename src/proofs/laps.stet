@@ -36,10 +36,7 @@ proof fn sweep_keeps_fate(program: [u8], body: Body, solo: Solo, from: Int, to: 
 
   decreases to
 
-  if from < to {
-    sweep_keeps_fate(program, body, solo, from, to - 1, laps)
-    prove next == solo.swept(program[from..to - 1]).after(program[to - 1])
-  }
+  if from < to { sweep_keeps_fate(program, body, solo, from, to - 1, laps) }
 }
 
 // From here on, the sweep stands at the start of the body.
@@ -169,9 +166,7 @@ proof fn guesses_chain(looping: [u8], solo: Solo, step: Solo, stride: Int, right
   if right > 0 {
     guesses_chain(looping, solo, step, stride, right - 1)
     laps_add_up(looping, solo, stride * (right - 1), stride)
-    one_more_step(solo.registers.a, step.registers.a, u8(right - 1))
     one_more_step(solo.registers.x, step.registers.x, u8(right - 1))
-    one_more_step(solo.registers.z, step.registers.z, u8(right - 1))
   }
 }
 

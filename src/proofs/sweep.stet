@@ -274,11 +274,7 @@ proof fn lane_is_right(solo: Solo, instruction: u8) {
   formula_is_right(solo, instruction)
   given = formula_for(was, instruction)
   prove given.1 == 0 or given.1 == 0xff
-  masks = masks_of(instruction)
-  if solo.wait == 0 {
-    prove now.0 == given.0
-    prove now.2 == value & (given.1 & masks.jumps)
-  }
+  if solo.wait == 0 { prove now.0 == given.0 }
 }
 
 proof fn step_is_right(
