@@ -1,8 +1,8 @@
 # Notes
 
 ## Open questions
-- SPEC.md counts an endless loop as a failure, but doesn't say what follows if the loop is in the
-  golfer's own program. That program has no answer to match, so it's refused, and the input is named.
+- Source takes numbers that are "decimal" and "spelled as in listings". Listings have no leading
+  zeros, so `ld 07` and `jmp +01` are faults. Should they be accepted?
 
 ## What must always hold
 1. A program that it shows as a winner is strictly shorter than mine.
@@ -13,8 +13,13 @@
 5. It tries millions of candidates in seconds, and allocates nothing for each one.
 6. If it finds nothing, it says so, and only after it has spent the whole budget, unless my program
    is empty.
+7. For any bytes at all, what `source` prints reads back as exactly those bytes.
+8. In source that's accepted, every jump to a label lands on that label.
+9. No source, however garbled, crashes or hangs it.
 
 ## Other rules
+- If my own program is cut off on any input, it's refused, and the input is named.
+- The default budget is the same at every length.
 - The search stops before its budget is spent only when it reaches the empty program, and then at
   the end of that round. The count that it prints is what it really tried.
 - Most of the time the search gives up on a candidate after 16 jumps back, unless the program that
@@ -22,3 +27,10 @@
 - While the best is over 128 bytes, a walk that has saved eight bytes or more only checks larger
   savings. So it may leave its last few bytes for a later walk to find again.
 - The remark depends on the size of the win, the seed and the golfer's program.
+- A label may be indented, but its colon has to touch its name. A second label on a line is a fault,
+  and defines nothing.
+- Only LF and CRLF end a line of source. Outside a comment, any other CR, a form feed or a byte order
+  mark is a fault.
+- A line with several faults gets one message. A repeated label comes first, then the instruction,
+  and then its hex digits.
+- A message quotes source in lower case, with unprintable bytes escaped, and cuts it off at 40 bytes.
