@@ -1,0 +1,70 @@
+// What one line of source says, before its labels are looked up.
+import codec
+import ./instructions { is_jump, operation }
+import ./listing
+
+// Labels are kept in lower case.
+pub data Line { label: List<u8>? = none, statement: Statement? = none }
+
+// Whatever a line holds between its label and its comment. It takes one byte, even if it's faulty.
+pub data Statement { hex: u8? = none, instruction: Instruction }
+
+pub type Instruction =
+  | exact(u8)
+  | jump_to(u8, List<u8>)  // a jump of the right kind but any distance, and its label
+  | unknown(List<u8>)      // the words that were written
+
+const every_byte: List<u8> = List.filled_by(256, byte => u8(byte))
+
+// This comes from the listings, so that source is always spelled as they are.
+const by_spelling: Map<List<u8>, u8> =
+  Map.of(every_byte, byte => (listing.assembly(byte).into_bytes(), byte))
+
+// One of the instructions that begin with each word.
+const by_mnemonic: Map<List<u8>, u8> =
+  Map.of(every_byte, byte => (copy operation(byte).mnemonic.cut(' ').0.bytes, byte))
+
+// Reads a line that has no line ending.
+pub fn read_line(text: [u8]) -> Line {
+  code = text.cut(';').0.map(folded)
+  (before, after) = code.cut(':')
+  label = before.trim_start_chars(" ")
+  if after is some(rest) and is_name(label) {
+    return Line { label, statement: read_statement(rest) }
+  }
+
+  Line { statement: read_statement(code) }
+}
+
+// Case never matters, and a tab is as good as a space.
+fn folded(byte: u8) -> u8 {
+  if byte == '\t' { ' ' } else { byte.lower_ascii() }
+}
+
+fn is_name(word: [u8]) -> Bool {
+  word.size > 0 and not word[0].is_digit() and word.all(c => c is 'a'..='z' | '0'..='9' | '_')
+}
+
+fn read_statement(code: [u8]) -> Statement? {
+  words = code.split(' ').filter(word => word.size > 0)
+  if words.is_empty() { return none }
+
+  // No mnemonic is two hex digits, so these can't be the start of an instruction.
+  if words.size > 1 and codec.from_hex(words[0]) is some([hex]) {
+    return Statement { hex, instruction: read_instruction(words[1..]) }
+  }
+
+  Statement { instruction: read_instruction(words) }
+}
+
+fn read_instruction(words: [[u8]]) -> Instruction {
+  if words is [mnemonic, label]
+      and by_mnemonic.get(mnemonic) is some(jump)
+      and is_jump(jump)
+      and is_name(label) {
+    return :jump_to(jump, label)
+  }
+
+  spelling = words.join(" ")
+  if by_spelling.get(spelling) is some(byte) { :exact(byte) } else { :unknown(spelling) }
+}
