@@ -9,12 +9,12 @@ pub fn parse_hex(text: Str) -> List<u8>? {
   program
 }
 
+pub fn with_sign(number: Int) -> Text { if number < 0 { "{number}" } else { "+{number}" } }
+
 pub fn assembly(instruction: u8) -> Text {
   mnemonic = operation(instruction).mnemonic
   if instruction >= instructions.first_without_operand { return mnemonic }
-  if is_jump(instruction) {
-    return "{mnemonic} {if distance(instruction) > 0 { "+" } else { "" }}{distance(instruction)}"
-  }
+  if is_jump(instruction) { return "{mnemonic} {with_sign(distance(instruction))}" }
 
   match operand(instruction) {
     instructions.register_a => "{mnemonic} a"
