@@ -21,7 +21,7 @@ const by_spelling: Map<List<u8>, u8> =
   Map.of(every_byte, byte => (listing.assembly(byte).into_bytes(), byte))
 
 // One of the instructions that begin with each word.
-const by_mnemonic: Map<List<u8>, u8> =
+pub const by_mnemonic: Map<List<u8>, u8> =
   Map.of(every_byte, byte => (copy operation(byte).mnemonic.cut(' ').0.bytes, byte))
 
 // Reads a line that has no line ending.
