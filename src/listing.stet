@@ -9,7 +9,9 @@ pub fn parse_hex(text: Str) -> List<u8>? {
   program
 }
 
-pub fn with_sign(number: Int) -> Text { if number < 0 { "{number}" } else { "+{number}" } }
+pub fn with_sign(number: Int) -> Text {
+  if number < 0 { "{number}" } else { "+{number}" }
+}
 
 pub fn assembly(instruction: u8) -> Text {
   mnemonic = operation(instruction).mnemonic

@@ -4,15 +4,26 @@ part replies
 import cli
 import io
 import system
+import ./assembler
 import ./listing
 import ./machine
+import ./reasons
 import ./referee { Arity, Challenge }
 import ./search { Budget }
 import ./taunts
 
-// A code golf opponent for a tiny accumulator machine. Give a program as HEX, or by --file.
+// A code golf opponent for a tiny accumulator machine.
+// Give a program in exactly one way: as HEX, by --file or by --asm.
+//
+// Source has at most one instruction on a line, spelled as in listings: ld 11, add y, xch z, rcr.
+// Each makes one byte. Numbers are decimal, case never matters, and ; starts a comment.
+// A line may begin with one label, such as loop:, of letters, digits and _, with no digit first.
+// It marks the next instruction, or the end. A jump takes a label that's 1 to 8 bytes away, or a
+// distance from +1 to +8 or -1 to -8. An instruction's own two hex digits may come just before it.
+// Faulty source exits with 2, and each faulty line gets a message on standard error.
 data Options {
   file: cli.FileOrDash?,  // read the program as raw bytes
+  asm: cli.FileOrDash?,   // read the program as source
   command: Command,
 }
 
@@ -31,7 +42,9 @@ data Run {
   y: u8 = 0,  // the second input byte
 }
 
-Options is cli.Cli { file as "-f --file FILE", command as "COMMAND" }
+Options is cli.Cli {
+  file as "-f --file FILE", asm as "-a --asm FILE", command as "COMMAND"
+}
 
 Beat is cli.Cli {
   inputs as "-i --inputs", seed as "-s --seed", budget as "-b --budget"
@@ -39,19 +52,26 @@ Beat is cli.Cli {
 
 Run is cli.Cli { x as "-x", y as "-y" }
 
-type Failure = bad_program(Text) | cut_off(machine.Input)
+type Failure = bad_program(Text) | faulty_source(List<assembler.Fault>) | cut_off(machine.Input)
 
-fn read_program(hex: Text?, file: cli.FileOrDash?) -> List<u8> {
+fn read_program(hex: Text?, file: cli.FileOrDash?, asm: cli.FileOrDash?) -> List<u8> {
   claim if succeeds and hex is some(digits) { listing.parse_hex(digits) == result }
 
-  match (hex, file) {
-    (some(digits), none) =>
+  match (hex, file, asm) {
+    (some(digits), none, none) =>
       listing.parse_hex(digits) else fail Failure.bad_program("write each byte as two hex digits")
-    (none, some(named)) => io.reader_or_stdin(named.path()).read_all() catch e {
-      fail Failure.bad_program("{e}")
+    (none, some(named), none) => read_all(named.path())
+    (none, none, some(named)) => {
+      source = read_all(named.path())
+      assembler.assemble(source) catch e { fail Failure.faulty_source(e.faults) }
     }
-    else => fail Failure.bad_program("give one program, either as HEX or by --file")
+    else => fail Failure.bad_program("give one program: as HEX, by --file or by --asm")
   }
+}
+
+// Reads standard input if there's no path.
+fn read_all(path: Path?) -> List<u8> {
+  io.reader_or_stdin(path).read_all() catch e { fail Failure.bad_program("{e}") }
 }
 
 fn play(program: [u8], options: Beat) -> Text {
@@ -98,14 +118,19 @@ fn respond(options: Options) -> Text {
   claim succeeds or read_program failed _ or play failed _ or run_once failed _
 
   match options.command {
-    :beat(hex, beat) => play(read_program(hex, options.file), beat)
-    :run(hex, run) => run_once(read_program(hex, options.file), run)
+    :beat(hex, beat) => play(read_program(hex, options.file, options.asm), beat)
+    :run(hex, run) => run_once(read_program(hex, options.file, options.asm), run)
   }
 }
 
 fn report(failure: Failure) -> u8 {
   match failure {
     :bad_program(message) => io.report(2, "smug: {system.unquoted_line(message)}")
+    :faulty_source(faults) => {
+      messages = faults.map(fault => "smug: line {fault.line}: {reasons.reason(fault.problem)}")
+      io.print_error(messages.join("\n"))
+      2
+    }
     :cut_off(input) => {
       (x, y) = (machine.first_byte(input), machine.second_byte(input))
       io.report(1, "smug: your program was cut off on x={x} y={y}. Come back when it can finish.")

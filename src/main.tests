@@ -1,5 +1,5 @@
 // These tests run the real main on a simulated machine.
-import server/scenarios { CommandResult, run_command }
+import server/scenarios { CommandResult, run_command, write_file }
 
 fn with_tool(scene: fn()) {
   scenarios.run(main, autostart: false, files: [("either", "~")], scene)
@@ -81,12 +81,67 @@ test "a program that's cut off is refused" with scenarios {
 test "a bad command line is refused" with scenarios {
   with_tool(() => {
     expect run_command("run 1") == refusal(2, "write each byte as two hex digits")
-    expect run_command("run") == refusal(2, "give one program, either as HEX or by --file")
-    expect run_command("run 11 -f either")
-      == refusal(2, "give one program, either as HEX or by --file")
+    for ways in ["", "11 -f either", "11 -a either", "-f either -a either", "11 -f - -a -"] {
+      expect run_command("run {ways}")
+        == refusal(2, "give one program: as HEX, by --file or by --asm")
+    }
+
+    expect run_command("run -a missing") == refusal(2, "\"missing\": no such file or folder")
     expect run_command("run -f missing") == refusal(2, "\"missing\": no such file or folder")
     expect run_command("run 11 -x 256").exit_code == 2
     expect run_command("beat 11 -i 3") == refusal(2, "--inputs must be 0 to 2 (see --help)")
     expect run_command("beat 11 -b -1") == refusal(2, "--budget: can't be negative (see --help)")
+  })
+}
+
+const bit_counter = """
+  ; count the bits that are set
+  loop:\tld x
+  \tjz done    ; none left
+  \tlsr
+  \tst x
+  \tld z
+  \tadc 0
+  \tst z
+  \tjmp loop
+
+  done:
+  \tld z
+
+  """
+
+test "run takes source, and prints what it does for the same bytes in hex" with scenarios {
+  with_tool(() => {
+    write_file("bits.s", bit_counter)
+    reply = run_command("run --asm bits.s -x 183")
+    expect reply == run_command("run 0dc6f4fa0f20fcb90f -x 183")
+    expect reply.exit_code == 0 and reply.stdout.ends_with("\nAnswer: 6\n")
+  })
+}
+
+test "beat takes source, and prints what it does for the same bytes in hex" with scenarios {
+  input = "; average, partly pasted\r\n  6e  and y\r\n  FC  ST Z\r\nLd X\r\n"
+    + "xor y ; the bits that differ\r\nshr 1\r\nadd z"
+  with_tool(() => {
+    reply = run_command("beat -a - -i 1 -b 1000", input: input)
+    expect reply.exit_code == 0 and reply == run_command("beat 6efc0d8ea11f -i 1 -b 1000")
+    expect run_command("beat --asm -", input: "again: add 1\njmp again\n")
+      == refusal(1, "your program was cut off on x=0 y=0. Come back when it can finish.")
+  })
+}
+
+test "faulty source gets a message for each faulty line, and nothing else" with scenarios {
+  stderr = """
+    smug: line 1: "and 15" isn't an instruction. "and" takes a number from 0 to 11, or a, x, y or z
+    smug: line 4: the label "top" is already defined, on line 1
+    smug: line 5: the hex digits say 1e, but the instruction is 1d
+
+    """
+  with_tool(() => {
+    write_file("slips.s", "top: and 15\n\njnz top\nTop: not\n1e  add x\n")
+    expect run_command("beat --asm slips.s") == CommandResult { exit_code: 2, stderr }
+    write_file("far.s", "; one too far\njz end\n{"add 1\n".repeat(8)}end:\n")
+    expect run_command("run --asm far.s")
+      == refusal(2, `line 2: the label "end" is +9 away, and a jump goes at most 8`)
   })
 }

@@ -3,8 +3,8 @@ part of main
 
 // The text is the reply to this command line, about the program that it gives.
 spec fn has_replied(text: [u8], options: Options) -> Bool {
-  any read_program(given, file) returned program {
-    file == options.file and match options.command {
+  any read_program(given, file, asm) returned program {
+    file == options.file and asm == options.asm and match options.command {
       :beat(hex, beat) => given == hex and has_played(text, program, beat)
       :run(hex, run) => given == hex and has_run(text, program, run)
     }
