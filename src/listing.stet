@@ -29,18 +29,32 @@ pub fn assembly(instruction: u8) -> Text {
 
 fn line(instruction: u8) -> Text { "  {codec.hex([instruction])}  {assembly(instruction)}\n" }
 
+// The program's size, and its hex if it has any.
+pub spec fn summarized(program: [u8]) -> [u8] {
+  size = decimal_with_commas(program.size) + if program.size == 1 { " byte" } else { " bytes" }
+  size + if program.is_empty() { [] } else { ": " + codec.hex_of(program) }
+}
+
+pub fn summary(program: [u8]) -> Text {
+  claim result == summarized(program)
+
+  size = program.size.with_noun("byte")
+  if program.is_empty() { size } else { "{size}: {codec.hex(program)}" }
+}
+
 // A title with the program's size and hex, and then a line for each instruction, in order.
 pub spec fn listed(title: [u8], program: [u8]) -> [u8] {
-  size = decimal_with_commas(program.size) + if program.size == 1 { " byte" } else { " bytes" }
-  hex = if program.is_empty() { [] } else { ": " + codec.hex_of(program) }
-  title + ", " + size + hex + "\n" + program.flat_map(instruction => line(instruction).bytes)
+  title
+    + ", "
+    + summarized(program)
+    + "\n"
+    + program.flat_map(instruction => line(instruction).bytes)
 }
 
 pub fn listing(title: Str, program: [u8]) -> Text {
   claim result == listed(title, program)
 
-  var text = "{title}, {program.size.with_noun("byte")}"
-  text.add(if program.is_empty() { "\n" } else { ": {codec.hex(program)}\n" })
+  var text = "{title}, {summary(program)}\n"
   for instruction in program { text.add(line(instruction)) }
   text
 }

@@ -5,6 +5,7 @@ import cli
 import io
 import system
 import ./assembler
+import ./disassembler
 import ./listing
 import ./machine
 import ./reasons
@@ -30,6 +31,7 @@ data Options {
 type Command =
   | beat(hex: Text?, Beat)  // hunt for a shorter program with the same answers
   | run(hex: Text?, Run)    // list a program, and run it once
+  | source(hex: Text?)      // print a program as source, with a label wherever a jump lands
 
 data Beat {
   inputs: Arity = 2,            // how many input bytes the program takes
@@ -120,6 +122,7 @@ fn respond(options: Options) -> Text {
   match options.command {
     :beat(hex, beat) => play(read_program(hex, options.file, options.asm), beat)
     :run(hex, run) => run_once(read_program(hex, options.file, options.asm), run)
+    :source(hex) => disassembler.disassemble(read_program(hex, options.file, options.asm))
   }
 }
 

@@ -145,3 +145,44 @@ test "faulty source gets a message for each faulty line, and nothing else" with 
       == refusal(2, `line 2: the label "end" is +9 away, and a jump goes at most 8`)
   })
 }
+
+test "source prints a program that's given in any way, without running it" with scenarios {
+  stdout = """
+    ; 8 bytes: cec4e331dfb2bab1
+    L1:
+      jz -2
+      jz L3
+      jc L3
+    L2:
+      sub 1
+      jnz L2
+      jmp L4
+    L3:
+      jmp L1
+      jmp +2
+    L4:
+
+    """
+  with_tool(() => {
+    expect run_command("source cec4e331dfb2bab1") == CommandResult { stdout }
+    expect run_command("source -a -", input: stdout) == CommandResult { stdout }
+    expect run_command("source -f either") == CommandResult { stdout: "; 1 byte: 7e\n  or y\n" }
+    expect run_command("source 11bf")
+      == CommandResult { stdout: "; 2 bytes: 11bf\nL1:\n  add 1\n  jmp L1\n" }
+    expect run_command("source --asm -", input: "; nothing yet\nstart:\n")
+      == CommandResult { stdout: "; 0 bytes\n" }
+    expect run_command("source") == refusal(2, "give one program: as HEX, by --file or by --asm")
+  })
+}
+
+test "source renames the labels, and leaves one at each place" with scenarios {
+  stdout = "; 10 bytes: c71b1b1b1b1b1bfed8e0\nL1:\n  jz L2\n{"  add 11\n".repeat(6)}"
+    + "  xch y\nL2:\n  jnz L1\n  jc L3\nL3:\n"
+  with_tool(() => {
+    write_file(
+      "edge.s",
+      "x:\nADD:jz End\n{"add 11\n".repeat(6)}xch y\nend: jnz add\njc _last\n_last:",
+    )
+    expect run_command("source --asm edge.s") == CommandResult { stdout }
+  })
+}
