@@ -19,7 +19,12 @@ data Definition { index: Size, place: Size }
 
 type Labels = Map<List<u8>, Definition>
 
-pub fn assemble(source: [u8]) -> List<u8> { link(source.lines().map(syntax.read_line)) }
+pub fn assemble(source: [u8]) -> List<u8> {
+  claim never panics
+  claim terminates
+
+  link(source.lines().map(syntax.read_line))
+}
 
 fn link(lines: [Line]) -> List<u8> {
   labels = find_labels(lines)

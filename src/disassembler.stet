@@ -3,6 +3,9 @@ import ./instructions { distance, is_jump, operation }
 import ./listing
 
 pub fn disassemble(program: [u8]) -> Text {
+  claim never panics
+  claim terminates
+
   numbers = number_labels(program)
   var text = "; {listing.summary(program)}\n"
   for place, label in numbers {

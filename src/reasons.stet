@@ -8,6 +8,9 @@ import ./syntax
 const max_quoted_bytes = 40
 
 pub fn reason(problem: Problem) -> Text {
+  claim never panics
+  claim terminates
+
   match problem {
     :unknown_instruction(words) => "{quoted(words)} isn't an instruction{advice(words)}"
     :wrong_hex(written, actual) =>
