@@ -1,5 +1,5 @@
 // Turns source into a program, or finds every faulty line.
-import ./instructions { with_distance }
+import ./instructions { is_jump, operation, with_distance }
 import ./syntax { Line, Statement }
 
 pub type Problem =
@@ -19,17 +19,96 @@ data Definition { index: Size, place: Size }
 
 type Labels = Map<List<u8>, Definition>
 
+// The place in the program that a line has: the number of statements above it.
+pub spec fn place_of(lines: [Line], index: Int) -> Int {
+  require 0 <= index <= lines.size
+
+  lines[..index].count(line => line.statement is not none)
+}
+
+// The index of the first line that has this label.
+pub spec fn definition_of(lines: [Line], name: [u8]) -> Int? {
+  lines.find_where(line => line.label is some(label) and label == name)
+}
+
+// The byte that a line's instruction stands for, if any.
+pub spec fn byte_for(lines: [Line], index: Int) -> u8? {
+  require 0 <= index < lines.size
+
+  match (try lines[index].statement).instruction {
+    :exact(byte) => byte
+    :jump_to(jump, name) => {
+      distance = place_of(lines, try definition_of(lines, name)) - place_of(lines, index)
+      if -8 <= distance <= 8 { with_distance(jump, distance) } else { none }
+    }
+    :unknown(_) => none
+  }
+}
+
+pub spec fn is_faulty(lines: [Line], index: Int) -> Bool {
+  require 0 <= index < lines.size
+
+  line = lines[index]
+  if line.label is some(name) and definition_of(lines, name) != index { return true }
+  statement = line.statement else return false
+  byte = byte_for(lines, index) else return true
+  statement.hex is some(written) and written != byte
+}
+
+// Each jump to a label is of the kind that was written, and lands on any line with that label.
+pub spec fn jumps_land(lines: [Line], program: [u8]) -> Bool {
+  every from in 0..lines.size {
+    if lines[from].statement?.instruction is some(:jump_to(jump, name)) {
+      at = place_of(lines, from)
+      at < program.size
+        and operation(program[at]) == operation(jump)
+        and definition_of(lines, name) is not none
+        and every to in 0..lines.size {
+          if lines[to].label == name {
+            at + instructions.distance(program[at]) == place_of(lines, to)
+          }
+        }
+    }
+  }
+}
+
 pub fn assemble(source: [u8]) -> List<u8> {
   claim never panics
   claim terminates
+  claim if succeeds { jumps_land(syntax.read_lines(source), result) }
 
-  link(source.lines().map(syntax.read_line))
+  link(syntax.read_lines(source))
 }
 
-fn link(lines: [Line]) -> List<u8> {
+pub fn link(lines: [Line]) -> List<u8> {
+  claim succeeds == every index in 0..lines.size { not is_faulty(lines, index) }
+  claim if succeeds {
+    result.size == place_of(lines, lines.size) and every index in 0..lines.size {
+      if lines[index].statement is not none {
+        place_of(lines, index) < result.size
+          and byte_for(lines, index) == result[place_of(lines, index)]
+      }
+    }
+  }
+
+  claim if succeeds { jumps_land(lines, result) }
+  claim if fails FaultySource(e) { are_faults_of(e.faults, lines, lines.size) }
+
   labels = find_labels(lines)
   var program = List<u8>(), faults = List<Fault>(), place = 0
   for index, line in lines {
+    invariant place == place_of(lines, index)
+    invariant are_faults_of(faults, lines, index)
+    invariant faults.is_empty() == every above in 0..index { not is_faulty(lines, above) }
+    invariant if faults.is_empty() {
+      program.size == place and every above in 0..index {
+        if lines[above].statement is not none {
+          place_of(lines, above) < program.size
+            and byte_for(lines, above) == program[place_of(lines, above)]
+        }
+      }
+    }
+
     {
       check_label(line, index, labels)
       if line.statement is some(statement) { program.push(encode(statement, place, labels)) }
@@ -44,9 +123,33 @@ fn link(lines: [Line]) -> List<u8> {
   program
 }
 
+// There's one fault for each faulty line above `end`, in order.
+pub spec fn are_faults_of(faults: [Fault], lines: [Line], end: Int) -> Bool {
+  require 0 <= end <= lines.size
+
+  faults.map(fault => fault.line - 1) == range_list(0, end).filter(index => is_faulty(lines, index))
+}
+
+spec fn are_labels_of(labels: Labels, lines: [Line], end: Int) -> Bool {
+  require 0 <= end <= lines.size
+
+  every name: List<u8> {
+    match labels.get(name) {
+      some(first) => first.index < end
+        and definition_of(lines, name) == first.index
+        and first.place == place_of(lines, first.index)
+      none => every index in 0..end { lines[index].label != name }
+    }
+  }
+}
+
 fn find_labels(lines: [Line]) -> Labels {
+  claim are_labels_of(result, lines, lines.size)
+
   var labels = Labels(), place = 0
   for index, line in lines {
+    invariant place == place_of(lines, index) and are_labels_of(labels, lines, index)
+
     if line.label is some(name) and not labels.has(name) {
       labels[name] = Definition { index, place }
     }

@@ -11,8 +11,10 @@ pub data Statement { hex: u8? = none, instruction: Instruction }
 
 pub type Instruction =
   | exact(u8)
-  | jump_to(u8, List<u8>)  // a jump of the right kind but any distance, and its label
-  | unknown(List<u8>)      // the words that were written
+  | jump_to(Jump, List<u8>)  // a jump of the right kind but any distance, and its label
+  | unknown(List<u8>)        // the words that were written
+
+pub type Jump = u8 where is_jump(it)
 
 const every_byte: List<u8> = List.filled_by(256, byte => u8(byte))
 
@@ -24,8 +26,9 @@ const by_spelling: Map<List<u8>, u8> =
 pub const by_mnemonic: Map<List<u8>, u8> =
   Map.of(every_byte, byte => (copy operation(byte).mnemonic.cut(' ').0.bytes, byte))
 
-// Reads a line that has no line ending.
-pub fn read_line(text: [u8]) -> Line {
+pub fn read_lines(source: [u8]) -> List<Line> { source.lines().map(read_line) }
+
+fn read_line(text: [u8]) -> Line {
   code = text.cut(';').0.map(folded)
   (before, after) = code.cut(':')
   label = before.trim_start_chars(" ")
