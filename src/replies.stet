@@ -7,7 +7,7 @@ spec fn has_replied(text: [u8], options: Options) -> Bool {
     file == options.file and asm == options.asm and match options.command {
       :beat(hex, beat) => given == hex and has_played(text, program, beat)
       :run(hex, run) => given == hex and has_run(text, program, run)
-      :source(hex) => given == hex and text == disassembler.disassemble(program)
+      :source(hex) => given == hex and text == disassembler.source_of(program)
     }
   }
 }
