@@ -1,24 +1,30 @@
 // Turns a program into source, with a label wherever a jump lands.
+part proofs/disassembler
+
+import ./assembler
 import ./instructions { distance, is_jump, operation }
 import ./listing
+import ./syntax { Line }
 
 // A line of printed source. A label and an instruction have their place in the program.
 pub spec type Row = title | label(Int) | instruction(Int)
 
 // What `source` prints.
-pub spec fn source_of(program: [u8]) -> [u8] { text_of(program, rows(program, program.size + 1)) }
+pub spec fn source_of(program: [u8]) -> [u8] {
+  text_of(program, rows_before(program, program.size + 1))
+}
 
 pub spec fn text_of(program: [u8], rows: [Row]) -> [u8] {
   rows.flat_map(row => line_of(program, row) + "\n")
 }
 
 // The title, and the rows of the places before `end`.
-pub spec fn rows(program: [u8], end: Int) -> [Row] {
+pub spec fn rows_before(program: [u8], end: Int) -> [Row] {
   if end <= 0 { return [:title] }
   place = end - 1
   label: [Row] = if is_target(program, place) { [:label(place)] } else { [] }
   instruction: [Row] = if place < program.size { [:instruction(place)] } else { [] }
-  rows(program, place) + label + instruction
+  rows_before(program, place) + label + instruction
 }
 
 pub spec fn line_of(program: [u8], row: Row) -> [u8] {
@@ -45,6 +51,8 @@ pub spec fn is_target(program: [u8], place: Int) -> Bool {
 
 // Labels are numbered from the top.
 pub spec fn number_of(program: [u8], place: Int) -> Int {
+  claim result >= 0
+
   if place < 0 {
     0
   } else {
@@ -60,13 +68,19 @@ pub fn disassemble(program: [u8]) -> Text {
   numbers = number_labels(program)
   var text = "; {listing.summary(program)}\n"
   for place, label in numbers {
-    invariant text == text_of(program, rows(program, place))
+    invariant text == text_of(program, rows_before(program, place))
 
     if label is some(number) { text.add("L{number}:\n") }
     if place < program.size { text.add(instruction_line(program, place, numbers)) }
   }
 
   text
+}
+
+pub proof fn source_reads_back(program: [u8]) {
+  claim assembler.assemble(disassemble(program)) == program
+
+  source_is_read(program, disassemble(program))
 }
 
 fn instruction_line(program: [u8], place: Size, numbers: [Size?]) -> Text {

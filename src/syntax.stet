@@ -1,4 +1,6 @@
 // What one line of source says, before its labels are looked up.
+part proofs/syntax
+
 import codec
 import ./instructions { is_jump, operation }
 import ./listing
@@ -18,9 +20,8 @@ pub type Jump = u8 where is_jump(it)
 
 const every_byte: List<u8> = List.filled_by(256, byte => u8(byte))
 
-// This comes from the listings, so that source is always spelled as they are.
-const by_spelling: Map<List<u8>, u8> =
-  Map.of(every_byte, byte => (listing.assembly(byte).into_bytes(), byte))
+// Each byte's spelling. These come from the listings, so that source is always spelled as they are.
+const spellings: List<List<u8>> = every_byte.map(byte => listing.assembly(byte).into_bytes())
 
 // One of the instructions that begin with each word.
 pub const by_mnemonic: Map<List<u8>, u8> =
@@ -28,7 +29,7 @@ pub const by_mnemonic: Map<List<u8>, u8> =
 
 pub fn read_lines(source: [u8]) -> List<Line> { source.lines().map(read_line) }
 
-fn read_line(text: [u8]) -> Line {
+pub fn read_line(text: [u8]) -> Line {
   code = text.cut(';').0.map(folded)
   (before, after) = code.cut(':')
   label = before.trim_start_chars(" ")
@@ -49,7 +50,7 @@ fn is_name(word: [u8]) -> Bool {
 }
 
 fn read_statement(code: [u8]) -> Statement? {
-  words = code.split(' ').filter(word => word.size > 0)
+  words = words_of(code)
   if words.is_empty() { return none }
 
   // No mnemonic is two hex digits, so these can't be the start of an instruction.
@@ -58,6 +59,12 @@ fn read_statement(code: [u8]) -> Statement? {
   }
 
   Statement { instruction: read_instruction(words) }
+}
+
+fn words_of(code: [u8]) -> List<[u8]> {
+  claim result == code.parts(' ').filter(word => word.size > 0)
+
+  code.split(' ').filter(word => word.size > 0)
 }
 
 fn read_instruction(words: [[u8]]) -> Instruction {
@@ -69,5 +76,5 @@ fn read_instruction(words: [[u8]]) -> Instruction {
   }
 
   spelling = words.join(" ")
-  if by_spelling.get(spelling) is some(byte) { :exact(byte) } else { :unknown(spelling) }
+  if spellings.find(spelling) is some(byte) { :exact(u8(byte)) } else { :unknown(spelling) }
 }
