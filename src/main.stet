@@ -58,6 +58,9 @@ type Failure = bad_program(Text) | faulty_source(List<assembler.Fault>) | cut_of
 
 fn read_program(hex: Text?, file: cli.FileOrDash?, asm: cli.FileOrDash?) -> List<u8> {
   claim if succeeds and hex is some(digits) { listing.parse_hex(digits) == result }
+  claim if succeeds and asm is not none {
+    any read_all(_) returned source { assembler.assemble(source) == result }
+  }
 
   match (hex, file, asm) {
     (some(digits), none, none) =>
@@ -127,6 +130,8 @@ fn respond(options: Options) -> Text {
 }
 
 fn report(failure: Failure) -> u8 {
+  claim never panics
+
   match failure {
     :bad_program(message) => io.report(2, "smug: {system.unquoted_line(message)}")
     :faulty_source(faults) => {
