@@ -82,15 +82,7 @@ pub fn assemble(source: [u8]) -> List<u8> {
 
 pub fn link(lines: [Line]) -> List<u8> {
   claim succeeds == every index in 0..lines.size { not is_faulty(lines, index) }
-  claim if succeeds {
-    result.size == place_of(lines, lines.size) and every index in 0..lines.size {
-      if lines[index].statement is not none {
-        place_of(lines, index) < result.size
-          and byte_for(lines, index) == result[place_of(lines, index)]
-      }
-    }
-  }
-
+  claim if succeeds { are_bytes_of(result, lines, lines.size) }
   claim if succeeds { jumps_land(lines, result) }
   claim if fails FaultySource(e) { are_faults_of(e.faults, lines, lines.size) }
 
@@ -100,14 +92,7 @@ pub fn link(lines: [Line]) -> List<u8> {
     invariant place == place_of(lines, index)
     invariant are_faults_of(faults, lines, index)
     invariant faults.is_empty() == every above in 0..index { not is_faulty(lines, above) }
-    invariant if faults.is_empty() {
-      program.size == place and every above in 0..index {
-        if lines[above].statement is not none {
-          place_of(lines, above) < program.size
-            and byte_for(lines, above) == program[place_of(lines, above)]
-        }
-      }
-    }
+    invariant if faults.is_empty() { are_bytes_of(program, lines, index) }
 
     {
       check_label(line, index, labels)
@@ -121,6 +106,18 @@ pub fn link(lines: [Line]) -> List<u8> {
 
   if not faults.is_empty() { fail FaultySource { faults } }
   program
+}
+
+// There's one byte for each statement above `end`, and it's the one that the statement stands for.
+pub spec fn are_bytes_of(program: [u8], lines: [Line], end: Int) -> Bool {
+  require 0 <= end <= lines.size
+
+  program.size == place_of(lines, end) and every index in 0..end {
+    if lines[index].statement is not none {
+      place_of(lines, index) < program.size
+        and byte_for(lines, index) == program[place_of(lines, index)]
+    }
+  }
 }
 
 // There's one fault for each faulty line above `end`, in order.
