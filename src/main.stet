@@ -21,7 +21,11 @@ import ./taunts
 // A line may begin with one label, such as loop:, of letters, digits and _, with no digit first.
 // It marks the next instruction, or the end. A jump takes a label that's 1 to 8 bytes away, or a
 // distance from +1 to +8 or -1 to -8. An instruction's own two hex digits may come just before it.
-// Faulty source exits with 2, and each faulty line gets a message on standard error.
+// Anything else is a fault, as is an undefined or repeated label. Each faulty line gets a message
+// on standard error, and the exit code is 2.
+//
+// The command source prints the size and hex in a comment, and then the instructions, with a label
+// L1, L2 and so on wherever a jump lands. --asm reads that back as the same bytes.
 data Options {
   file: cli.FileOrDash?,  // read the program as raw bytes
   asm: cli.FileOrDash?,   // read the program as source
@@ -31,7 +35,7 @@ data Options {
 type Command =
   | beat(hex: Text?, Beat)  // hunt for a shorter program with the same answers
   | run(hex: Text?, Run)    // list a program, and run it once
-  | source(hex: Text?)      // print a program as source, with a label wherever a jump lands
+  | source(hex: Text?)      // print a program as source, without running it
 
 data Beat {
   inputs: Arity = 2,            // how many input bytes the program takes

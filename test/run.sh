@@ -27,3 +27,8 @@ expect_text err 'cut off'
 
 expect_exit 2 "$PROGRAM" run --file missing
 expect_text err 'no such file or folder'
+
+expect_exit 0 "$PROGRAM" --help
+expect_text out '-a, --asm FILE'
+expect_text out 'A line may begin with one label'
+expect_text out 'source [HEX]'
