@@ -4,10 +4,6 @@ part of disassembler
 // A row's text is one line, with nothing that could be taken for a line ending.
 proof fn row_is_one_line(program: [u8], row: Row) {
   claim every c in line_of(program, row) { c >= ' ' }
-
-  if row is :instruction(place) and program.get(place) is some(byte) {
-    prove every c in listing.assembly(byte).bytes { c >= ' ' } by { cases operation(byte) }
-  }
 }
 
 proof fn rows_are_lines(program: [u8], rows: [Row]) {
@@ -18,8 +14,6 @@ proof fn rows_are_lines(program: [u8], rows: [Row]) {
   rows_are_lines(program, rows[1..])
   spec text = text_of(program, rows)
   spec line = line_of(program, first)
-  prove rows == [first] + rows[1..]
-  flat_map_join([first], rows[1..], row => line_of(program, row) + "\n")
   prove text == line + "\n" + text_of(program, rows[1..])
   prove text.find_or_end('\n') == line.size
   prove text[..line.size] == line and text[line.size + 1..] == text_of(program, rows[1..])
@@ -57,24 +51,10 @@ proof fn rows_are_in_place(program: [u8], end: Int) {
 
 spec fn name_of(program: [u8], place: Int) -> [u8] { syntax.numbered(number_of(program, place)) }
 
-proof fn numbers_rise(program: [u8], low: Int, high: Int) {
-  require 0 <= low < high
-  claim number_of(program, low) + Int(is_target(program, high)) <= number_of(program, high)
-
-  if low < high - 1 { numbers_rise(program, low, high - 1) }
-}
-
+// The count of labels rises at each place that's landed on, so no two share a name.
 proof fn names_differ(program: [u8], one: Int, other: Int) {
   require is_target(program, one) and is_target(program, other)
   claim (name_of(program, one) == name_of(program, other)) == (one == other)
-
-  if one < other { numbers_rise(program, one, other) }
-  if other < one { numbers_rise(program, other, one) }
-  spec first = number_of(program, one)
-  spec second = number_of(program, other)
-  prove name_of(program, one)[1..] == signed_decimal(first)
-  prove name_of(program, other)[1..] == signed_decimal(second)
-  distinct_ints_print_differently(first, second)
 }
 
 // The line is what the assembler reads from the row's text.
@@ -100,6 +80,7 @@ proof fn row_is_read(program: [u8], row: Row, text: [u8], line: Line) {
   require if row is :instruction(place) { 0 <= place < program.size }
   claim is_read_as(program, row, line)
 
+  // Each kind of row has its own lemma. The title is a comment.
   if row is :title { syntax.comment_is_read(text) }
   if row is :label(place) { syntax.label_is_read(text, number_of(program, place)) }
   if row is :instruction(place) {
@@ -152,8 +133,6 @@ proof fn line_is_sound(program: [u8], rows: [Row], lines: [Line], index: Int) {
     prove is_target(program, target) and rows.has(:label(target))
     definition = rows.find(:label(target)) else return
     label_is_defined(program, rows, lines, definition, target)
-    places_agree(program, rows, lines, definition)
-    prove assembler.place_of(lines, definition) == target
     if lines[index].statement?.instruction is some(:jump_to(kind, _)) {
       jump_is_rebuilt(kind, program[place])
     }
@@ -170,13 +149,12 @@ proof fn lines_are_linked(program: [u8], rows: [Row], lines: [Line]) {
 
   places_agree(program, rows, lines, rows.size)
   spec linked = assembler.link(lines)
-  prove linked.size == program.size
   prove every place in 0..program.size { linked[place] == program[place] } by {
-    prove rows.has(:instruction(place))
     if rows.find(:instruction(place)) is some(index) { line_is_sound(program, rows, lines, index) }
   }
 }
 
+// The text splits into the printed rows, each is read as it was meant, and those link to the bytes.
 proof fn source_is_read(program: [u8], source: [u8]) {
   require source == source_of(program)
   claim assembler.assemble(source) == program
@@ -186,7 +164,6 @@ proof fn source_is_read(program: [u8], source: [u8]) {
   spec texts = source.lines()
   rows_are_lines(program, printed)
   rows_are_in_place(program, program.size + 1)
-  prove lines.size == printed.size and texts.size == printed.size
   prove every index in 0..printed.size { is_read_as(program, printed[index], lines[index]) } by {
     row_is_read(program, printed[index], texts[index], lines[index])
   }

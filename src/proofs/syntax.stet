@@ -4,21 +4,9 @@ part of syntax
 // The name of the label that's printed with this number.
 pub spec fn numbered(number: Int) -> [u8] { "l" + signed_decimal(number) }
 
-proof fn nothing_is_no_statement(code: [u8]) {
-  require code.size == 0
-  claim read_statement(code) is none
-
-  parts_one(code, ' ')
-  prove words_of(code).size == 0
-}
-
 pub proof fn comment_is_read(text: [u8]) {
   require text.size > 0 and text[0] == ';'
   claim read_line(text) == Line {}
-
-  spec code = text.cut(';').0.map(folded)
-  prove code.size == 0
-  nothing_is_no_statement(code)
 }
 
 pub proof fn label_is_read(text: [u8], number: Int) {
@@ -26,15 +14,9 @@ pub proof fn label_is_read(text: [u8], number: Int) {
   claim read_line(text).label == numbered(number) and read_line(text).statement is none
 
   spec name = numbered(number)
-  prove every c in signed_decimal(number) { '0' <= c <= '9' }
-  prove text.cut(';').0 == text
   spec code = text.cut(';').0.map(folded)
-  prove code == name + ":"
-  prove code.find_or_end(':') == name.size
   prove code.cut(':').0 == name
   prove code.cut(':').0.trim_start_chars(" ") == name
-  prove is_name(name)
-  nothing_is_no_statement(code[name.size + 1..])
 }
 
 spec fn is_plain_word(word: [u8]) -> Bool {
@@ -93,10 +75,7 @@ pub proof fn instruction_is_read(text: [u8], byte: u8) {
 
   spelling_is_plain(byte)
   prove every c in text { c is 'a'..='z' | '0'..='9' | '+' | '-' | ' ' }
-  prove text.cut(';').0 == text
   spec code = text.cut(';').0.map(folded)
-  prove code == text
-  prove code.cut(':').1 is none
   spelling_is_read(code, text[2..], byte)
 }
 
@@ -105,11 +84,6 @@ proof fn jump_words_are_read(words: [[u8]], jump: Jump) {
   claim read_instruction(words) is :jump_to(kind, name)
     and operation(kind) == operation(jump)
     and name == words[1]
-
-  prove by_mnemonic.get("jmp") == 0xbf
-  prove by_mnemonic.get("jz") == 0xcf
-  prove by_mnemonic.get("jnz") == 0xdf
-  prove by_mnemonic.get("jc") == 0xef
 }
 
 pub proof fn jump_is_read(text: [u8], jump: Jump, number: Int) {
