@@ -1,24 +1,33 @@
 # Notes
 
 ## Open questions
-- Source takes numbers that are "decimal" and "spelled as in listings". Listings have no leading
-  zeros, so `ld 07` and `jmp +01` are faults. Should they be accepted?
+- If I change what my program does, an earlier winner given by `--from` no longer matches it, and
+  showing that as "Mine" would break rule 2. So one that answers differently, or is cut off, on any
+  input is refused with exit code 2. Should smug warn and start from my program instead? Its winner
+  could then be longer than the earlier one.
+- If I've caught up, the earlier winner is no shorter than my program, and showing it again would
+  break rule 1. The hunt still carries on from it, and smug concedes unless that ends shorter than
+  mine. Should it hunt from my program then?
 
 ## What must always hold
 1. A program that it shows as a winner is strictly shorter than mine.
 2. A winner gives the same answer as mine on every input, and never by being cut off.
 3. Any bytes at all can be run. Nothing crashes or hangs, and an endless loop is cut off and counts
    as a failure.
-4. The same program, seed and budget give the same result, however many cores there are.
+4. The same program, earlier winner, seed and budget give the same result, however many cores there
+   are.
 5. It tries millions of candidates in seconds, and allocates nothing for each one.
 6. If it finds nothing, it says so, and only after it has spent the whole budget, unless my program
-   is empty.
+   is empty. An earlier winner that's shorter than mine counts as found, even with a budget of 0.
 7. For any bytes at all, what `source` prints reads back as exactly those bytes.
 8. In source that's accepted, every jump to a label lands on that label.
 9. No source, however garbled, crashes or hangs it.
+10. Carrying on never loses ground: the new winner is never longer than the earlier one.
 
 ## Other rules
 - If my own program is cut off on any input, it's refused, and the input is named.
+- Badly written hex in `--from` is reported before any fault in my program. An earlier winner that
+  doesn't match is reported after those, with the first input that it fails on.
 - The default budget is the same at every length.
 - The search stops before its budget is spent only when it reaches the empty program, and then at
   the end of that round. The count that it prints is what it really tried.
