@@ -8,6 +8,9 @@ pub type Arity = Int where 0 <= it <= 2
 
 pub type CutOff { pub input: Input }
 
+// A rival doesn't give the golfer's answer on this input.
+pub type Mismatch { pub input: Input }
+
 // The golfer's program, with its answer to every input.
 pub type Challenge {
   pub readonly program: List<u8>,
@@ -47,6 +50,11 @@ pub spec fn Challenge.is_matched_by(self, rival: [u8]) -> Bool {
   every input: Input {
     if input < @answers.size { machine.run(rival, input) == @answers[input] }
   }
+}
+
+// Both ask for the same answers to the same inputs.
+pub spec fn Challenge.restates(self, other: Challenge) -> Bool {
+  @arity == other.arity and @answers == other.answers
 }
 
 table input_count(arity: Arity) -> Int {
@@ -95,14 +103,30 @@ pub fn Challenge.judge(self, rival: List<u8>) -> Victory? {
     victory.winner == rival and victory.loser == @program and victory.arity == @arity
   }
 
-  if rival.size >= @program.size { return none }
+  if rival.size >= @program.size or @first_mismatch(rival) is not none { return none }
+  Victory { loser: @program, winner: rival, arity: @arity }
+}
+
+// The same challenge, as if the golfer had written the rival, which may be of any length.
+pub fn Challenge.restated_as(self, rival: [u8]) -> Challenge {
+  claim succeeds == @is_matched_by(rival)
+  claim if succeeds { result.program == rival and result.restates(self) }
+  claim if fails Mismatch(e) {
+    is_possible(e.input, @arity) and machine.run(rival, e.input) != machine.run(@program, e.input)
+  }
+
+  if @first_mismatch(rival) is some(input) { fail Mismatch { input } }
+  Challenge { program: rival, arity: @arity, answers: @answers }
+}
+
+fn Challenge.first_mismatch(self, rival: [u8]) -> Input? {
   var checked = 0
   while checked < @answers.size {
     for outcome in run_block(rival, checked, @answers.size) {
-      if outcome != @answers[checked] { return none }
+      if outcome != @answers[checked] { return u16(checked) }
       checked += 1
     }
   }
 
-  Victory { loser: @program, winner: rival, arity: @arity }
+  none
 }

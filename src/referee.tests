@@ -31,3 +31,20 @@ test "a program that's cut off is no challenge" {
   expect Challenge.new([0x0e, 0xdf], 2) fails CutOff { input: 256 }
   expect Challenge.new([0x0e, 0xdf], 1).answers == List.filled(256, u8(0))
 }
+
+test "a rival with the same answers restates the challenge, whatever its length" {
+  // Each of these is not x, if y is 0.
+  rivals: List<List<u8>> = [[0xf1], [0x1e, 0xf1], [0xf1, 0xf1, 0xf1]]
+  for rival in rivals {
+    expect Challenge.new([0xf2, 0x31], 1).restated_as(rival) == Challenge.new(rival, 1)
+  }
+}
+
+test "a rival that's wrong or cut off restates nothing, and its first bad input is named" {
+  expect Challenge.new([0x1e], 2).restated_as([]) fails Mismatch { input: 256 }
+  expect Challenge.new([0x6e, 0x11, 0x00, 0x20], 2).restated_as([0x00]) fails Mismatch {
+    input: 65_535,
+  }
+
+  expect Challenge.new([], 1).restated_as([0xb0, 0xcf]) fails Mismatch { input: 0 }
+}
