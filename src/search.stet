@@ -19,7 +19,14 @@ const max_stretch = 32
 
 pub data Outcome { victory: Victory?, tried: Budget }
 
-pub fn search(challenge: Challenge, seed: u64, budget: Budget) -> Outcome uses nothing {
+// Given an earlier winner, it hunts from that, and only judges the result by the golfer's program.
+pub fn search(
+  challenge: Challenge,
+  seed: u64,
+  budget: Budget,
+  earlier: Challenge? = none,
+) -> Outcome uses nothing {
+  proved require if earlier is some(start) { start.restates(challenge) }
   claim if result.victory is some(victory) {
     victory.loser == challenge.program and victory.arity == challenge.arity
   }
@@ -33,13 +40,25 @@ pub fn search(challenge: Challenge, seed: u64, budget: Budget) -> Outcome uses n
     or challenge.program.is_empty()
     or (result.victory is some(victory) and victory.winner.is_empty())
 
-  // It reports the hunters' own count, and only concedes if their best is no shorter.
-  claim any shortest(_, _, _, _) returned found {
-    found.1 == result.tried and (result.victory is none) == (found.0.size == challenge.program.size)
+  // It never loses ground, and only concedes if the earlier winner is no shorter than the golfer's.
+  claim if earlier is some(start) {
+    match result.victory {
+      some(victory) => victory.winner.size <= start.program.size
+      none => start.program.size >= challenge.program.size
+    }
   }
 
-  (best, tried) = shortest(challenge, seed, budget, round_size)
-  if best.size == challenge.program.size { return Outcome { victory: none, tried } }
+  // It reports the hunters' own count and their best, and only concedes if that's no shorter.
+  claim any shortest(start, its_seed, its_budget, its_round_size) returned found {
+    start == (earlier else challenge)
+      and (its_seed, its_budget, its_round_size) == (seed, budget, round_size)
+      and found.1 == result.tried
+      and (result.victory is none) == (found.0.size >= challenge.program.size)
+      and if result.victory is some(victory) { victory.winner == found.0 }
+  }
+
+  (best, tried) = shortest(earlier else challenge, seed, budget, round_size)
+  if best.size >= challenge.program.size { return Outcome { victory: none, tried } }
 
   // The full check is proved to agree with the referee, so this panic is never reached.
   victory = challenge.judge(best) else panic("the vector interpreter disagrees with the machine")

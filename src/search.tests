@@ -54,6 +54,23 @@ test "it finds what the plain search does" {
   expect winner(parity, 1, 5, 4003) == best
 }
 
+test "carrying on finds what the plain search does from the earlier winner" {
+  // The earlier winner is shorter than the golfer's program, as long, or longer.
+  earlier = parity + List.filled(each(0, 2, 4), u8(0x10))
+  (challenge, seed) = (Challenge.new(parity + [0x0c, 0x0c], 1), u64(each(0..2)))
+  (best, tried) = plain.search(Challenge.new(earlier, 1), seed, 2003, round_size)
+  outcome = search(challenge, seed, 2003, challenge.restated_as(earlier))
+  expect outcome.victory?.winner == best and outcome.tried == tried
+  expect outcome.victory?.loser == challenge.program
+}
+
+test "an earlier winner wins again, but only if it's still shorter" {
+  budget = each(0, 1000)
+  (short, long) = (Challenge.new([0xf2], 1), Challenge.new([0xf1, 0x11], 1))
+  expect search(long, 1, budget, short) == Outcome { victory: long.judge([0xf2]), tried: budget }
+  expect search(short, 1, budget, each(short, long)) == Outcome { victory: none, tried: budget }
+}
+
 // This answers 1 for one value of x, so many inputs join the quick tests.
 const needle: List<u8> = [0x83, 0xf3, 0x85, 0x31, 0x00, 0x20, 0xf1, 0xf1, 0x11, 0x31]
 
