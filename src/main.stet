@@ -41,6 +41,7 @@ data Beat {
   inputs: Arity = 2,            // how many input bytes the program takes
   seed: u64 = 1,                // where the random choices start
   budget: Budget = 20_000_000,  // how many candidates to try
+  from: Text?,                  // carry on from an earlier winner
 }
 
 data Run {
@@ -53,12 +54,16 @@ Options is cli.Cli {
 }
 
 Beat is cli.Cli {
-  inputs as "-i --inputs", seed as "-s --seed", budget as "-b --budget"
+  inputs as "-i --inputs", seed as "-s --seed", budget as "-b --budget", from as "--from HEX"
 }
 
 Run is cli.Cli { x as "-x", y as "-y" }
 
-type Failure = bad_program(Text) | faulty_source(List<assembler.Fault>) | cut_off(machine.Input)
+type Failure =
+  | bad_program(Text)
+  | faulty_source(List<assembler.Fault>)
+  | cut_off(machine.Input)
+  | earlier_mismatch(machine.Input)
 
 fn read_program(hex: Text?, file: cli.FileOrDash?, asm: cli.FileOrDash?) -> List<u8> {
   claim if succeeds and hex is some(digits) { listing.parse_hex(digits) == result }
@@ -83,18 +88,36 @@ fn read_all(path: Path?) -> List<u8> {
   io.reader_or_stdin(path).read_all() catch e { fail Failure.bad_program("{e}") }
 }
 
-fn play(program: [u8], options: Beat) -> Text {
+fn read_earlier(from: Text?) -> List<u8>? {
+  claim if succeeds { is_given_by(result, from) }
+
+  digits = try from
+  earlier = listing.parse_hex(digits)
+    else fail Failure.bad_program("--from: write each byte as two hex digits")
+  earlier
+}
+
+fn play(program: [u8], earlier: List<u8>?, options: Beat) -> Text {
   claim never panics
   claim terminates
-  claim if succeeds { has_played(result, program, options) }
+  claim if succeeds { has_played(result, program, earlier, options) }
   claim if fails problem {
-    problem is :cut_off(input)
-      and referee.is_possible(input, options.inputs)
-      and machine.run(program, input) is none
+    match problem {
+      :cut_off(input) =>
+        referee.is_possible(input, options.inputs) and machine.run(program, input) is none
+      :earlier_mismatch(input) => referee.is_possible(input, options.inputs)
+        and earlier is some(rival)
+        and machine.run(rival, input) != machine.run(program, input)
+      else => false
+    }
   }
 
   challenge = Challenge.new(program, options.inputs) catch e { fail Failure.cut_off(e.input) }
-  outcome = search.search(challenge, options.seed, options.budget)
+  head_start = earlier.map(rival => challenge.restated_as(rival)) catch e {
+    fail Failure.earlier_mismatch(e.input)
+  }
+
+  outcome = search.search(challenge, options.seed, options.budget, head_start)
   yours = listing.listing("Yours", program)
   effort = "I tried {outcome.tried.with_noun("candidate")} with seed {options.seed}"
   victory = outcome.victory else {
@@ -124,10 +147,17 @@ fn run_once(program: [u8], options: Run) -> Text {
 
 fn respond(options: Options) -> Text {
   claim if succeeds { has_replied(result, options) }
-  claim succeeds or read_program failed _ or play failed _ or run_once failed _
+  claim succeeds
+    or read_earlier failed _
+    or read_program failed _
+    or play failed _
+    or run_once failed _
 
   match options.command {
-    :beat(hex, beat) => play(read_program(hex, options.file, options.asm), beat)
+    :beat(hex, beat) => {
+      earlier = read_earlier(beat.from)
+      play(read_program(hex, options.file, options.asm), earlier, beat)
+    }
     :run(hex, run) => run_once(read_program(hex, options.file, options.asm), run)
     :source(hex) => disassembler.disassemble(read_program(hex, options.file, options.asm))
   }
@@ -143,11 +173,17 @@ fn report(failure: Failure) -> u8 {
       io.print_error(messages.join("\n"))
       2
     }
-    :cut_off(input) => {
-      (x, y) = (machine.first_byte(input), machine.second_byte(input))
-      io.report(1, "smug: your program was cut off on x={x} y={y}. Come back when it can finish.")
-    }
+    :cut_off(input) => io.report(
+      1,
+      "smug: your program was cut off on {shown(input)}. Come back when it can finish.",
+    )
+    :earlier_mismatch(input) =>
+      io.report(2, "smug: --from: that doesn't give your program's answer on {shown(input)}")
   }
+}
+
+fn shown(input: machine.Input) -> LogLine {
+  "x={machine.first_byte(input)} y={machine.second_byte(input)}"
 }
 
 fn main() -> u8 {

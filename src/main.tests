@@ -186,3 +186,146 @@ test "source renames the labels, and leaves one at each place" with scenarios {
     expect run_command("source --asm edge.s") == CommandResult { stdout }
   })
 }
+
+test "--from shows the earlier winner again if the hunt finds nothing shorter" with scenarios {
+  stdout = """
+    Yours, 8 bytes: a18dfaa28dfaa48d
+      a1  shr 1
+      8d  xor x
+      fa  st x
+      a2  shr 2
+      8d  xor x
+      fa  st x
+      a4  shr 4
+      8d  xor x
+
+    Mine, 6 bytes: fe8efef4dc1e
+      fe  xch y
+      8e  xor y
+      fe  xch y
+      f4  lsr
+      dc  jnz -4
+      1e  add y
+
+    I tried 100,000 candidates with seed 2.
+    Mine matches yours on 256 of 256 inputs.
+    Were you being paid by the byte?
+
+    """
+  with_tool(() => {
+    write_file(
+      "gray.s",
+      "; undo a Gray code\nshr 1\nxor x\nst x\nshr 2\nxor x\nst x\nshr 4\nxor x\n",
+    )
+    expect run_command("beat --asm gray.s -i 1 -s 2 -b 100000 --from 'FE 8E FE F4 DC 1E'")
+      == CommandResult { stdout }
+  })
+}
+
+const multiplier_listing = """
+  Yours, 9 bytes: 0ec631fb0f1dfcb90f
+    0e  ld y
+    c6  jz +7
+    31  sub 1
+    fb  st y
+    0f  ld z
+    1d  add x
+    fc  st z
+    b9  jmp -7
+    0f  ld z
+
+  """
+
+test "--from wins even with a budget of 0" with scenarios {
+  stdout = """
+    {multiplier_listing}
+    Mine, 2 bytes: 0e5d
+      0e  ld y
+      5d  mul x
+
+    I tried 0 candidates with seed 1.
+    Mine matches yours on 65,536 of 65,536 inputs.
+    Mine would fit inside yours twice. It could sublet.
+
+    """
+  with_tool(() => {
+    expect run_command("beat 0ec631fb0f1dfcb90f --from 0e5d --budget 0") == CommandResult { stdout }
+  })
+}
+
+test "--from carries on to a shorter winner, and gloats over the golfer's program" with scenarios {
+  stdout = """
+    {multiplier_listing}
+    Mine, 1 byte: 5e
+      5e  mul y
+
+    I tried 100,000 candidates with seed 1.
+    Mine matches yours on 65,536 of 65,536 inputs.
+    Mine would fit inside yours twice. It could sublet.
+
+    """
+  with_tool(() => {
+    expect run_command("beat 0ec631fb0f1dfcb90f --from 0e5d --budget 100000")
+      == CommandResult { stdout }
+  })
+}
+
+test "--from may be the empty program" with scenarios {
+  stdout = """
+    Yours, 2 bytes: f1f1
+      f1  not
+      f1  not
+
+    Mine, 0 bytes
+
+    I tried 0 candidates with seed 3.
+    Mine matches yours on 65,536 of 65,536 inputs.
+    All that work, to hand back the byte that you started with.
+
+    """
+  with_tool(() => {
+    expect run_command("beat f1f1 --from '' --seed 3") == CommandResult { stdout }
+  })
+}
+
+test "if the golfer has caught up with --from, it only wins by finding better" with scenarios {
+  earlier = each("f111", "f1110c")
+  with_tool(() => {
+    expect run_command("beat 31f1 -i 1 -b 0 --from {earlier}") == run_command("beat 31f1 -i 1 -b 0")
+    expect run_command("beat 31f1 -i 1 -b 4000 --from {earlier}").stdout
+      .contains("\nMine, 1 byte: f2\n")
+    expect run_command("beat f2 -i 1 -b 4000 --from {earlier}")
+      == run_command("beat f2 -i 1 -b 4000")
+    expect run_command("beat '' -i 1 --from ''") == run_command("beat '' -i 1")
+  })
+}
+
+test "--from is refused unless it gives the golfer's answers" with scenarios {
+  mismatch = "--from: that doesn't give your program's answer on"
+  with_tool(() => {
+    expect run_command("beat f111 --from f1") == refusal(2, "{mismatch} x=0 y=0")
+
+    // It loops.
+    expect run_command("beat f1f1f1f1 --from b0cf") == refusal(2, "{mismatch} x=0 y=0")
+    expect run_command("beat 1e --from ''") == refusal(2, "{mismatch} x=0 y=1")
+    expect run_command("beat 1e --from '' -i 1").stdout.contains("\nMine, 0 bytes\n")
+    expect run_command("beat 0edf --from 0e")
+      == refusal(1, "your program was cut off on x=0 y=1. Come back when it can finish.")
+  })
+}
+
+test "--from has to be hex, is only for beat, and isn't the golfer's program" with scenarios {
+  with_tool(() => {
+    for line in ["6efc0d8ea11f --from 2ef", "11 --from '1 1'", "11bf --from zz", "1 --from 1"] {
+      expect run_command("beat {line}") == refusal(2, "--from: write each byte as two hex digits")
+    }
+
+    for command in ["run", "source"] {
+      expect run_command("{command} 6efc0d8ea11f --from 2ef9")
+        == refusal(2, "unknown option --from (see --help)")
+    }
+
+    expect run_command("beat --from 2ef9")
+      == refusal(2, "give one program: as HEX, by --file or by --asm")
+  })
+}

@@ -5,20 +5,40 @@ part of main
 spec fn has_replied(text: [u8], options: Options) -> Bool {
   any read_program(given, file, asm) returned program {
     file == options.file and asm == options.asm and match options.command {
-      :beat(hex, beat) => given == hex and has_played(text, program, beat)
+      :beat(hex, beat) => given == hex and any read_earlier(_) returned earlier {
+        is_given_by(earlier, beat.from) and has_played(text, program, earlier, beat)
+      }
       :run(hex, run) => given == hex and has_run(text, program, run)
       :source(hex) => given == hex and text == disassembler.source_of(program)
     }
   }
 }
 
-spec fn has_played(text: [u8], program: [u8], options: Beat) -> Bool {
-  any search.search(challenge, seed, budget) returned outcome {
+// There's an earlier winner just if --from was given, and it's the program that the hex spells.
+spec fn is_given_by(earlier: List<u8>?, from: Text?) -> Bool {
+  match from {
+    some(digits) => earlier is not none and earlier == listing.parse_hex(digits)
+    none => earlier is none
+  }
+}
+
+spec fn has_played(text: [u8], program: [u8], earlier: List<u8>?, options: Beat) -> Bool {
+  any search.search(challenge, seed, budget, head_start) returned outcome {
     challenge.program == program
       and challenge.arity == options.inputs
       and seed == options.seed
       and budget == options.budget
+      and head_start?.program == earlier
       and is_verdict(text, program, options, outcome)
+      and if earlier is some(rival) { keeps_ground(outcome, program, rival) }
+  }
+}
+
+// A winner is no longer than the earlier one, and there is one unless the golfer has caught up.
+spec fn keeps_ground(outcome: search.Outcome, program: [u8], earlier: [u8]) -> Bool {
+  match outcome.victory {
+    some(victory) => victory.winner.size <= earlier.size
+    none => program.size <= earlier.size
   }
 }
 
