@@ -32,10 +32,11 @@ test "a jump takes a label, even one that's named like a register or an instruct
 test "anything else is an unknown instruction" {
   operands = ["and 15", "and 12", "st a", "xch 1", "ld", "ld 07", "ld +1", "ld top", "not a", "ld1"]
   jumps = ["jmp", "jmp 3", "jmp +0", "jmp +9", "jmp -9", "jmp + 1", "jmp 1a", "jmp a b", "jmp a-b"]
+  leading_zeros = ["add 01", "jmp +01", "jnz -08"]
   hex = ["1e", "1e 1e add y", "e add y", "1e1e add y", "0x1e add y", "1eadd y", "add y 1e"]
   labels = ["1a:", ":", "top :", "a-b: not", "é:", "f1 top: not", "not top:"]
   others = ["not not", "add y,", "add\ry", "not\r", "add\u{c}y", "\u{feff}not", "\u{0}"]
-  for text in operands[..] + jumps + hex + labels + others {
+  for text in operands[..] + jumps + leading_zeros + hex + labels + others {
     expect is_unknown(read_line(text)) and read_line(text).label is none
   }
 }
