@@ -16,6 +16,11 @@ import ./taunts
 // A code golf opponent for a tiny accumulator machine.
 // Give a program in exactly one way: as HEX, by --file or by --asm.
 //
+// beat --from HEX carries on from an earlier winner, which has to give your program's answers.
+// It hunts as beat HEX would, but scores against your program. If it finds nothing shorter, it
+// shows that winner again, so long as it's still shorter than yours. For example:
+//   smug beat a48dfaa28dfaa18d61 -i 1 --from a28dfaf38d3bf461
+//
 // Source has at most one instruction on a line, spelled as in listings: ld 11, add y, xch z, rcr.
 // Each makes one byte. Numbers are decimal, case never matters, and ; starts a comment.
 // A line may begin with one label, such as loop:, of letters, digits and _, with no digit first.
@@ -38,10 +43,10 @@ type Command =
   | source(hex: Text?)      // print a program as source, without running it
 
 data Beat {
-  inputs: Arity = 2,            // how many input bytes the program takes
-  seed: u64 = 1,                // where the random choices start
+  inputs: Arity = 2,  // how many input bytes the program takes
+  seed: u64 = 1,  // where the random choices start
   budget: Budget = 20_000_000,  // how many candidates to try
-  from: Text?,                  // carry on from an earlier winner
+  from: Text?,  // carry on from an earlier winner, as in beat 6efc0d8ea11f --from 2ef9
 }
 
 data Run {

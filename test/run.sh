@@ -32,3 +32,7 @@ expect_exit 0 "$PROGRAM" --help
 expect_text out '-a, --asm FILE'
 expect_text out 'A line may begin with one label'
 expect_text out 'source [HEX]'
+expect_text out 'smug beat a48dfaa28dfaa18d61 -i 1 --from a28dfaf38d3bf461'
+
+expect_exit 0 "$PROGRAM" beat --help
+expect_text out '--from HEX'
