@@ -300,6 +300,14 @@ test "if the golfer has caught up with --from, it only wins by finding better" w
   })
 }
 
+test "an earlier winner that's longer doesn't cost smug its win" with scenarios {
+  command = "beat ff32fff9ff2cec0c -i 1 -b 1000"
+  with_tool(() => {
+    reply = run_command("{command} --from fca1f5ff2cfff5ff2c1cf6fff7f4f4ff2cfff4fff81c8f")
+    expect reply.stdout.contains("\nMine, 7 bytes: ") and reply == run_command(command)
+  })
+}
+
 test "--from is refused unless it gives the golfer's answers" with scenarios {
   mismatch = "--from: that doesn't give your program's answer on"
   with_tool(() => {

@@ -51,6 +51,15 @@ Mine matches yours on 256 of 256 inputs.
 A lovely first draft. Do send me the real one.
 """
 
+# An earlier winner that's longer than the golfer's program, or as long, doesn't cost a win.
+for program, earlier, winner in [
+    ("ff32fff9ff2cec0c", "fca1f5ff2cfff5ff2c1cf6fff7f4f4ff2cfff4fff81c8f", "ff32fff7fff8ec"),
+    ("a28dfaf38d3bf461", "a48dfaa28df44261", "f38df5265ba7"),
+]:
+    reply = beat(bytes.fromhex(program), "-i", "1", "--from", earlier)
+    assert outcome(reply) == (bytes.fromhex(winner), "20,000,000"), reply
+    assert reply == beat(bytes.fromhex(program), "-i", "1"), reply
+
 # Each pair is one program of instructions that mix the registers, padded with `ld a`. The earlier
 # winner may be shorter than the golfer's program, as long, or longer.
 rng = random.Random(1)
