@@ -65,6 +65,25 @@ pub fn search(
   Outcome { victory, tried }
 }
 
+pub proof fn head_start_does_no_harm(
+  challenge: Challenge,
+  seed: u64,
+  budget: Budget,
+  earlier: Challenge,
+) {
+  require earlier.restates(challenge)
+
+  // If it would win by itself, it also wins with any earlier winner.
+  claim if search(challenge, seed, budget).victory is not none {
+    search(challenge, seed, budget, earlier).victory is not none
+  }
+
+  // Once the golfer has caught up with an earlier winner, that makes no difference at all.
+  claim if earlier.program.size >= challenge.program.size {
+    search(challenge, seed, budget, earlier) == search(challenge, seed, budget)
+  }
+}
+
 // The rounds that are played before the hunters next wait for each other.
 data Stretch { rounds_before: Budget, rounds: Rounds, round_size: RoundSize, budget: Budget }
   where rounds_before + rounds <= Int.max_value()
