@@ -1,13 +1,7 @@
 # Notes
 
 ## Open questions
-- If I change what my program does, an earlier winner given by `--from` no longer matches it, and
-  showing that as "Mine" would break rule 2. So one that answers differently, or is cut off, on any
-  input is refused with exit code 2. Should smug warn and start from my program instead? Its winner
-  could then be longer than the earlier one.
-- If I've caught up, the earlier winner is no shorter than my program, and showing it again would
-  break rule 1. The hunt still carries on from it, and smug concedes unless that ends shorter than
-  mine. Should it hunt from my program then?
+None.
 
 ## What must always hold
 1. A program that it shows as a winner is strictly shorter than mine.
@@ -23,6 +17,7 @@
 8. In source that's accepted, every jump to a label lands on that label.
 9. No source, however garbled, crashes or hangs it.
 10. Carrying on never loses ground: the new winner is never longer than the earlier one.
+11. If it would win without `--from`, a matching earlier winner never makes it concede.
 
 ## Other rules
 - If my own program is cut off on any input, it's refused, and the input is named.

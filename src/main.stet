@@ -17,8 +17,8 @@ import ./taunts
 // Give a program in exactly one way: as HEX, by --file or by --asm.
 //
 // beat --from HEX carries on from an earlier winner, which has to give your program's answers.
-// It hunts as beat HEX would, but scores against your program. If it finds nothing shorter, it
-// shows that winner again, so long as it's still shorter than yours. For example:
+// If that isn't shorter than yours, it's set aside. Otherwise smug hunts as beat HEX would, but
+// scores against your program, and shows that winner again if it finds nothing shorter. Try:
 //   smug beat a48dfaa28dfaa18d61 -i 1 --from a28dfaf38d3bf461
 //
 // Source has at most one instruction on a line, spelled as in listings: ld 11, add y, xch z, rcr.

@@ -288,7 +288,7 @@ test "--from may be the empty program" with scenarios {
   })
 }
 
-test "if the golfer has caught up with --from, it only wins by finding better" with scenarios {
+test "if the golfer has caught up with --from, it's set aside" with scenarios {
   earlier = each("f111", "f1110c")
   with_tool(() => {
     expect run_command("beat 31f1 -i 1 -b 0 --from {earlier}") == run_command("beat 31f1 -i 1 -b 0")
@@ -315,6 +315,8 @@ test "--from is refused unless it gives the golfer's answers" with scenarios {
 
     // It loops.
     expect run_command("beat f1f1f1f1 --from b0cf") == refusal(2, "{mismatch} x=0 y=0")
+    expect run_command("beat f1f1 --from 0c0c0e") == refusal(2, "{mismatch} x=1 y=0")
+    expect run_command("beat f1f1 --from 0c0e") == refusal(2, "{mismatch} x=1 y=0")
     expect run_command("beat 1e --from ''") == refusal(2, "{mismatch} x=0 y=1")
     expect run_command("beat 1e --from '' -i 1").stdout.contains("\nMine, 0 bytes\n")
     expect run_command("beat 0edf --from 0e")

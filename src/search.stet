@@ -19,7 +19,8 @@ const max_stretch = 32
 
 pub data Outcome { victory: Victory?, tried: Budget }
 
-// Given an earlier winner, it hunts from that, and only judges the result by the golfer's program.
+// Given an earlier winner that's shorter than the golfer's program, it hunts from that, and only
+// judges the result by the golfer's. Any other earlier winner is set aside.
 pub fn search(
   challenge: Challenge,
   seed: u64,
@@ -50,14 +51,20 @@ pub fn search(
 
   // It reports the hunters' own count and their best, and only concedes if that's no shorter.
   claim any shortest(start, its_seed, its_budget, its_round_size) returned found {
-    start == (earlier else challenge)
+    is_caught_up = earlier is some(rival) and rival.program.size >= challenge.program.size
+    start == (if is_caught_up { challenge } else { earlier else challenge })
       and (its_seed, its_budget, its_round_size) == (seed, budget, round_size)
       and found.1 == result.tried
       and (result.victory is none) == (found.0.size >= challenge.program.size)
       and if result.victory is some(victory) { victory.winner == found.0 }
   }
 
-  (best, tried) = shortest(earlier else challenge, seed, budget, round_size)
+  origin = match earlier {
+    some(rival) if rival.program.size < challenge.program.size => rival
+    else => challenge
+  }
+
+  (best, tried) = shortest(origin, seed, budget, round_size)
   if best.size >= challenge.program.size { return Outcome { victory: none, tried } }
 
   // The full check is proved to agree with the referee, so this panic is never reached.

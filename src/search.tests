@@ -54,11 +54,13 @@ test "it finds what the plain search does" {
   expect winner(parity, 1, 5, 4003) == best
 }
 
-test "carrying on finds what the plain search does from the earlier winner" {
+test "carrying on finds what the plain search does from the earlier winner, if that's shorter" {
   // The earlier winner is shorter than the golfer's program, as long, or longer.
-  earlier = parity + List.filled(each(0, 2, 4), u8(0x10))
+  (padding, is_shorter) = each((0, true), (1, true), (2, false), (4, false))
+  earlier = parity + List.filled(padding, u8(0x10))
   (challenge, seed) = (Challenge.new(parity + [0x0c, 0x0c], 1), u64(each(0..2)))
-  (best, tried) = plain.search(Challenge.new(earlier, 1), seed, 2003, round_size)
+  start = if is_shorter { Challenge.new(earlier, 1) } else { challenge }
+  (best, tried) = plain.search(start, seed, 2003, round_size)
   outcome = search(challenge, seed, 2003, challenge.restated_as(earlier))
   expect outcome.victory?.winner == best and outcome.tried == tried
   expect outcome.victory?.loser == challenge.program

@@ -1,6 +1,6 @@
 #!/usr/bin/env python3
 """Checks --from in the built program, $PROGRAM, at the default budget and on long programs, and
-compares it with a plain match against the earlier winner."""
+compares it with a plain match: against the earlier winner if that's shorter, or else the golfer."""
 import os
 import random
 import re
@@ -9,7 +9,9 @@ import subprocess
 
 def beat(program, *options):
     command = [os.environ["PROGRAM"], "beat", "--file", "-", *options]
-    return subprocess.check_output(command, input=program).decode()
+    reply = subprocess.run(command, input=program, capture_output=True)
+    assert (reply.returncode, reply.stderr) == (0, b""), reply.stderr
+    return reply.stdout.decode()
 
 
 # Returns the winner, or None after a concession, and the number of candidates.
@@ -19,10 +21,12 @@ def outcome(reply):
 
 
 def expect_same_hunt(program, earlier, *options):
-    found, tried = outcome(beat(earlier, *options))
-    best = earlier if found is None else found
     reply = beat(program, "--from", earlier.hex(), *options)
-    assert outcome(reply) == (best if len(best) < len(program) else None, tried), reply[-300:]
+    if len(earlier) < len(program):
+        found, tried = outcome(beat(earlier, *options))
+        assert outcome(reply) == (earlier if found is None else found, tried), reply[-300:]
+    else:
+        assert reply == beat(program, *options), reply[-300:]
 
 
 parity = bytes.fromhex("a48dfaa28dfaa18d61")
@@ -72,3 +76,4 @@ for seed in range(60):
 # The hex of this earlier winner is near the most that Linux allows in one argument.
 padded = bytes.fromhex("1ef0") + bytes(64_000)
 expect_same_hunt(padded + bytes(1000), padded, "-b", "1000")
+expect_same_hunt(padded[:1000], padded, "-b", "1000")
