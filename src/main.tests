@@ -146,6 +146,15 @@ test "faulty source gets a message for each faulty line, and nothing else" with 
   })
 }
 
+test "source with a lone CR is refused, even if that's in a comment" with scenarios {
+  reason = "this has a lone CR, and a line ends with LF or CRLF"
+  with_tool(() => {
+    expect run_command("beat -a -", input: "; twice\rnot\rnot\r") == refusal(2, "line 1: {reason}")
+    write_file("mixed.s", "not ; fine\r\nand 15 ; mask\rnot\nneg\n")
+    expect run_command("source --asm mixed.s") == refusal(2, "line 2: {reason}")
+  })
+}
+
 test "source prints a program that's given in any way, without running it" with scenarios {
   stdout = """
     ; 8 bytes: cec4e331dfb2bab1
