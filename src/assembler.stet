@@ -77,6 +77,9 @@ pub fn assemble(source: [u8]) -> List<u8> {
   claim terminates
   claim if succeeds { jumps_land(syntax.read_lines(source), result) }
 
+  // So nothing that an editor shows as a line of its own can be lost in a comment.
+  claim if succeeds { syntax.pairs_every_cr(source) }
+
   link(syntax.read_lines(source))
 }
 

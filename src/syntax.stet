@@ -27,6 +27,13 @@ const spellings: List<List<u8>> = every_byte.map(byte => listing.assembly(byte).
 pub const by_mnemonic: Map<List<u8>, u8> =
   Map.of(every_byte, byte => (copy operation(byte).mnemonic.cut(' ').0.bytes, byte))
 
+// Every CR is directly followed by LF.
+pub spec fn pairs_every_cr(source: [u8]) -> Bool {
+  every at in 0..source.size {
+    if source[at] == '\r' { at + 1 < source.size and source[at + 1] == '\n' }
+  }
+}
+
 pub fn read_lines(source: [u8]) -> List<Line> { source.lines().map(read_line) }
 
 pub fn read_line(text: [u8]) -> Line {

@@ -17,11 +17,16 @@ SPELLINGS = (
     + [f"{name} {register}" for name in ["st", "xch"] for register in "xyz"]
 )
 BYTES = {spelling: byte for byte, spelling in enumerate(SPELLINGS)}
+LONE_CR = b"this has a lone CR, and a line ends with LF or CRLF"
+
+
+def lines_with_lone_cr(source):
+    return [number for number, line in enumerate(re.split(b"\r?\n", source), 1) if b"\r" in line]
 
 
 def assemble(source):
     """Returns the program, and the numbers of the faulty lines."""
-    labels, statements, faulty = {}, [], set()
+    labels, statements, faulty = {}, [], set(lines_with_lone_cr(source))
     for number, line in enumerate(re.split("\r?\n", source.lower().decode("latin-1")), 1):
         label, rest = re.match(r"[ \t]*(?:([a-z_][a-z0-9_]*):)?([^;]*)", line).groups()
         if label in labels:
@@ -54,10 +59,12 @@ def expect_agreement(source):
     program, faulty = assemble(source)
     reply = smug("source", "--asm", "-", given=source)
     if faulty:
-        form = re.compile(rb"smug: line (\d+): [ -~]+")
-        messages = map(form.fullmatch, reply.stderr.splitlines())
+        form = re.compile(rb"smug: line (\d+): ([ -~]+)")
+        messages = list(map(form.fullmatch, reply.stderr.splitlines()))
         assert (reply.returncode, reply.stdout) == (2, b""), source[:500]
         assert [int(message[1]) for message in messages] == faulty, source[:500]
+        told_of_cr = [int(message[1]) for message in messages if message[2] == LONE_CR]
+        assert told_of_cr == lines_with_lone_cr(source), source[:500]
     else:
         assert (reply.returncode, reply.stderr) == (0, b""), source[:500]
         assert assemble(reply.stdout) == (program, []), source[:500]
@@ -83,6 +90,11 @@ rng = random.Random(1)
 accepted = sum(expect_agreement(random_source(rng)) for _ in range(1500))
 assert accepted > 200, accepted
 
+# A CR is put at every place in one source, including its very end.
+countdown = b"; count down\r\ntop: c2 jz end ; done\n\nsub 1\r\njmp top\nend: ;"
+for at in range(len(countdown) + 1):
+    expect_agreement(countdown[:at] + b"\r" + countdown[at:])
+
 # These have 100,000 instructions. In the first, each has a label.
 for program in [b"\xc0" * 99_999 + b"\xb8", b"\xc0\xcf" * 50_000, rng.randbytes(100_000)]:
     source = smug("source", "--file", "-", given=program).stdout
@@ -90,6 +102,7 @@ for program in [b"\xc0" * 99_999 + b"\xb8", b"\xc0\xcf" * 50_000, rng.randbytes(
     assert smug("source", "--asm", "-", given=source).stdout == source
 
 assert expect_agreement(b"".join(b"label_%d:\n" % number for number in range(100_000)))
+assert not expect_agreement(b"not ; a\rb\n" * 100_000)
 assert expect_agreement(b"q" * 1_000_000 + b":" + b" " * 1_000_000 + b"not;" + bytes(1_000_000))
 for source in [b"top: jz gone\n" * 100_000, b"q " * 1_000_000, rng.randbytes(1_000_000)]:
     assert not expect_agreement(source)
