@@ -18,6 +18,7 @@ None.
 9. No source, however garbled, crashes or hangs it.
 10. Carrying on never loses ground: the new winner is never longer than the earlier one.
 11. If it would win without `--from`, a matching earlier winner never makes it concede.
+12. Source is never accepted with an instruction hidden behind a lone CR.
 
 ## Other rules
 - If my own program is cut off on any input, it's refused, and the input is named.
@@ -33,8 +34,9 @@ None.
 - The remark depends on the size of the win, the seed and the golfer's program.
 - A label may be indented, but its colon has to touch its name. A second label on a line is a fault,
   and defines nothing.
-- Only LF and CRLF end a line of source. Outside a comment, any other CR, a form feed or a byte order
-  mark is a fault.
-- A line with several faults gets one message. A repeated label comes first, then the instruction,
-  and then its hex digits.
+- Outside a comment, a form feed or a byte order mark is a fault.
+- A lone CR isn't a space. So before a comment it makes its line count as one byte, and before a
+  label it spoils that label.
+- A line with several faults gets one message. A lone CR comes first, then a repeated label, then
+  the instruction, and then its hex digits.
 - A message quotes source in lower case, with unprintable bytes escaped, and cuts it off at 40 bytes.

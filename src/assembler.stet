@@ -3,6 +3,7 @@ import ./instructions { is_jump, operation, with_distance }
 import ./syntax { Line, Statement }
 
 pub type Problem =
+  | lone_cr
   | unknown_instruction(List<u8>)
   | wrong_hex(written: u8, actual: u8)
   | undefined_label(List<u8>)
@@ -49,6 +50,7 @@ pub spec fn is_faulty(lines: [Line], index: Int) -> Bool {
   require 0 <= index < lines.size
 
   line = lines[index]
+  if line.has_lone_cr { return true }
   if line.label is some(name) and definition_of(lines, name) != index { return true }
   statement = line.statement else return false
   byte = byte_for(lines, index) else return true
@@ -98,6 +100,7 @@ pub fn link(lines: [Line]) -> List<u8> {
     invariant if faults.is_empty() { are_bytes_of(program, lines, index) }
 
     {
+      if line.has_lone_cr { fail Problem.lone_cr }
       check_label(line, index, labels)
       if line.statement is some(statement) { program.push(encode(statement, place, labels)) }
     } catch problem {

@@ -46,3 +46,19 @@ test "a faulty line counts as one byte, unless it only holds a label" {
     each(("and 15", 1), ("1e", 1), ("1a:", 1), ("b: c:", 1), ("a: not", 1), ("a: ;", 0))
   expect faults_in("a: c{size + 1} jz end\nnot\n{line}\nend:").map(fault => fault.0) == [3]
 }
+
+test "a lone CR is its line's one fault, ahead of any other" {
+  line = each("\r", "not\r", "\rnot", ";\r", "and 15 ;\r", "jz gone;\r", "00 not;\r", "top: ;\r")
+  ending = each("", "\r\n", " \nnot")
+  expect faults_in("top:\r\n{line}{ending}") == [(2, :lone_cr)]
+}
+
+test "a line with a lone CR keeps its label, and its size is that of any faulty line" {
+  (line, size) = each(("a: ;\rnot", 0), ("a: not ;\rnot", 1), ("a: not\rnot", 1), ("a:\r;", 1))
+  expect faults_in("c{size} jz end\n{line}\nend: not\njmp a") == [(2, :lone_cr)]
+}
+
+test "a comment may hold every other byte" {
+  others = List.filled_by(256, byte => u8(byte)).filter(byte => byte != '\r' and byte != '\n')
+  expect assemble(concat(["not ;", others, each("", "\n", "\r\n")])) == [0xf1]
+}

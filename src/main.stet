@@ -26,8 +26,9 @@ import ./taunts
 // A line may begin with one label, such as loop:, of letters, digits and _, with no digit first.
 // It marks the next instruction, or the end. A jump takes a label that's 1 to 8 bytes away, or a
 // distance from +1 to +8 or -1 to -8. An instruction's own two hex digits may come just before it.
-// Anything else is a fault, as is an undefined or repeated label. Each faulty line gets a message
-// on standard error, and the exit code is 2.
+// A line ends with LF or CRLF. Anything else is a fault, as is an undefined or repeated label, or a
+// CR that isn't directly followed by LF, even in a comment. Each faulty line gets a message on
+// standard error, and the exit code is 2.
 //
 // The command source prints the size and hex in a comment, and then the instructions, with a label
 // L1, L2 and so on wherever a jump lands. --asm reads that back as the same bytes.

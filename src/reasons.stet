@@ -12,6 +12,7 @@ pub fn reason(problem: Problem) -> Text {
   claim terminates
 
   match problem {
+    :lone_cr => "this has a lone CR, and a line ends with LF or CRLF"
     :unknown_instruction(words) => "{quoted(words)} isn't an instruction{advice(words)}"
     :wrong_hex(written, actual) =>
       "the hex digits say {codec.hex([written])}, but the instruction is {codec.hex([actual])}"

@@ -28,6 +28,6 @@ test "a label that's too far is given its signed distance" {
 }
 
 test "garbled source is escaped and cut short" {
-  expect reason_for([0x1b, '\r', 0xff]) == `"\x1b\r\xff" isn't an instruction`
+  expect reason_for([0x1b, 0x0c, 0xff]) == `"\x1b\x0c\xff" isn't an instruction`
   expect reason_for("q".repeat(41)) == "\"{"q".repeat(40)}...\" isn't an instruction"
 }

@@ -6,7 +6,7 @@ import ./instructions { is_jump, operation }
 import ./listing
 
 // Labels are kept in lower case.
-pub data Line { label: List<u8>? = none, statement: Statement? = none }
+pub data Line { label: List<u8>? = none, statement: Statement? = none, has_lone_cr: Bool = false }
 
 // Whatever a line holds between its label and its comment. It takes one byte, even if it's faulty.
 pub data Statement { hex: u8? = none, instruction: Instruction }
@@ -34,17 +34,24 @@ pub spec fn pairs_every_cr(source: [u8]) -> Bool {
   }
 }
 
-pub fn read_lines(source: [u8]) -> List<Line> { source.lines().map(read_line) }
+pub fn read_lines(source: [u8]) -> List<Line> {
+  claim pairs_every_cr(source) == every line in result { not line.has_lone_cr }
 
+  proof lone_crs_stay_in_lines(source)
+  source.lines().map(read_line)
+}
+
+// The text comes without its line ending, so any CR in it is a lone one.
 pub fn read_line(text: [u8]) -> Line {
+  has_lone_cr = text.has('\r')
   code = text.cut(';').0.map(folded)
   (before, after) = code.cut(':')
   label = before.trim_start_chars(" ")
   if after is some(rest) and is_name(label) {
-    return Line { label, statement: read_statement(rest) }
+    return Line { label, statement: read_statement(rest), has_lone_cr }
   }
 
-  Line { statement: read_statement(code) }
+  Line { statement: read_statement(code), has_lone_cr }
 }
 
 // Case never matters, and a tab is as good as a space.

@@ -12,13 +12,14 @@ test "every instruction reads as it's listed, with or without its hex" {
 
 test "spaces, tabs and comments make no difference" {
   expect read_line(each("add y", " \tadd\t y\t", "add y;", "add y ; a: b ;")) == plain(:exact(0x1e))
-  expect read_line(concat(["add y;", [0, 0xff, '\r']])) == plain(:exact(0x1e))
+  expect read_line(concat(["add y;", [0, 0xff, 0x0c]])) == plain(:exact(0x1e))
   expect read_line(each("", " \t", "; top: add y")) == Line {}
 }
 
 test "a line may begin with a label" {
   expect read_line(each("top_2:", " \tTOP_2: ; here")).label == "top_2".bytes
-  expect read_line(each("x:", "add:", "_:", "fc:")) is Line { label: some(_), statement: none }
+  expect read_line(each("x:", "add:", "_:", "fc:"))
+    is Line { label: some(_), statement: none, has_lone_cr: false }
   expect read_line(each("top:not", "top: not", "top:f1 not")).statement?.instruction == :exact(0xf1)
 }
 

@@ -59,6 +59,7 @@ proof fn names_differ(program: [u8], one: Int, other: Int) {
 
 // The line is what the assembler reads from the row's text.
 spec fn is_read_as(program: [u8], row: Row, line: Line) -> Bool {
+  if line.has_lone_cr { return false }
   match row {
     :title => line.label is none and line.statement is none
     :label(place) => line.label == name_of(program, place) and line.statement is none
@@ -79,6 +80,8 @@ proof fn row_is_read(program: [u8], row: Row, text: [u8], line: Line) {
   require text == line_of(program, row) and syntax.read_line(text) == line
   require if row is :instruction(place) { 0 <= place < program.size }
   claim is_read_as(program, row, line)
+
+  row_is_one_line(program, row)
 
   // Each kind of row has its own lemma. The title is a comment.
   if row is :title { syntax.comment_is_read(text) }

@@ -1,17 +1,25 @@
-// How each kind of line that `source` prints is read.
+// Where a lone CR ends up, and how each kind of line that `source` prints is read.
 part of syntax
+
+proof fn lone_crs_stay_in_lines(source: [u8]) {
+  claim pairs_every_cr(source) == every text in source.line_list() { not text.has('\r') }
+
+  spec end = source.find_or_end('\n')
+  if end < source.size { lone_crs_stay_in_lines(source[end + 1..]) }
+}
 
 // The name of the label that's printed with this number.
 pub spec fn numbered(number: Int) -> [u8] { "l" + signed_decimal(number) }
 
 pub proof fn comment_is_read(text: [u8]) {
-  require text.size > 0 and text[0] == ';'
+  require text.size > 0 and text[0] == ';' and not text.has('\r')
   claim read_line(text) == Line {}
 }
 
 pub proof fn label_is_read(text: [u8], number: Int) {
   require number >= 0 and text == "L" + signed_decimal(number) + ":"
   claim read_line(text).label == numbered(number) and read_line(text).statement is none
+  claim not read_line(text).has_lone_cr
 
   spec name = numbered(number)
   spec code = text.cut(';').0.map(folded)
@@ -88,7 +96,7 @@ proof fn jump_words_are_read(words: [[u8]], jump: Jump) {
 
 pub proof fn jump_is_read(text: [u8], jump: Jump, number: Int) {
   require number >= 0 and text == "  " + operation(jump).mnemonic + " L" + signed_decimal(number)
-  claim read_line(text) is Line { label: none, statement: some(statement) }
+  claim read_line(text) is Line { label: none, statement: some(statement), has_lone_cr: false }
     and statement is Statement { hex: none, instruction: :jump_to(kind, name) }
     and operation(kind) == operation(jump)
     and name == numbered(number)
