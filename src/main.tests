@@ -94,6 +94,46 @@ test "a bad command line is refused" with scenarios {
   })
 }
 
+test "an option that's given twice is refused, in either spelling" with scenarios {
+  (command, names, value) = each(
+    ("run", "-f --file", "either"),
+    ("source", "-a --asm", "one.s"),
+    ("beat f1 -b 0", "-i --inputs", "1"),
+    ("beat f1 -b 0", "-s --seed", "1"),
+    ("beat f1", "-b --budget", "0"),
+    ("beat f1 -b 0", "--from", "f1"),
+    ("run f1", "-x", "0"),
+    ("run f1", "-y", "0"),
+  )
+  full_name = names.cut(' ').1 else names
+  with_tool(() => {
+    write_file("one.s", "neg\n")
+    for first in names.words() {
+      expect run_command("{command} {first} {value}").exit_code == 0
+      for second in names.words() {
+        expect run_command("{command} {first} {value} {second} {value}")
+          == refusal(2, "{full_name} was given twice (see --help)")
+      }
+    }
+  })
+}
+
+test "a repeated option doesn't hide the first, however they're written" with scenarios {
+  with_tool(() => {
+    write_file("two.s", "not\n")
+    for line in [
+      "run --asm one.s --asm two.s",
+      "-a one.s run --asm two.s",
+      "run -aone.s --asm=two.s",
+    ] {
+      expect run_command(line) == refusal(2, "--asm was given twice (see --help)")
+    }
+
+    expect run_command("beat f1f1 --from zz --from 0c")
+      == refusal(2, "--from was given twice (see --help)")
+  })
+}
+
 const bit_counter = """
   ; count the bits that are set
   loop:\tld x
