@@ -22,6 +22,7 @@ None.
 
 ## Other rules
 - If my own program is cut off on any input, it's refused, and the input is named.
+- An option that's given twice is named by its long spelling, if it has one.
 - Badly written hex in `--from` is reported before any fault in my program. An earlier winner that
   doesn't match is reported after those, with the first input that it fails on.
 - The default budget is the same at every length.

@@ -15,6 +15,7 @@ import ./taunts
 
 // A code golf opponent for a tiny accumulator machine.
 // Give a program in exactly one way: as HEX, by --file or by --asm.
+// An option that takes a value may only be given once.
 //
 // beat --from HEX carries on from an earlier winner, which has to give your program's answers.
 // If that isn't shorter than yours, it's set aside. Otherwise smug hunts as beat HEX would, but
@@ -202,7 +203,7 @@ fn main() -> u8 {
     }
   }
 
-  options = cli.read<Options>("smug") catch e { return cli.report(e) }
+  options = cli.read<Options>("smug", reject_repeats: true) catch e { return cli.report(e) }
   output = respond(options) catch failure { return report(failure) }
   io.with_stdout(add => add(output)) catch e { return io.report(3, "smug: output was lost: {e}") }
   0
