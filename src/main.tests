@@ -9,6 +9,11 @@ fn refusal(exit_code: u8, message: Str) -> CommandResult {
   CommandResult { exit_code, stderr: "smug: {message}\n" }
 }
 
+fn cut_off(input: Str) -> CommandResult {
+  rule = "A run may jump back 255 times, in all its loops together."
+  refusal(1, "your program was cut off on {input}. {rule} Come back when that's enough.")
+}
+
 test "run lists a program and prints its answer" with scenarios {
   with_tool(() => {
     expect run_command("run '1e f9' -x 200 -y 100")
@@ -71,10 +76,17 @@ test "a program can be raw bytes, in a file or on standard input" with scenarios
 
 test "a program that's cut off is refused" with scenarios {
   with_tool(() => {
-    expect run_command("run 11bf -x 1 -y 2")
-      == refusal(1, "your program was cut off on x=1 y=2. Come back when it can finish.")
-    expect run_command("beat 0edf")
-      == refusal(1, "your program was cut off on x=0 y=1. Come back when it can finish.")
+    expect run_command("run 11bf -x 1 -y 2") == cut_off("x=1 y=2")
+    expect run_command("beat 0edf") == cut_off("x=0 y=1")
+  })
+}
+
+test "a program whose loops all end is told the limit that it passed" with scenarios {
+  // This multiplies, and then counts bits.
+  program = "0ec631fb0f1dfcb90ffa00fc0dc6f4fa0f20fcb90f"
+  with_tool(() => {
+    expect run_command("beat {program}") == cut_off("x=1 y=248")
+    expect run_command("run {program} -x 1 -y 248") == cut_off("x=1 y=248")
   })
 }
 
@@ -165,8 +177,7 @@ test "beat takes source, and prints what it does for the same bytes in hex" with
   with_tool(() => {
     reply = run_command("beat -a - -i 1 -b 1000", input: input)
     expect reply.exit_code == 0 and reply == run_command("beat 6efc0d8ea11f -i 1 -b 1000")
-    expect run_command("beat --asm -", input: "again: add 1\njmp again\n")
-      == refusal(1, "your program was cut off on x=0 y=0. Come back when it can finish.")
+    expect run_command("beat --asm -", input: "again: add 1\njmp again\n") == cut_off("x=0 y=0")
   })
 }
 
@@ -368,8 +379,7 @@ test "--from is refused unless it gives the golfer's answers" with scenarios {
     expect run_command("beat f1f1 --from 0c0e") == refusal(2, "{mismatch} x=1 y=0")
     expect run_command("beat 1e --from ''") == refusal(2, "{mismatch} x=0 y=1")
     expect run_command("beat 1e --from '' -i 1").stdout.contains("\nMine, 0 bytes\n")
-    expect run_command("beat 0edf --from 0e")
-      == refusal(1, "your program was cut off on x=0 y=1. Come back when it can finish.")
+    expect run_command("beat 0edf --from 0e") == cut_off("x=0 y=1")
   })
 }
 
