@@ -90,6 +90,20 @@ test "a program whose loops all end is told the limit that it passed" with scena
   })
 }
 
+test "the limit in the message is the one that's enforced, however loops share it" with scenarios {
+  with_tool(() => {
+    limit = run_command("run 11bf").stderr.words().filter_map(word => word.to_int()).first()
+      else panic("the message gives no limit")
+
+    // This counts x down to 0 and then y, so it jumps back x - 1 times and then y - 1 times.
+    for x in 2..=255 {
+      y = limit + 2 - x
+      expect run_command("run 31df0e31df -x {x} -y {y}").exit_code == 0
+      expect run_command("run 31df0e31df -x {x} -y {(y + 1) % 256}").exit_code == 1
+    }
+  })
+}
+
 test "a bad command line is refused" with scenarios {
   with_tool(() => {
     expect run_command("run 1") == refusal(2, "write each byte as two hex digits")
