@@ -16,6 +16,7 @@ import ./taunts
 // A code golf opponent for a tiny accumulator machine.
 // Give a program in exactly one way: as HEX, by --file or by --asm.
 // An option that takes a value may only be given once.
+// A run may jump back 255 times, in all its loops together, and after that it's cut off.
 //
 // beat --from HEX carries on from an earlier winner, which has to give your program's answers.
 // If that isn't shorter than yours, it's set aside. Otherwise smug hunts as beat HEX would, but
@@ -180,10 +181,13 @@ fn report(failure: Failure) -> u8 {
       io.print_error(messages.join("\n"))
       2
     }
-    :cut_off(input) => io.report(
-      1,
-      "smug: your program was cut off on {shown(input)}. Come back when it can finish.",
-    )
+    :cut_off(input) => {
+      rule: LogLine = "A run may jump back {machine.max_laps} times, in all its loops together."
+      io.report(
+        1,
+        "smug: your program was cut off on {shown(input)}. {rule} Come back when that's enough.",
+      )
+    }
     :earlier_mismatch(input) =>
       io.report(2, "smug: --from: that doesn't give your program's answer on {shown(input)}")
   }
