@@ -36,3 +36,20 @@ expect_text out 'smug beat a48dfaa28dfaa18d61 -i 1 --from a28dfaf38d3bf461'
 
 expect_exit 0 "$PROGRAM" beat --help
 expect_text out '--from HEX'
+
+to_full_disk() { "$PROGRAM" "$@" > /dev/full; }
+
+expect_exit 3 to_full_disk run 2ef9
+expect_text err 'smug: output was lost'
+mv err lost
+
+# Each form of help is written with 0, or else lost just as a reply is.
+for command in '' beat run source; do
+  for form in "$command --help" "$command -h" "help $command"; do
+    expect_exit 0 "$PROGRAM" $form
+    expect_text out "usage: smug $command"
+    cmp err /dev/null
+    expect_exit 3 to_full_disk $form
+    cmp err lost
+  done
+done
