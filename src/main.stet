@@ -200,6 +200,11 @@ fn shown(input: machine.Input) -> LogLine {
 fn main() -> u8 {
   claim never uses files except [files.read]
 
+  // Whatever it prints, it checks that it was written, and exits with 3 if it wasn't.
+  claim Console.print never called and Console.line never called
+  claim if result == 0 { io.with_stdout returned _ }
+  claim if io.with_stdout failed _ { result == 3 }
+
   // If it exits with 0, other than after --help, it has printed its reply and nothing else.
   claim if result == 0 {
     cli.read failed _ or any cli.read<Options>(_, _, _, _, _) returned options {
