@@ -212,8 +212,16 @@ fn main() -> u8 {
     }
   }
 
-  options = cli.read<Options>("smug", reject_repeats: true) catch e { return cli.report(e) }
-  output = respond(options) catch failure { return report(failure) }
+  options = cli.read<Options>("smug", reject_repeats: true, prints_help: false) catch e {
+    if e.reason is not :help { return cli.report(e) }
+    return print(e.help.map(line => "{line.unquoted()}\n").join(""))
+  }
+
+  print(respond(options) catch failure { return report(failure) })
+}
+
+// Returns the exit code.
+fn print(output: Str) -> u8 {
   io.with_stdout(add => add(output)) catch e { return io.report(3, "smug: output was lost: {e}") }
   0
 }
