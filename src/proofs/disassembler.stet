@@ -12,12 +12,6 @@ proof fn rows_are_lines(program: [u8], rows: [Row]) {
   first = rows.first() else return
   row_is_one_line(program, first)
   rows_are_lines(program, rows[1..])
-  spec text = text_of(program, rows)
-  spec line = line_of(program, first)
-  prove text == line + "\n" + text_of(program, rows[1..])
-  prove text.find_or_end('\n') == line.size
-  prove text[..line.size] == line and text[line.size + 1..] == text_of(program, rows[1..])
-  prove text.line_list() == [line] + text_of(program, rows[1..]).line_list()
 }
 
 spec fn instructions_in(rows: [Row]) -> Int { rows.count(row => row is :instruction(_)) }
@@ -131,6 +125,8 @@ proof fn line_is_sound(program: [u8], rows: [Row], lines: [Line], index: Int) {
   }
 
   places_agree(program, rows, lines, index)
+
+  // A label's line is its first definition, and a jump finds its label at the right distance.
   if rows[index] is :label(place) { label_is_defined(program, rows, lines, index, place) }
   if rows[index] is :instruction(place) and target_of(program, place) is some(target) {
     prove is_target(program, target) and rows.has(:label(target))

@@ -23,7 +23,6 @@ pub proof fn label_is_read(text: [u8], number: Int) {
 
   spec name = numbered(number)
   spec code = text.cut(';').0.map(folded)
-  prove code.cut(':').0 == name
   prove code.cut(':').0.trim_start_chars(" ") == name
 }
 
