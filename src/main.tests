@@ -50,6 +50,30 @@ test "the winner is for the number of inputs that was asked for" with scenarios 
   })
 }
 
+test "a program with no inputs only has to give one answer" with scenarios {
+  stdout = """
+    Yours, 4 bytes: 0b5bf1f4
+      0b  ld 11
+      5b  mul 11
+      f1  not
+      f4  lsr
+
+    Mine, 3 bytes: 74f313
+      74  or 4
+      f3  swap
+      13  add 3
+
+    I tried 50,000 candidates with seed 4.
+    Mine matches yours on 1 of 1 inputs.
+    You left a byte lying around. I've thrown it out for you.
+
+    """
+  with_tool(() => {
+    expect run_command("beat 0b5bf1f4 --inputs 0 --budget 50000 --seed 4")
+      == CommandResult { stdout }
+  })
+}
+
 test "beat concedes if it finds nothing" with scenarios {
   with_tool(() => {
     stdout = """
@@ -66,6 +90,31 @@ test "beat concedes if it finds nothing" with scenarios {
   })
 }
 
+test "a budget of 1 is one candidate" with scenarios {
+  stdout = """
+    Yours, 1 byte: f2
+      f2  neg
+
+    I tried 1 candidate with seed 1, and found nothing shorter.
+    That says more about my budget than your talent.
+
+    """
+  with_tool(() => {
+    expect run_command("beat f2 -i 1 -b 1") == CommandResult { stdout }
+  })
+}
+
+test "beat concedes to the empty program without trying" with scenarios {
+  stdout = """
+    Yours, 0 bytes
+
+    I tried 0 candidates with seed 1, and found nothing shorter.
+    You wrote nothing, and it's your best work. I concede.
+
+    """
+  with_tool(() => { expect run_command("beat ''") == CommandResult { stdout } })
+}
+
 test "a program can be raw bytes, in a file or on standard input" with scenarios {
   with_tool(() => {
     expected = CommandResult { stdout: "Yours, 1 byte: 7e\n  7e  or y\n\nAnswer: 7\n" }
@@ -74,10 +123,46 @@ test "a program can be raw bytes, in a file or on standard input" with scenarios
   })
 }
 
+test "--file takes even a file of hex as raw bytes" with scenarios {
+  stdout = """
+    Yours, 5 bytes: 326566390a
+      32  sub 2
+      65  and 5
+      66  and 6
+      39  sub 9
+      0a  ld 10
+
+    Answer: 10
+
+    """
+  with_tool(() => {
+    write_file("w.hex", "2ef9\n")
+    expect run_command("run --file w.hex -x 7") == CommandResult { stdout }
+  })
+}
+
+test "two loops may use all 255 jumps back between them" with scenarios {
+  stdout = """
+    Yours, 5 bytes: 31df0e31df
+      31  sub 1
+      df  jnz -1
+      0e  ld y
+      31  sub 1
+      df  jnz -1
+
+    Answer: 0
+
+    """
+  with_tool(() => {
+    expect run_command("run 31df0e31df -x 200 -y 57") == CommandResult { stdout }
+  })
+}
+
 test "a program that's cut off is refused" with scenarios {
   with_tool(() => {
     expect run_command("run 11bf -x 1 -y 2") == cut_off("x=1 y=2")
     expect run_command("beat 0edf") == cut_off("x=0 y=1")
+    expect run_command("run 31df0e31df -x 200 -y 58") == cut_off("x=200 y=58")
   })
 }
 
@@ -111,6 +196,10 @@ test "a bad command line is refused" with scenarios {
       expect run_command("run {ways}")
         == refusal(2, "give one program: as HEX, by --file or by --asm")
     }
+
+    write_file("w.hex", "2ef9\n")
+    expect run_command("run 2ef9 --file w.hex")
+      == refusal(2, "give one program: as HEX, by --file or by --asm")
 
     expect run_command("run -a missing") == refusal(2, "\"missing\": no such file or folder")
     expect run_command("run -f missing") == refusal(2, "\"missing\": no such file or folder")
