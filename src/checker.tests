@@ -1,14 +1,6 @@
 import random { Rng }
 import ./plain
-
-// Answers 1 if x is 11 and y is 7, and otherwise 0.
-const needle: List<u8> = [0x8b, 0xfc, 0x0e, 0x87, 0x7f, 0x31, 0x00, 0x20]
-
-fn draft_of(program: [u8]) -> Draft {
-  var made = Draft.new(program.size)
-  made.set(program)
-  made
-}
+import ./samples { draft_of, needle }
 
 fn checker_for(challenge: Challenge) -> Checker { Checker.new(challenge, 130, random.new(1)) }
 
@@ -101,8 +93,11 @@ test "programs and their edits score as they do on the vector interpreter" (seed
   }
 
   checker.count = [starting_count, 70][rng.below(2)]
-  var program = plain.any_program(edit rng, [8, 16, 40, 130][rng.below(4)])
-  if rng.below(2) == 0 { program = plain.samples[rng.below(plain.samples.size)].0 }
+  var program = samples.any_program(edit rng, [8, 16, 40, 130][rng.below(4)])
+  if rng.below(2) == 0 {
+    program = samples.real_programs[rng.below(samples.real_programs.size)].0
+  }
+
   checker.follow(program, 0)
   for _ in 0..30 {
     var edited = copy program, shared = 0
@@ -122,7 +117,9 @@ test "long programs score as on the vector interpreter, wherever they halt or ju
   var rng = random.new(size), checker = checker_for(challenge)
   checker.batches[1] = batch_of(challenge, _ => rng.below(65_536))
   checker.count = 2 * lane_count
-  program = plain.long_program(edit rng, size - 1) + [0xf1]  // A lane that has left must miss this.
+
+  // A lane that has left must miss this.
+  program = samples.long_program(edit rng, size - 1) + [0xf1]
   checker.follow(program, 0)
   for at in [0, 1, 7, 8, lane_count, size - 9, size - 2, size - 1] {
     for exit in [u8(0xf0), 0xb7, 0xe7, 0xb8, 0xe8, 0xef] {

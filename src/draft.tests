@@ -1,13 +1,8 @@
 import random
 import ./plain
+import ./samples { draft_of }
 
 fn Draft.edited(self) -> [u8] { @buffer[..@size] }
-
-fn draft_of(program: [u8], capacity: Size) -> Draft {
-  var draft = Draft.new(capacity)
-  draft.set(program)
-  draft
-}
 
 test "jumps keep their targets when an instruction is inserted or deleted between" {
   // jz +4, sub 1, not, jnz -2
@@ -61,7 +56,7 @@ test "an edit changes the size by one at most, and stays in the buffer" (
 
 test "a draft is varied as the plain search would do it" (seed: u64) {
   var rng = random.new(seed)
-  var program = plain.any_program(edit rng, [3, 12, 40][rng.below(3)])
+  var program = samples.any_program(edit rng, [3, 12, 40][rng.below(3)])
   capacity = program.size + 3
   var draft = draft_of(program, capacity), next = Draft.new(capacity), dice = Dice.new(seed, 1)
   rng = random.stream(seed, 1)

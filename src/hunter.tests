@@ -1,5 +1,6 @@
 import random
 import ./plain
+import ./samples { needle }
 import ./sweep
 
 fn best_after(program: [u8], arity: referee.Arity, tries: Int) -> List<u8> {
@@ -18,8 +19,6 @@ test "with no tries, the best program is the one that it was given" {
 }
 
 test "a program that only passes the quick tests isn't kept" {
-  // This answers 1 if x is 11 and y is 7, and otherwise 0, so `ld 0` looks right at first.
-  needle: List<u8> = [0x8b, 0xfc, 0x0e, 0x87, 0x7f, 0x31, 0x00, 0x20]
   expect Challenge.new(best_after(needle, 2, 10_000), 2).answers == Challenge.new(needle, 2).answers
 }
 
@@ -72,13 +71,13 @@ fn expect_plain_steps(challenge: Challenge, seed: u64, hunts: Int, tries: Int) {
 }
 
 test "on real programs, it takes the plain hunter's steps" {
-  (program, arity) = each(plain.samples)
+  (program, arity) = each(samples.real_programs)
   expect_plain_steps(Challenge.new(program, arity), 1, 8, 300)
 }
 
 test "on random programs, it takes the plain hunter's steps" (seed: u64) {
   var rng = random.new(seed)
-  program = plain.any_program(edit rng, [8, 40, 80][rng.below(3)])
+  program = samples.any_program(edit rng, [8, 40, 80][rng.below(3)])
   challenge = Challenge.new(program, min(rng.below(8), 1)) catch _ { return }
   expect_plain_steps(challenge, seed, 4, 50)
 }
@@ -86,7 +85,7 @@ test "on random programs, it takes the plain hunter's steps" (seed: u64) {
 test "on random programs with two inputs, it takes the plain hunter's steps" (seed: u64) {
   set_time_limit(120s)
   var rng = random.new(seed)
-  challenge = Challenge.new(plain.long_program(edit rng, 3 + rng.below(6)), 2)
+  challenge = Challenge.new(samples.long_program(edit rng, 3 + rng.below(6)), 2)
   expect_plain_steps(challenge, seed, 4, 12)
 }
 
@@ -97,18 +96,17 @@ test "at every size where its method changes, it takes the plain hunter's steps"
   size = each(15, 16, lanes.lane_count, sweep.max_size - 1, sweep.max_size, sweep.max_size + 1, 260)
   arity = each(1, 2)
   var rng = random.new(size)
-  expect_plain_steps(Challenge.new(plain.long_program(edit rng, size), arity), 1, 4, 100)
+  expect_plain_steps(Challenge.new(samples.long_program(edit rng, size), arity), 1, 4, 100)
 }
 
 test "on random long programs, it takes the plain hunter's steps" (seed: u64) {
   var rng = random.new(seed)
-  program = plain.long_program(edit rng, sweep.max_size - 4 + rng.below(20))
+  program = samples.long_program(edit rng, sweep.max_size - 4 + rng.below(20))
   expect_plain_steps(Challenge.new(program, min(rng.below(8), 1)), seed, 4, 30)
 }
 
 test "a hunt that outgrows the room for quick tests takes the plain hunter's steps" {
-  // This answers 1 if x is 11 and y is 7, and otherwise 0.
-  challenge = Challenge.new([0x8b, 0xfc, 0x0e, 0x87, 0x7f, 0x31, 0x00, 0x20], 2)
+  challenge = Challenge.new(needle, 2)
   var hunter = Hunter.new(challenge, 1, 0), model = plain.Hunter.new(challenge, 1, 0)
   while hunter.checker.count < 127 {
     expect not hunter.checker.passes_every_input(challenge, [0x01])
@@ -148,7 +146,7 @@ test "it sheds any padding with few full checks" (seed: u64) {
   var rng = random.new(seed)
   size = 400 + rng.below(200)
   idle = List.filled_by(size, _ => [u8(0x0c), 0x51, 0x70, 0x80, 0xb0, 0xfc][rng.below(6)])
-  work = plain.long_program(edit rng, size)
+  work = samples.long_program(edit rng, size)
   program = match rng.below(4) {
     0 => concat([idle, [0xf1]])           // It does nothing.
     1 => concat([work, [0x05]])           // It's overwritten.
@@ -161,6 +159,6 @@ test "it sheds any padding with few full checks" (seed: u64) {
 
 test "while it sheds padding, it takes the plain hunter's steps" {
   size = each(max_cheap_size + 20, 300)
-  challenge = Challenge.new(List.filled(size, u8(0x0c)) + plain.samples[0].0, 1)
+  challenge = Challenge.new(List.filled(size, u8(0x0c)) + samples.parity, 1)
   expect_plain_steps(challenge, u64(each(1..=3)), 4, 600)
 }

@@ -5,43 +5,8 @@ import ./lanes { Runner, lane_count, row }
 import ./machine
 import ./referee { Challenge }
 
-// Programs that golfers might write, and some that beat them, with how many inputs each takes.
-pub const samples: List<(List<u8>, referee.Arity)> = [
-  ([0xa4, 0x8d, 0xfa, 0xa2, 0x8d, 0xfa, 0xa1, 0x8d, 0x61], 1),  // parity
-  ([0x3e, 0xe2, 0x0d, 0xf0, 0x0e], 2),                          // maximum
-  ([0x0d, 0xc6, 0xf4, 0xfa, 0x0f, 0x20, 0xfc, 0xb9, 0x0f], 1),  // bit count
-  ([0xff, 0x32, 0xff, 0xf9, 0xff, 0x2c, 0xec], 1),              // bit reversal
-  ([0x3a, 0xe1, 0xbe, 0x1a], 1),                                // last digit
-  ([0x9a, 0xfd, 0x4e, 0xfd, 0xe2, 0x11, 0xdb], 2),              // division
-  ([0xfe, 0x4e, 0xe1, 0xdd, 0xf2, 0xfe, 0x3e, 0xd9, 0x0e], 2),  // greatest common divisor
-]
-
-// Random bytes, with more jumps and registers than chance would give.
-pub fn any_program(edit rng: Rng, max_size: Size) -> List<u8> {
-  List.filled_by(rng.below(max_size + 1), _ => {
-    if rng.below(8) == 0 { u8(rng.between(0xb0, 0xf0)) } else { pool[rng.below(pool.size)] }
-  })
-}
-
-// Random bytes nearly always halt early or loop forever. This runs to its end on every input,
-// through branches and short loops, and keeps mixing x and y into its answer.
-pub fn long_program(edit rng: Rng, size: Size) -> List<u8> {
-  var program = List<u8>()
-  while program.size < size {
-    mixer = [u8(0x1e), 0x8d, 0x2f, 0x3e, 0xf6, 0xfe, 0xfd, 0x5b][rng.below(8)]
-    piece: List<u8> = match rng.below(24) {
-      0 => [[u8(0xc1), 0xd1, 0xe1][rng.below(3)], mixer]
-      1 => [0xff, 0x63, 0xff, 0x1e, 0xff, 0x31, 0xe1, 0xbb, 0xff]  // Adds y up to four times.
-      else => [mixer]
-    }
-
-    if program.size + piece.size <= size { program.extend(piece) }
-  }
-
-  program
-}
-
-const pool: List<u8> = List.filled_by(256, byte => u8(byte)).flat_map(byte => {
+// To draw from this evenly is to draw an instruction as the search does.
+pub const pool: List<u8> = List.filled_by(256, byte => u8(byte)).flat_map(byte => {
   is_common = operand(byte) >= 0xc or operand(byte) == 1
   List.filled(if byte >= 0xf0 { 6 } else if is_common and not is_jump(byte) { 4 } else { 1 }, byte)
 })

@@ -1,12 +1,13 @@
 import sim
 import ./machine
 import ./plain
+import ./samples
 
 // The average of x and y, as (x and y) + (x xor y) / 2.
 const average: List<u8> = [0x6e, 0xfc, 0x0d, 0x8e, 0xa1, 0x1f]
 
 // The parity of x, which has many answers of the same size.
-const parity: List<u8> = [0xa4, 0x8d, 0xfa, 0xa2, 0x8d, 0xfa, 0xa1, 0x8d, 0x61, 0x10, 0x10]
+const padded_parity: List<u8> = samples.parity + [0x10, 0x10]
 
 fn winner(program: [u8], arity: referee.Arity, seed: u64, budget: Budget) -> List<u8>? {
   search(Challenge.new(program, arity), seed, budget).victory?.winner
@@ -28,8 +29,8 @@ test "it stops after the round that reaches the empty program" {
 }
 
 test "the seed and the budget decide the result" {
-  results = List.filled_by(4, seed => winner(parity, 1, u64(seed), 10_000))
-  expect results == List.filled_by(4, seed => winner(parity, 1, u64(seed), 10_000))
+  results = List.filled_by(4, seed => winner(padded_parity, 1, u64(seed), 10_000))
+  expect results == List.filled_by(4, seed => winner(padded_parity, 1, u64(seed), 10_000))
   expect results.any(result => result != results[0])
 }
 
@@ -50,15 +51,15 @@ test "whatever the program, a winner is shorter and has the same answers" (
 }
 
 test "it finds what the plain search does" {
-  (best, _) = plain.search(Challenge.new(parity, 1), 5, 4003, round_size)
-  expect winner(parity, 1, 5, 4003) == best
+  (best, _) = plain.search(Challenge.new(padded_parity, 1), 5, 4003, round_size)
+  expect winner(padded_parity, 1, 5, 4003) == best
 }
 
 test "carrying on finds what the plain search does from the earlier winner, if that's shorter" {
   // The earlier winner is shorter than the golfer's program, as long, or longer.
   (padding, is_shorter) = each((0, true), (1, true), (2, false), (4, false))
-  earlier = parity + List.filled(padding, u8(0x10))
-  (challenge, seed) = (Challenge.new(parity + [0x0c, 0x0c], 1), u64(each(0..2)))
+  earlier = padded_parity + List.filled(padding, u8(0x10))
+  (challenge, seed) = (Challenge.new(padded_parity + [0x0c, 0x0c], 1), u64(each(0..2)))
   start = if is_shorter { Challenge.new(earlier, 1) } else { challenge }
   (best, tried) = plain.search(start, seed, 2003, round_size)
   outcome = search(challenge, seed, 2003, challenge.restated_as(earlier))
@@ -74,11 +75,11 @@ test "an earlier winner wins again, but only if it's still shorter" {
 }
 
 // This answers 1 for one value of x, so many inputs join the quick tests.
-const needle: List<u8> = [0x83, 0xf3, 0x85, 0x31, 0x00, 0x20, 0xf1, 0xf1, 0x11, 0x31]
+const one_value_detector: List<u8> = [0x83, 0xf3, 0x85, 0x31, 0x00, 0x20, 0xf1, 0xf1, 0x11, 0x31]
 
 test "rounds that are played ahead and undone leave no trace" {
   // With rounds this small, programs are still being found once the stretches are long.
-  (challenge, seed) = (Challenge.new(each(parity, needle), 1), u64(each(0..3)))
+  (challenge, seed) = (Challenge.new(each(padded_parity, one_value_detector), 1), u64(each(0..3)))
   expect shortest(challenge, seed, 3001, 24) == plain.search(challenge, seed, 3001, 24)
 }
 

@@ -1,5 +1,5 @@
 import random
-import ./plain
+import ./samples
 
 fn tidied(program: [u8], takes_y: Bool = true) -> List<u8> {
   short = tidy(Short { bytes: row(k => program.get(k) else halt), size: program.size }, takes_y)
@@ -41,6 +41,6 @@ test "no instruction loses what it reads or writes" {
 test "any program runs as it did before" (seed: u64, takes_y: Bool) {
   var rng = random.new(seed)
   for _ in 0..50 {
-    expect_same_runs(plain.any_program(edit rng, [6, 12, 32][rng.below(3)]), takes_y, edit rng)
+    expect_same_runs(samples.any_program(edit rng, [6, 12, 32][rng.below(3)]), takes_y, edit rng)
   }
 }
