@@ -1,23 +1,15 @@
 #!/usr/bin/env python3
 """Checks --from in the built program, $PROGRAM, at the default budget and on long programs, and
 compares it with a plain match: against the earlier winner if that's shorter, or else the golfer."""
-import os
 import random
 import re
-import subprocess
 
-
-def beat(program, *options):
-    command = [os.environ["PROGRAM"], "beat", "--file", "-", *options]
-    reply = subprocess.run(command, input=program, capture_output=True)
-    assert (reply.returncode, reply.stderr) == (0, b""), reply.stderr
-    return reply.stdout.decode()
+from smug import beat, winner_in
 
 
 # Returns the winner, or None after a concession, and the number of candidates.
 def outcome(reply):
-    mine = re.search(r"^Mine, [\d,]+ bytes?(?:: (\w+))?$", reply, re.M)
-    return mine and bytes.fromhex(mine[1] or ""), re.search(r"^I tried (\S+)", reply, re.M)[1]
+    return winner_in(reply), re.search(r"^I tried (\S+)", reply, re.M)[1]
 
 
 def expect_same_hunt(program, earlier, *options):

@@ -3,8 +3,8 @@
 input with a second interpreter, which follows README.md."""
 import os
 import random
-import re
-import subprocess
+
+from smug import beat, winner_in
 
 
 def run(program, x, y):
@@ -39,15 +39,10 @@ def run(program, x, y):
     return a
 
 
-def beat(program, *options, **how):
-    command = [os.environ["PROGRAM"], "beat", "--file", "-", *options]
-    return subprocess.run(command, input=program, stdout=subprocess.PIPE, check=True, **how).stdout
-
-
 def expect_win(program, inputs, max_size, rule, *options):
-    output = beat(program, "--inputs", str(inputs), *options).decode()
-    winner = bytes.fromhex(re.search(r"^Mine, .*: (\w+)$", output, re.M)[1])
-    assert len(winner) <= max_size, output
+    output = beat(program, "--inputs", str(inputs), *options)
+    winner = winner_in(output)
+    assert winner and len(winner) <= max_size, output
     for number in range(256**inputs):
         y, x = divmod(number, 256)
         assert run(winner, x, y) == rule(x, y), (x, y, output)
@@ -79,4 +74,4 @@ for program, inputs, seed, winner in [
     ("0ed1f00d3ee5fa0f11fcb90f", 2, 5, "fffd3efde211db"),
 ]:
     output = beat(bytes.fromhex(program), "-i", str(inputs), "-s", str(seed), "-b", "3300000")
-    assert f": {winner}\n" in output.decode(), output
+    assert winner_in(output) == bytes.fromhex(winner), output

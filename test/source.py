@@ -1,10 +1,10 @@
 #!/usr/bin/env python3
 """Checks how the built program, $PROGRAM, reads and prints source: against a second assembler,
 which follows README.md, and on very long and garbled input."""
-import os
 import random
 import re
-import subprocess
+
+import smug
 
 TIME_LIMIT = 20  # seconds, which leaves room for a development build on a busy machine
 
@@ -49,15 +49,14 @@ def assemble(source):
     return bytes(program), sorted(faulty)
 
 
-def smug(*arguments, given):
-    command = [os.environ["PROGRAM"], *arguments]
-    return subprocess.run(command, input=given, capture_output=True, timeout=TIME_LIMIT)
+def as_source(option, given):
+    return smug.launch("source", option, "-", given=given, timeout=TIME_LIMIT)
 
 
 def expect_agreement(source):
     """Returns whether the source was accepted."""
     program, faulty = assemble(source)
-    reply = smug("source", "--asm", "-", given=source)
+    reply = as_source("--asm", source)
     if faulty:
         form = re.compile(rb"smug: line (\d+): ([ -~]+)")
         messages = list(map(form.fullmatch, reply.stderr.splitlines()))
@@ -97,9 +96,9 @@ for at in range(len(countdown) + 1):
 
 # These have 100,000 instructions. In the first, each has a label.
 for program in [b"\xc0" * 99_999 + b"\xb8", b"\xc0\xcf" * 50_000, rng.randbytes(100_000)]:
-    source = smug("source", "--file", "-", given=program).stdout
+    source = as_source("--file", program).stdout
     assert assemble(source) == (program, [])
-    assert smug("source", "--asm", "-", given=source).stdout == source
+    assert as_source("--asm", source).stdout == source
 
 assert expect_agreement(b"".join(b"label_%d:\n" % number for number in range(100_000)))
 assert not expect_agreement(b"not ; a\rb\n" * 100_000)
@@ -110,6 +109,6 @@ for source in [b"top: jz gone\n" * 100_000, b"q " * 1_000_000, rng.randbytes(1_0
 # A whole match is the same from source as from hex.
 average = (b"; average, partly pasted\r\n  6e  and y\r\n  FC  ST Z\r\nLd X\r\n"
            b"xor y ; the bits that differ\r\nshr 1\r\nadd z")
-match = smug("beat", "-a", "-", given=average).stdout
-assert match == smug("beat", "6efc0d8ea11f", given=b"").stdout
-assert b"\nMine, 2 bytes: 2ef9\n" in match
+match = smug.reply("beat", "-a", "-", given=average, timeout=TIME_LIMIT)
+assert match == smug.reply("beat", "6efc0d8ea11f", timeout=TIME_LIMIT)
+assert smug.winner_in(match) == bytes.fromhex("2ef9")
