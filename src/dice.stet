@@ -3,7 +3,7 @@
 // They come a page at a time. Each lane fills a column with its own stretch of the stream, and then
 // leaps over the other lanes' stretches. The page is read column by column. It only has the top
 // half of each number, which nearly always decides a draw.
-import ./lanes
+import ./tables
 
 const columns = 8
 const rows = 256
@@ -27,7 +27,7 @@ const leap_bits: [u64; 4] = [
 ]
 
 const leap_masks: [u64; rows] =
-  lanes.array(step => 0 -% ((leap_bits[step / 64] >> (step % 64)) & 1))
+  tables.array(step => 0 -% ((leap_bits[step / 64] >> (step % 64)) & 1))
 
 pub type Dice {
   page: [u32; page_size + spare_rows * columns],

@@ -3,6 +3,7 @@ import ./dice { Dice, Place, after, can_peek, quick_below, top_bits }
 import ./instructions { distance, is_jump, operand, with_distance, with_operand }
 import ./lanes { Row, lane_count }
 import ./splice { Splices }
+import ./tables
 
 // A short program is in `head`, followed by halts, and is usually edited there. Other edits are
 // made in a buffer that never grows, so no edit allocates, and then its start is copied to `head`.
@@ -48,12 +49,12 @@ table Mutation    | weight: Size {
 data Recipe { kind: splice.Kind, growth: i8 where -1 <= it <= 1, draws: u16 where it <= 4 }
 
 // The second of each pair is for the last instruction, which has no neighbor to merge with.
-const recipes: [[Recipe; 2]; 16] = lanes.array(choice => {
+const recipes: [[Recipe; 2]; 16] = tables.array(choice => {
   [recipe_of(mutation_pool[choice], false), recipe_of(mutation_pool[choice], true)]
 })
 
 // The spare bytes that a mutation needs if it's to be one splice. A swap or a move never is.
-const room_needed: [Size; 16] = lanes.array(choice => match mutation_pool[choice] {
+const room_needed: [Size; 16] = tables.array(choice => match mutation_pool[choice] {
   :swap | :move => 1 << 56
   :insert => 1
   else => 0
@@ -93,7 +94,7 @@ const instruction_pool: [u8; 501] =
 fn pool_of<T: Plain, n>(items: [T], weight_of: fn(T) -> Size) -> [T; n] {
   pool = items.flat_map(item => List.filled(weight_of(item), item))
   if pool.size != n { panic("the weights don't add up to the pool's size") }
-  lanes.array(at => pool[at])
+  tables.array(at => pool[at])
 }
 
 // Short programs are mostly made of registers and ones, which few of the 256 bytes stand for.

@@ -6,6 +6,7 @@ import ./draft { Draft }
 import ./lanes
 import ./machine
 import ./referee { Challenge }
+import ./tables
 
 // A candidate may be this much longer than the golfer's program, on its way to being shorter.
 const spare_bytes = 3
@@ -31,7 +32,7 @@ const slack_scale = 256
 
 const slack_bits = 10
 
-const slacks: [u16; 1 << slack_bits] = lanes.array(i => {
+const slacks: [u16; 1 << slack_bits] = tables.array(i => {
   u = (F64(i) + 0.5) / 1024.0
   u16((-u.ln() * F64(slack_scale)).to_int() else panic("u is above 0"))
 })

@@ -5,6 +5,7 @@ import ./instructions { distance, is_jump }
 import ./lanes { Lane, Row, lane_count, lanes_where, mask, row }
 import ./machine { answer_from }
 import ./sweep { Lanes, Rows, Snapshot, Solo, are_intact, is_mask, wrong_bits }
+import ./tables
 
 // If one test is cut off, every bit of its batch counts as wrong.
 pub const cut_off_score = 8 * lane_count
@@ -53,7 +54,7 @@ const max_strides = 256
 // empty if there's none.
 data Body { start: u8, end: u8 }
 
-const backward_distances: [u8; 256] = lanes.array(byte => {
+const backward_distances: [u8; 256] = tables.array(byte => {
   if is_jump(u8(byte)) and distance(u8(byte)) < 0 {
     u8(-distance(u8(byte)))
   } else {

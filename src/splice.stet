@@ -1,6 +1,7 @@
 // Edits a program that fits in one vector, with no branches. The bytes after its end are halts.
 import ./instructions { distance, operand, with_distance }
 import ./lanes { mask }
+import ./tables
 
 // To merge is to change an instruction and delete the next.
 pub type Kind = change | change_operand | insert | delete | merge
@@ -51,7 +52,7 @@ pub const narrow: Splices<16> = plan_all()
 pub const wide: Splices<32> = plan_all()
 
 fn plan_all<n>() -> Splices<n> {
-  Splices { by_kind: lanes.array(kind => lanes.array(at => plan(Kind.all[kind], at))) }
+  Splices { by_kind: tables.array(kind => tables.array(at => plan(Kind.all[kind], at))) }
 }
 
 // Returns where an edit at `at` moves a position to.
@@ -73,7 +74,7 @@ fn plan<n>(kind: Kind, at: Int) -> Splice<n> {
 
   var splice: Splice<n> = Splice {
     from: [u8(n - 1); n],
-    new_bits: lanes.array(k => new_bits & mask(k == at)),
+    new_bits: tables.array(k => new_bits & mask(k == at)),
     above: [15; n],
     below: [0; n],
     correction: [0; n],

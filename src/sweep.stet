@@ -11,6 +11,7 @@ import ./instructions {
 }
 import ./lanes { Row, lane_count, lanes_where, mask, pick, row }
 import ./machine { Registers }
+import ./tables
 
 // A lane's position has to fit in a byte, even once it has halted or left by either end.
 pub const max_size = 120
@@ -125,10 +126,10 @@ fn part_from(a: u8, instruction: u8) -> u8 {
 
 // That part is always the sum of something for each of a's hex digits.
 const low_parts: [[u8; 16]; 256] =
-  lanes.array(byte => lanes.array(digit => part_from(u8(digit), u8(byte))))
+  tables.array(byte => tables.array(digit => part_from(u8(digit), u8(byte))))
 
-const high_parts: [[u8; 16]; 256] = lanes.array(byte => {
-  lanes.array(digit => part_from(u8(16 * digit), u8(byte)) -% part_from(0, u8(byte)))
+const high_parts: [[u8; 16]; 256] = tables.array(byte => {
+  tables.array(digit => part_from(u8(16 * digit), u8(byte)) -% part_from(0, u8(byte)))
 })
 
 fn shortcut_of(instruction: u8) -> Shortcut {
@@ -195,13 +196,13 @@ fn spread(masks: Masks<u8>) -> Masks<Row> {
 }
 
 const mask_rows: [Masks<Row>; 32] =
-  lanes.array(at => spread(distinct_masks[at % distinct_masks.size]))
+  tables.array(at => spread(distinct_masks[at % distinct_masks.size]))
 
-const routes: [Route; 256] = lanes.array(byte => route_of(u8(byte)))
+const routes: [Route; 256] = tables.array(byte => route_of(u8(byte)))
 
 // The row for the operand `a` stays 0, since the masks deal with that one. A jump's row has how
 // many instructions it skips.
-pub const starting_rows: Rows = lanes.array(at => {
+pub const starting_rows: Rows = tables.array(at => {
   value = if at < register_a {
     at
   } else if at < first_distance_row {

@@ -9,6 +9,7 @@ import ./instructions {
 import ./lanes { Row, lane_count, lanes_where, row }
 import ./machine { answer, answer_from }
 import ./splice
+import ./tables
 
 // A set of registers. `path` stands for which way the jumps go, which always matters.
 type Registers = u8
@@ -29,7 +30,7 @@ const margin = instructions.max_distance
 
 data Effect { flow: Flow, other_flow: Flow, hop: Hop, other_hop: Hop }
 
-const effects: [Effect; 256] = lanes.array(byte => effect_of(u8(byte)))
+const effects: [Effect; 256] = tables.array(byte => effect_of(u8(byte)))
 
 fn effect_of(instruction: u8) -> Effect {
   kind = operation(instruction)
@@ -83,7 +84,7 @@ fn flow_of(instruction: u8) -> Flow {
 // For each instruction, and each set of registers that matter after it, those that matter before
 // it. `path` is among them if the instruction itself matters.
 const needs: [[u8; 32]; 256] =
-  lanes.array(byte => lanes.array(later => needed_before(effects[byte], u8(later))))
+  tables.array(byte => tables.array(later => needed_before(effects[byte], u8(later))))
 
 fn needed_before(effect: Effect, later: u8) -> u8 {
   var needed = later & ~(effect.flow.writes | effect.other_flow.writes)
