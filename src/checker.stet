@@ -10,7 +10,7 @@ import ./machine { Input }
 import ./memo { Memo }
 import ./referee { Challenge }
 import ./splice { ends_at }
-import ./sweep { Lanes, Rows, Snapshot }
+import ./sweep { Sweep, Rows, Snapshot }
 import ./tidy { Short, tidy }
 
 // A test in each lane.
@@ -35,7 +35,7 @@ pub type Checker {
   claim starting_count <= @count <= min(@batches.size * lane_count, most_tests)
   claim starting_batches <= @batches.size <= 4 * most_tests / lane_count
   claim @takes_y or every batch in @batches { batch.has_no_y() }
-  claim sweep.are_intact(@rows) and every step in @trail { sweep.is_mask(step.lanes.carry) }
+  claim sweep.are_intact(@rows) and every step in @trail { sweep.is_mask(step.sweep.carry) }
   // Nothing that it remembers is out of date.
   claim @first_answers == @batches[0].answers
   claim is_trail(@trail, @followed, lane_count, @batches[0])
@@ -123,7 +123,7 @@ pub inline fn Checker.follow(edit self, program: [u8], shared: Shared) {
   prove every at in 0..=shared { program[..at] == @followed[..at] }
   for at in shared..min(program.size, trail_size - 1) {
     invariant sweep.are_intact(@rows) and sweep.is_mask(state.carry)
-    invariant every step in @trail { sweep.is_mask(step.lanes.carry) }
+    invariant every step in @trail { sweep.is_mask(step.sweep.carry) }
     invariant is_trail(@trail, program, at, @batches[0]) and @trail[at] == state.snapshot(@rows)
 
     state.run(program[at..at + 1], edit @rows)
@@ -219,7 +219,7 @@ inline fn Checker.with_later_batches(
 simd fn Checker.wrong_bits_after(
   edit self,
   short: Short,
-  swept: Lanes,
+  swept: Sweep,
   max_laps: u8,
   limit: Int,
 ) -> Int {

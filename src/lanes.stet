@@ -16,15 +16,15 @@ pub type Lane = Int where 0 <= it < lane_count
 pub type Row = [u8; lane_count]
 
 // A bit for each lane.
-type Lanes = u32
+pub type LaneSet = u32
 
 // As soon as one lane is cut off, the others are abandoned.
 pub type Outcome = answers(Row) | cut_off(Lane)
 
 // Scratch space, which is reused for every run.
 pub type Runner {
-  operands: [Row; 16],   // The value of each operand digit, including the registers.
-  waiting: List<Lanes>,  // The lanes that wait at each instruction. There are none between runs.
+  operands: [Row; 16],     // The value of each operand digit, including the registers.
+  waiting: List<LaneSet>,  // The lanes that wait at each instruction. There are none between runs.
 }
   claim holds_numbers(@operands)
   claim every at in 0..@waiting.size {
@@ -39,7 +39,7 @@ pub fn Runner.new(max_program_size: Size) -> Runner {
 
   var operands = [[u8(0); lane_count]; 16]
   for digit in 0..register_a { operands[digit] = [u8(digit); lane_count] }
-  Runner { operands, waiting: List.filled(max_program_size, Lanes(0)) }
+  Runner { operands, waiting: List.filled(max_program_size, LaneSet(0)) }
 }
 
 pub simd fn Runner.run(edit self, program: [u8], x: Row, y: Row, max_laps: u8) -> Outcome {
@@ -63,8 +63,8 @@ pub simd fn Runner.run(edit self, program: [u8], x: Row, y: Row, max_laps: u8) -
   @operands[register_z] = [0; lane_count]
 
   // `running` and `active` say the same thing, as bits and as a row.
-  var running = Lanes.max_value(), active = [u8(0xff); lane_count], at = 0
-  var unfinished = Lanes.max_value()  // These are running or waiting.
+  var running = LaneSet.max_value(), active = [u8(0xff); lane_count], at = 0
+  var unfinished = LaneSet.max_value()  // These are running or waiting.
   spec var places = moved(range_list(0, lane_count), running, 0)
   while at < program.size {
     invariant 0 <= at <= program.size
@@ -159,7 +159,7 @@ pub simd fn Runner.run(edit self, program: [u8], x: Row, y: Row, max_laps: u8) -
 }
 
 // Returns the lanes that would take this jump, or all of them for a halt.
-inline fn lanes_that_leave(instruction: u8, a: Row, carry: Row) -> Lanes {
+inline fn lanes_that_leave(instruction: u8, a: Row, carry: Row) -> LaneSet {
   claim every k in 0..lane_count {
     has_bit32(result, k) == match operation(instruction) {
       :jump_if_zero => a[k] == 0
@@ -173,7 +173,7 @@ inline fn lanes_that_leave(instruction: u8, a: Row, carry: Row) -> Lanes {
     :jump_if_zero => lanes_equal_to(a, 0)
     :jump_if_not_zero => ~lanes_equal_to(a, 0)
     :jump_if_carry => lanes_equal_to(carry, 1)
-    else => Lanes.max_value()
+    else => LaneSet.max_value()
   }
 }
 
@@ -308,16 +308,16 @@ inline fn exchange_where(active: Row, edit register: Row, value: Row) -> Row {
   previous
 }
 
-inline fn lanes_equal_to(values: Row, wanted: u8) -> Lanes {
+inline fn lanes_equal_to(values: Row, wanted: u8) -> LaneSet {
   claim every k in 0..lane_count { has_bit32(result, k) == (values[k] == wanted) }
 
   lanes_where(k => values[k] == wanted)
 }
 
-pub inline fn lanes_where(holds: fn(Lane) -> Bool) -> u32 {
+pub inline fn lanes_where(holds: fn(Lane) -> Bool) -> LaneSet {
   claim every k in 0..lane_count { has_bit32(result, k) == holds(k) }
 
-  var found: u32 = 0
+  var found: LaneSet = 0
   for k in 0..lane_count {
     found |= if holds(k) { u32(1) << k } else { 0 }
   }
@@ -325,7 +325,7 @@ pub inline fn lanes_where(holds: fn(Lane) -> Bool) -> u32 {
   found
 }
 
-inline fn mask_of(lanes: Lanes) -> Row {
+inline fn mask_of(lanes: LaneSet) -> Row {
   claim is_mask_of(result, lanes)
 
   row(k => if (lanes >> k) & 1 == 1 { 0xff } else { 0 })

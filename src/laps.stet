@@ -4,7 +4,7 @@ part proofs/laps
 import ./instructions { distance, is_jump }
 import ./lanes { Lane, Row, lane_count, lanes_where, mask, row }
 import ./machine { answer_from }
-import ./sweep { Lanes, Rows, Snapshot, Solo, are_intact, is_mask, wrong_bits }
+import ./sweep { Sweep, Rows, Snapshot, Solo, are_intact, is_mask, wrong_bits }
 import ./tables
 
 // If one test is cut off, every bit of its batch counts as wrong.
@@ -80,7 +80,7 @@ inline fn body_of(program: [u8]) -> Body {
 // limit.
 pub inline fn score(
   program: [u8],
-  swept: Lanes,
+  swept: Sweep,
   edit rows: Rows,
   answers: Row,
   max_laps: u8,
@@ -98,7 +98,7 @@ pub inline fn score(
 }
 
 // Counts the wrong bits in the lanes that the first sweep finished, and says if that's all of them.
-pub inline fn first_score(size: u8, swept: Lanes, answers: Row) -> (Int, Bool) {
+pub inline fn first_score(size: u8, swept: Sweep, answers: Row) -> (Int, Bool) {
   claim result.1 == every k in 0..lane_count { swept.wait[k] +% size >= size }
 
   finished = row(k => mask(swept.wait[k] +% size >= size))
@@ -109,7 +109,7 @@ pub inline fn first_score(size: u8, swept: Lanes, answers: Row) -> (Int, Bool) {
 // stride isn't enough.
 pub simd fn finish(
   program: [u8],
-  swept: Lanes,
+  swept: Sweep,
   edit rows: Rows,
   answers: Row,
   max_laps: u8,
@@ -216,18 +216,18 @@ pub simd fn finish(
     prove has_bit32(unfinished, unfinished.trailing_zeros()) and count < max_strides
     has_leapt = false
     var steady = unfinished & lanes_where(
-      k => (state.carry[k] ^ before.lanes.carry[k]) | (state.wait[k] ^ before.lanes.wait[k]) == 0
+      k => (state.carry[k] ^ before.sweep.carry[k]) | (state.wait[k] ^ before.sweep.wait[k]) == 0
     )
     var samples = if limit < 32 { 1 + limit / 2 } else { 0 }
     while steady != 0 and may_leap and 1 < count <= strides.size {
-      invariant are_intact(rows) and now.lanes.carry == state.carry and now.lanes.wait == state.wait
+      invariant are_intact(rows) and now.sweep.carry == state.carry and now.sweep.wait == state.wait
       invariant course.leads(at_landmark, Stage { state: now, laps_left })
       invariant every k in 0..lane_count { laps_left[k] <= at_now.laps_left[k] }
       invariant every k in 0..lane_count {
         if has_bit32(steady, k) {
           has_bit32(unfinished, k)
-            and state.carry[k] == before.lanes.carry[k]
-            and state.wait[k] == before.lanes.wait[k]
+            and state.carry[k] == before.sweep.carry[k]
+            and state.wait[k] == before.sweep.wait[k]
         }
       }
 
@@ -281,14 +281,14 @@ simd fn leap(
 ) -> Int {
   proved require stride > 0 and looping.size <= sweep.max_size
   proved require are_intact(rows)
-    and is_mask(now.lanes.carry)
-    and now.lanes.carry[lane] == before.lanes.carry[lane]
-    and now.lanes.wait[lane] == before.lanes.wait[lane]
+    and is_mask(now.sweep.carry)
+    and now.sweep.carry[lane] == before.sweep.carry[lane]
+    and now.sweep.wait[lane] == before.sweep.wait[lane]
   claim never panics
   claim terminates
-  claim are_intact(rows) and now.lanes.carry == old now.lanes.carry
+  claim are_intact(rows) and now.sweep.carry == old now.sweep.carry
   claim 0 <= result <= 255 + 255 * lane_count
-  claim now.lanes.wait == old now.lanes.wait
+  claim now.sweep.wait == old now.sweep.wait
   claim every k in 0..lane_count {
     now.solo(k)
       == if k == lane { after_laps(looping, (old now).solo(k), result) } else { (old now).solo(k) }
@@ -300,8 +300,8 @@ simd fn leap(
   loop {
     invariant 0 <= gained <= 255 and are_intact(rows)
     invariant every k in 0..lane_count {
-      here.lanes.carry[k] == now.lanes.carry[lane]
-        and here.lanes.wait[k] == now.lanes.wait[lane]
+      here.sweep.carry[k] == now.sweep.carry[lane]
+        and here.sweep.wait[k] == now.sweep.wait[lane]
         and here.solo(k) == after_laps(looping, now.solo(lane), gained)
     }
 

@@ -21,7 +21,7 @@ test "a leap stops at the last stride that follows the pattern" {
 
   // In lane 5 the addition wraps on lap 188, which is the first stride to end with the carry set.
   expect leap(looping, edit now, before, 2, 5, 255, edit rows) == 184
-  expect (now.x[5], now.lanes.a[5], now.x[6]) == (205 - 186, u8.wrap(205 + 3 * 186), 204)
+  expect (now.x[5], now.sweep.a[5], now.x[6]) == (205 - 186, u8.wrap(205 + 3 * 186), 204)
 }
 
 test "a lane that leaps is cut off after exactly the laps that are allowed" {

@@ -9,7 +9,7 @@ part proofs/sweep
 import ./instructions {
   Operation, distance, is_jump, operand, operation, register_a, register_x, register_y, register_z,
 }
-import ./lanes { Row, lane_count, lanes_where, mask, pick, row }
+import ./lanes { LaneSet, Row, lane_count, lanes_where, mask, pick, row }
 import ./machine { Registers }
 import ./tables
 
@@ -26,15 +26,16 @@ type RowIndex = u8 where it <= spare_row
 
 pub type Rows = [Row; spare_row + 1]
 
-// What stays in the processor's registers. x, y and z are in the Rows.
-pub data Lanes {
+// A sweep that's under way. This much stays in the processor's registers, while x, y and z are in
+// the Rows.
+pub data Sweep {
   a: Row,
   carry: Row,  // All of a lane's bits are set, or none.
   wait: Row,   // How far each lane is ahead of the sweep. It wraps for a lane that's behind.
 }
 
 // Everything that a sweep needs to go on from where it was.
-pub data Snapshot { lanes: Lanes, x: Row, y: Row, z: Row }
+pub data Snapshot { sweep: Sweep, x: Row, y: Row, z: Row }
 
 // The masks in the formula, which is in `step`.
 data Masks<T> {
@@ -218,29 +219,29 @@ pub const starting_rows: Rows = tables.array(at => {
 
 pub inline fn start(x: Row, y: Row) -> Snapshot {
   zeros = [u8(0); lane_count]
-  Snapshot { lanes: Lanes { a: x, carry: zeros, wait: zeros }, x, y, z: zeros }
+  Snapshot { sweep: Sweep { a: x, carry: zeros, wait: zeros }, x, y, z: zeros }
 }
 
-pub inline fn Snapshot.resume(self, edit rows: Rows) -> Lanes {
+pub inline fn Snapshot.resume(self, edit rows: Rows) -> Sweep {
   proved require are_intact(rows)
-  claim are_intact(rows) and result == @lanes and result.snapshot(rows) == self
+  claim are_intact(rows) and result == @sweep and result.snapshot(rows) == self
 
   rows[register_x] = @x
   rows[register_y] = @y
   rows[register_z] = @z
-  @lanes
+  @sweep
 }
 
-pub inline fn Lanes.snapshot(self, rows: Rows) -> Snapshot {
-  Snapshot { lanes: self, x: rows[register_x], y: rows[register_y], z: rows[register_z] }
+pub inline fn Sweep.snapshot(self, rows: Rows) -> Snapshot {
+  Snapshot { sweep: self, x: rows[register_x], y: rows[register_y], z: rows[register_z] }
 }
 
 pub inline fn Snapshot.combine(self, other: Snapshot, join: fn(Row, Row) -> Row) -> Snapshot {
   Snapshot {
-    lanes: Lanes {
-      a: join(@lanes.a, other.lanes.a),
-      carry: join(@lanes.carry, other.lanes.carry),
-      wait: join(@lanes.wait, other.lanes.wait),
+    sweep: Sweep {
+      a: join(@sweep.a, other.sweep.a),
+      carry: join(@sweep.carry, other.sweep.carry),
+      wait: join(@sweep.wait, other.sweep.wait),
     },
     x: join(@x, other.x),
     y: join(@y, other.y),
@@ -248,16 +249,16 @@ pub inline fn Snapshot.combine(self, other: Snapshot, join: fn(Row, Row) -> Row)
   }
 }
 
-pub inline fn Snapshot.lanes_same_as(self, other: Snapshot) -> u32 {
+pub inline fn Snapshot.lanes_same_as(self, other: Snapshot) -> LaneSet {
   claim every k in 0..lane_count {
     if has_bit32(result, k) { @solo(k) == other.solo(k) }
   }
 
   bits = @combine(other, (ours, theirs) => row(k => ours[k] ^ theirs[k]))
   lanes_where(
-    k => bits.lanes.a[k]
-        | bits.lanes.carry[k]
-        | bits.lanes.wait[k]
+    k => bits.sweep.a[k]
+        | bits.sweep.carry[k]
+        | bits.sweep.wait[k]
         | bits.x[k]
         | bits.y[k]
         | bits.z[k]
@@ -266,12 +267,12 @@ pub inline fn Snapshot.lanes_same_as(self, other: Snapshot) -> u32 {
 }
 
 // Moves the sweep back by this many instructions. The lanes stay where they are.
-pub inline fn Lanes.rewound(self, count: u8) -> Lanes {
-  Lanes { a: @a, carry: @carry, wait: row(k => @wait[k] +% count) }
+pub inline fn Sweep.rewound(self, count: u8) -> Sweep {
+  Sweep { a: @a, carry: @carry, wait: row(k => @wait[k] +% count) }
 }
 
 // Returns the lanes that are in a part of the program, when the sweep is at its start.
-pub inline fn Lanes.within(self, part: [u8]) -> u32 {
+pub inline fn Sweep.within(self, part: [u8]) -> LaneSet {
   claim every k in 0..lane_count { has_bit32(result, k) == (@wait[k] < part.size) }
 
   size = u8(part.size)
@@ -279,7 +280,7 @@ pub inline fn Lanes.within(self, part: [u8]) -> u32 {
 }
 
 // Sweeps a part of the program, and goes back to its start.
-pub inline fn Lanes.lap(edit self, part: [u8], edit rows: Rows) {
+pub inline fn Sweep.lap(edit self, part: [u8], edit rows: Rows) {
   proved require are_intact(rows) and is_mask(@carry)
   claim are_intact(rows) and is_mask(@carry)
   claim every k in 0..lane_count { @solo(rows, k) == (old self).solo(old rows, k).lapped(part) }
@@ -288,7 +289,7 @@ pub inline fn Lanes.lap(edit self, part: [u8], edit rows: Rows) {
   self = @rewound(u8(part.size))
 }
 
-pub inline fn Lanes.run_by_shortcuts(edit self, part: [u8], edit rows: Rows) {
+pub inline fn Sweep.run_by_shortcuts(edit self, part: [u8], edit rows: Rows) {
   proved require are_intact(rows) and is_mask(@carry)
   claim are_intact(rows) and is_mask(@carry)
   claim every k in 0..lane_count { @solo(rows, k) == (old self).solo(old rows, k).swept(part) }
@@ -298,10 +299,10 @@ pub inline fn Lanes.run_by_shortcuts(edit self, part: [u8], edit rows: Rows) {
     step_by_shortcut(instruction, edit a, edit carry, edit wait, edit rows)
   }
 
-  self = Lanes { a, carry, wait }
+  self = Sweep { a, carry, wait }
 }
 
-pub inline fn Lanes.run(edit self, part: [u8], edit rows: Rows) {
+pub inline fn Sweep.run(edit self, part: [u8], edit rows: Rows) {
   proved require are_intact(rows) and is_mask(@carry)
   claim are_intact(rows) and is_mask(@carry)
   claim every k in 0..lane_count { @solo(rows, k) == (old self).solo(old rows, k).swept(part) }
@@ -309,7 +310,7 @@ pub inline fn Lanes.run(edit self, part: [u8], edit rows: Rows) {
   var a = @a, carry = @carry, wait = @wait
   for instruction in part { step(instruction, edit a, edit carry, edit wait, edit rows) }
 
-  self = Lanes { a, carry, wait }
+  self = Sweep { a, carry, wait }
 }
 
 pub inline fn wrong_bits(answers: Row, wanted: Row, counted: Row = [0xff; lane_count]) -> Int {

@@ -1,6 +1,6 @@
 import ./machine
 
-fn swept(program: [u8], x: Row, y: Row) -> Lanes {
+fn swept(program: [u8], x: Row, y: Row) -> Sweep {
   var rows = copy starting_rows
   var state = start(x, y).resume(edit rows)
   state.run(program, edit rows)

@@ -11,8 +11,8 @@ import ./machine { answer, answer_from }
 import ./splice
 import ./tables
 
-// A set of registers. `path` stands for which way the jumps go, which always matters.
-type Registers = u8
+// A bit for each register. `path` stands for which way the jumps go, which always matters.
+type RegisterSet = u8
 
 const in_a: u8 = 1
 const in_x: u8 = 2
@@ -22,7 +22,7 @@ const in_carry: u8 = 16
 const in_path: u8 = 32
 
 // What's written depends on what's read. An exchange takes two of these.
-data Flow { writes: Registers = 0, reads: Registers = 0 }
+data Flow { writes: RegisterSet = 0, reads: RegisterSet = 0 }
 
 // Where an instruction may go next, counted from itself. The two are often the same.
 type Hop = i8 where -margin <= it <= lane_count

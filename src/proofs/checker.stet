@@ -49,7 +49,7 @@ proof fn first_sweep_scores(program: [u8], batch: Batch, swept: Snapshot, max_la
   require program.size <= sweep.max_size, is_first_sweep(program, batch.x, batch.y, swept)
 
   spec exact = batch.plain_score(program, max_laps)
-  spec given = laps.first_score(u8(program.size), swept.lanes, batch.answers)
+  spec given = laps.first_score(u8(program.size), swept.sweep, batch.answers)
   claim laps.has_landed(program, swept)
     and laps.score_from(program, swept, batch.answers, max_laps) == exact
   claim 0 <= given.0 <= exact and (given.0 == exact or not given.1)

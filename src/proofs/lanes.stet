@@ -19,7 +19,7 @@ spec fn holds_numbers(operands: [Row; 16]) -> Bool {
   }
 }
 
-spec fn is_mask_of(active: Row, lanes: Lanes) -> Bool {
+spec fn is_mask_of(active: Row, lanes: LaneSet) -> Bool {
   every k in 0..lane_count {
     active[k] == if has_bit32(lanes, k) { 0xff } else { 0 }
   }
@@ -27,7 +27,13 @@ spec fn is_mask_of(active: Row, lanes: Lanes) -> Bool {
 
 // `places` has each lane's next instruction. The lanes that aren't running are no further back, and
 // each waits at its own place unless it has finished.
-spec fn are_placed(places: [Int], at: Int, running: Lanes, waiting: [Lanes], size: Int) -> Bool {
+spec fn are_placed(
+  places: [Int],
+  at: Int,
+  running: LaneSet,
+  waiting: [LaneSet],
+  size: Int,
+) -> Bool {
   require places.size == lane_count
 
   (every k in 0..lane_count {
@@ -41,7 +47,7 @@ spec fn are_placed(places: [Int], at: Int, running: Lanes, waiting: [Lanes], siz
     }
 }
 
-spec fn moved(places: [Int], lanes: Lanes, to: Int) -> [Int] {
+spec fn moved(places: [Int], lanes: LaneSet, to: Int) -> [Int] {
   opaque
 
   require places.size == lane_count

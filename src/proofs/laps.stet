@@ -267,19 +267,19 @@ pub proof fn part_of_score(outcomes: [u8?], given: Row, counted: Row, answers: R
 pub proof fn first_score_is_right(program: [u8], swept: Snapshot, answers: Row, max_laps: u8) {
   require program.size <= sweep.max_size
 
-  spec given = first_score(u8(program.size), swept.lanes, answers)
+  spec given = first_score(u8(program.size), swept.sweep, answers)
   spec exact = score_from(program, swept, answers, max_laps)
   claim 0 <= given.0 <= exact and (given.0 == exact or not given.1)
 
   size = u8(program.size)
-  finished = row(k => mask(swept.lanes.wait[k] +% size >= size))
+  finished = row(k => mask(swept.sweep.wait[k] +% size >= size))
   prove every k in 0..lane_count {
-    finished[k] == 0 or fate(program, swept.solo(k), size, max_laps) == swept.lanes.a[k]
+    finished[k] == 0 or fate(program, swept.solo(k), size, max_laps) == swept.sweep.a[k]
   } by {
     unfold answer_from(program, swept.solo(k).registers, place_of(swept.solo(k), size), max_laps)
   }
 
-  part_of_score(fates_of(program, swept, max_laps), swept.lanes.a, finished, answers)
+  part_of_score(fates_of(program, swept, max_laps), swept.sweep.a, finished, answers)
 }
 
 // What `finish` has to work out, and how far it has got.
@@ -322,7 +322,7 @@ proof fn sets_out(course: Course, swept: Snapshot, first: Stage, max_laps: u8) {
   require every k in 0..lane_count {
     first.laps_left[k] == max_laps
       and first.state.solo(k).registers == swept.solo(k).registers
-      and first.state.lanes.wait[k] == swept.lanes.wait[k] +% u8(program.size - body.start)
+      and first.state.sweep.wait[k] == swept.sweep.wait[k] +% u8(program.size - body.start)
   }
 
   claim course.leads(first, first)

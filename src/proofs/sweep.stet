@@ -4,7 +4,7 @@ part of sweep
 // One lane of a sweep, as the plain machine would see it.
 pub data Solo { registers: Registers, wait: u8 }
 
-pub spec fn Lanes.solo(self, rows: Rows, k: Int) -> Solo {
+pub spec fn Sweep.solo(self, rows: Rows, k: Int) -> Solo {
   require 0 <= k < lane_count
 
   solo_of(@a, @carry, @wait, rows, k)
@@ -13,8 +13,8 @@ pub spec fn Lanes.solo(self, rows: Rows, k: Int) -> Solo {
 pub spec fn Snapshot.solo(self, k: Int) -> Solo {
   require 0 <= k < lane_count
 
-  registers = Registers { a: @lanes.a[k], x: @x[k], y: @y[k], z: @z[k], carry: @lanes.carry[k] & 1 }
-  Solo { registers, wait: @lanes.wait[k] }
+  registers = Registers { a: @sweep.a[k], x: @x[k], y: @y[k], z: @z[k], carry: @sweep.carry[k] & 1 }
+  Solo { registers, wait: @sweep.wait[k] }
 }
 
 spec fn solo_of(a: Row, carry: Row, wait: Row, rows: Rows, k: Int) -> Solo {

@@ -28,13 +28,13 @@ proof fn pass_visits_more(visited: u64, due: u64, earlier: u64, inside: u64) {
   claim visited > earlier by bits
 }
 
-spec fn room_left(sets: [Registers]) -> Int {
+spec fn room_left(sets: [RegisterSet]) -> Int {
   claim result >= 0
 
   sets.sum(set => 255 - set)
 }
 
-proof fn set_grows(sets: [Registers], at: Int, now: Registers, changes: u8) {
+proof fn set_grows(sets: [RegisterSet], at: Int, now: RegisterSet, changes: u8) {
   require 0 <= at < sets.size, sets[at] <= now
   claim (changes | (now ^ sets[at]) == 0) == (changes == 0 and now == sets[at])
   claim if now == sets[at] { sets.with_item_at(at, now) == sets }
@@ -164,13 +164,13 @@ proof fn visit_is_followed(bytes: Row, size: ShortSize, visited: u64, reached: u
 }
 
 // The registers that matter before each instruction, with a margin at both ends.
-type Sets = [Registers; margin + 2 * lane_count]
+type Sets = [RegisterSet; margin + 2 * lane_count]
 
 spec fn ends_need_a(sets: Sets, size: Int) -> Bool {
   every k in 0..sets.size { margin <= k < margin + size or sets[k] == in_a }
 }
 
-spec fn later_of(bytes: Row, sets: Sets, at: Int) -> Registers {
+spec fn later_of(bytes: Row, sets: Sets, at: Int) -> RegisterSet {
   require 0 <= at < lane_count
 
   effect = effects[bytes[at]]
@@ -183,12 +183,12 @@ spec fn is_settled(bytes: Row, sets: Sets, at: Int) -> Bool {
   sets[margin + at] | needs[bytes[at]][later_of(bytes, sets, at)] == sets[margin + at]
 }
 
-proof fn needs_are_small(instruction: u8, later: Registers) {
+proof fn needs_are_small(instruction: u8, later: RegisterSet) {
   require later < in_path
   claim needs[instruction][later] < 2 * in_path
 }
 
-proof fn bit_is_shifted_in(found: u32, set: Registers) {
+proof fn bit_is_shifted_in(found: u32, set: RegisterSet) {
   require set < 2 * in_path
 
   spec now = (found <<% 1) | u32(set / in_path)
@@ -295,7 +295,7 @@ spec fn Plan.is_sound(self) -> Bool {
     }
 }
 
-spec fn agree(one: machine.Registers, other: machine.Registers, set: Registers) -> Bool {
+spec fn agree(one: machine.Registers, other: machine.Registers, set: RegisterSet) -> Bool {
   (set & in_a == 0 or one.a == other.a)
     and (set & in_x == 0 or one.x == other.x)
     and (set & in_y == 0 or one.y == other.y)
@@ -303,7 +303,7 @@ spec fn agree(one: machine.Registers, other: machine.Registers, set: Registers) 
     and (set & in_carry == 0 or one.carry == other.carry)
 }
 
-proof fn needs_are_listed(instruction: u8, later: Registers) {
+proof fn needs_are_listed(instruction: u8, later: RegisterSet) {
   require later < in_path
 
   spec (flow, other) = (effects[instruction].flow, effects[instruction].other_flow)
@@ -339,8 +339,8 @@ proof fn needs_are_right(
   one: machine.Registers,
   other: machine.Registers,
   instruction: u8,
-  set: Registers,
-  later: Registers,
+  set: RegisterSet,
+  later: RegisterSet,
 ) {
   require later < in_path, set | needs[instruction][later] == set, agree(one, other, set)
 
@@ -364,7 +364,7 @@ proof fn needs_are_right(
   agrees_on_parts(one_now, other_now, later, flow.writes, second.writes)
 }
 
-proof fn sets_are_met(set: Registers, later: Registers, flow: Flow, other: Flow) {
+proof fn sets_are_met(set: RegisterSet, later: RegisterSet, flow: Flow, other: Flow) {
   spec (matters, other_matters) =
     (flow.writes & (later | in_path) != 0, other.writes & (later | in_path) != 0)
   spec left_alone = later & ~(flow.writes | other.writes)
@@ -383,8 +383,8 @@ proof fn sets_are_met(set: Registers, later: Registers, flow: Flow, other: Flow)
 proof fn agrees_on_less(
   one: machine.Registers,
   other: machine.Registers,
-  set: Registers,
-  less: Registers,
+  set: RegisterSet,
+  less: RegisterSet,
 ) {
   require agree(one, other, set), less & ~set == 0
   claim agree(one, other, less)
@@ -393,9 +393,9 @@ proof fn agrees_on_less(
 proof fn agrees_on_parts(
   one: machine.Registers,
   other: machine.Registers,
-  set: Registers,
-  first: Registers,
-  second: Registers,
+  set: RegisterSet,
+  first: RegisterSet,
+  second: RegisterSet,
 ) {
   require agree(one, other, set & ~(first | second))
   require first & (set | in_path) == 0 or agree(one, other, first)
