@@ -4,13 +4,14 @@ part proofs/checker
 import random { Rng }
 import ./draft { Draft, Shared }
 import ./instructions
-import ./lanes { Lane, Row, Runner, lane_count, row }
+import ./lanes { Lane, Row, lane_count, row }
 import ./laps { is_first_sweep, stands_for }
 import ./machine { Input }
 import ./memo { Memo }
 import ./referee { Challenge }
+import ./runner { Runner }
 import ./splice { ends_at }
-import ./sweep { Sweep, Rows, Snapshot }
+import ./sweep { Rows, Snapshot, Sweep }
 import ./tidy { Short, tidy }
 
 // A test in each lane.

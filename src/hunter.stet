@@ -3,7 +3,6 @@ import random
 import ./dice { Dice }
 import ./checker { Checker }
 import ./draft { Draft }
-import ./lanes
 import ./machine
 import ./referee { Challenge }
 import ./tables

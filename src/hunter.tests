@@ -1,4 +1,5 @@
 import random
+import ./lanes
 import ./plain
 import ./samples { needle }
 import ./sweep

@@ -4,7 +4,7 @@ part proofs/laps
 import ./instructions { distance, is_jump }
 import ./lanes { Lane, Row, lane_count, lanes_where, mask, row }
 import ./machine { answer_from }
-import ./sweep { Sweep, Rows, Snapshot, Solo, are_intact, is_mask, wrong_bits }
+import ./sweep { Rows, Snapshot, Solo, Sweep, are_intact, is_mask, wrong_bits }
 import ./tables
 
 // If one test is cut off, every bit of its batch counts as wrong.

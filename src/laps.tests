@@ -1,6 +1,7 @@
 import random
 import ./machine
 import ./plain
+import ./runner { Runner }
 import ./samples
 
 fn score_of(program: [u8], x: Row, y: Row, answers: Row, max_laps: u8, limit: Int) -> Int {
@@ -33,7 +34,7 @@ test "a lane that leaps is cut off after exactly the laps that are allowed" {
 }
 
 test "edits of real loops score as they do on the vector interpreter" (seed: u64) {
-  var rng = random.new(seed), runner = lanes.Runner.new(20)
+  var rng = random.new(seed), runner = Runner.new(20)
   (original, _) = samples.real_programs[rng.below(samples.real_programs.size)]
   x = row(k => u8(rng.below(if k < 4 { 3 } else { 256 })))
   y = row(k => u8(rng.below(if k % 16 < 2 { 3 } else { 256 })))

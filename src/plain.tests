@@ -1,9 +1,10 @@
 // The search, written plainly. The real one has to take exactly the same steps.
 import random { Rng }
 import ./instructions { distance, is_jump, operand, with_distance, with_operand }
-import ./lanes { Runner, lane_count, row }
+import ./lanes { lane_count, row }
 import ./machine
 import ./referee { Challenge }
+import ./runner { Runner }
 
 // To draw from this evenly is to draw an instruction as the search does.
 pub const pool: List<u8> = List.filled_by(256, byte => u8(byte)).flat_map(byte => {
@@ -134,7 +135,7 @@ fn Hunter.walk(
   }
 }
 
-fn Hunter.run(edit self, program: [u8], inputs: [u16], laps: u8) -> lanes.Outcome {
+fn Hunter.run(edit self, program: [u8], inputs: [u16], laps: u8) -> runner.Outcome {
   x = row(k => machine.first_byte(inputs[k]))
   @runner.run(program, x, row(k => machine.second_byte(inputs[k])), laps)
 }

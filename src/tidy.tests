@@ -1,4 +1,5 @@
 import random
+import ./runner { Runner }
 import ./samples
 
 fn tidied(program: [u8], takes_y: Bool = true) -> List<u8> {
@@ -16,7 +17,7 @@ test "what can't matter is dropped, and jumps keep their targets" {
 test "an endless loop stays endless" { expect tidied([0x11, 0xbf]) == [0x11, 0xbf] }
 
 fn expect_same_runs(program: [u8], takes_y: Bool, edit rng: random.Rng) {
-  var runner = lanes.Runner.new(lane_count)
+  var runner = Runner.new(lane_count)
   x = row(k => u8(rng.below(if k < 8 { 9 } else { 256 })))
   y = row(k => u8(rng.below(if not takes_y { 1 } else if k % 2 == 0 { 9 } else { 256 })))
   max_laps = [u8(0), 1, 16, 255][rng.below(4)]

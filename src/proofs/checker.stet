@@ -58,7 +58,7 @@ proof fn first_sweep_scores(program: [u8], batch: Batch, swept: Snapshot, max_la
   laps.first_score_is_right(program, swept, batch.answers, max_laps)
 }
 
-proof fn run_scores(program: [u8], batch: Batch, outcome: lanes.Outcome, max_laps: u8) {
+proof fn run_scores(program: [u8], batch: Batch, outcome: runner.Outcome, max_laps: u8) {
   require match outcome {
     :answers(answers) => every k in 0..lane_count {
       machine.answer(program, batch.x[k], batch.y[k], max_laps) == answers[k]

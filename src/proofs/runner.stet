@@ -1,5 +1,5 @@
 // Why each lane of the vector interpreter gives the plain machine's answer.
-part of lanes
+part of runner
 
 spec fn registers_in(k: Int, a: Row, carry: Row, operands: [Row; 16]) -> Registers {
   require 0 <= k < lane_count
