@@ -47,6 +47,15 @@ pub const max_distance = 8
 
 pub const halt: u8 = 0xf0
 
+// The instructions that write y or z.
+pub const store_y: u8 = 0xfb
+pub const store_z: u8 = 0xfc
+pub const exchange_y: u8 = 0xfe
+pub const exchange_z: u8 = 0xff
+
+// Where some of the operations start. Comparing with these is quicker than finding the operation.
+pub const first_shift_left: u8 = 0x90
+pub const first_shift_right: u8 = 0xa0
 pub const first_jump: u8 = 0xb0
 pub const first_without_operand: u8 = 0xf0
 
@@ -59,6 +68,8 @@ pub inline fn operation(instruction: u8) -> Operation {
 pub inline fn operand(instruction: u8) -> u8 { instruction & 0xf }
 
 pub inline fn is_jump(instruction: u8) -> Bool { first_jump <= instruction < first_without_operand }
+
+pub fn Operation.is_exchange(self) -> Bool { self is :exchange_x | :exchange_y | :exchange_z }
 
 // Returns how far a jump goes, counted from the jump itself.
 pub inline fn distance(jump: u8) -> Int {

@@ -7,7 +7,7 @@
 part proofs/sweep
 
 import ./instructions {
-  Operation, distance, is_jump, operand, operation, register_a, register_x, register_y, register_z,
+  distance, is_jump, operand, operation, register_a, register_x, register_y, register_z,
 }
 import ./lanes { LaneSet, Row, lane_count, lanes_where, mask, pick, row }
 import ./machine { Registers }
@@ -80,7 +80,7 @@ fn masks_of(instruction: u8) -> Masks<u8> {
   goes_left = kind is :rotate_left | :rotate_left_by_carry
   Masks {
     and_a: mask(kind is :bit_and | :bit_or),
-    and_ones: mask(is_sum or kind is :load | :bit_or | :bit_xor or is_exchange(kind)),
+    and_ones: mask(is_sum or kind is :load | :bit_or | :bit_xor or kind.is_exchange()),
     xor_a: mask(if operand(instruction) == register_a { is_sum } else { kind is :bit_xor }),
     subtract: mask(subtracts),
     carry_in: match kind {
@@ -101,8 +101,6 @@ fn masks_of(instruction: u8) -> Masks<u8> {
     jumps: mask(is_jump(instruction) or kind is :halt),
   }
 }
-
-fn is_exchange(kind: Operation) -> Bool { kind is :exchange_x | :exchange_y | :exchange_z }
 
 // Returns the part of an instruction's result that comes from `a` alone.
 fn part_from(a: u8, instruction: u8) -> u8 {
@@ -476,7 +474,10 @@ inline fn scaled(instruction: u8, a: Row, value: Row) -> Row {
 
   by_a = mask(operand(instruction) == register_a)
   amount = row(k => value[k] | (a[k] & by_a))
-  if instruction < 0x90 { return row(k => a[k] *% amount[k]) }
-  if instruction < 0xa0 { return row(k => lanes.shifted_left(a[k], amount[k])) }
+  if instruction < instructions.first_shift_left { return row(k => a[k] *% amount[k]) }
+  if instruction < instructions.first_shift_right {
+    return row(k => lanes.shifted_left(a[k], amount[k]))
+  }
+
   row(k => lanes.shifted_right(a[k], amount[k]))
 }

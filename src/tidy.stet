@@ -3,8 +3,8 @@
 part proofs/tidy
 
 import ./instructions {
-  distance, halt, is_jump, operand, operation, register_a, register_y, register_z, with_distance,
-  with_operand,
+  distance, exchange_y, exchange_z, halt, is_jump, operand, operation, register_a, register_y,
+  register_z, store_y, store_z, with_distance, with_operand,
 }
 import ./lanes { Row, lane_count, lanes_where, row }
 import ./machine { answer, answer_from }
@@ -44,10 +44,13 @@ fn effect_of(instruction: u8) -> Effect {
     }
   )
   flow = flow_of(instruction)
-  is_exchange = kind is :exchange_x | :exchange_y | :exchange_z
   Effect {
     flow,
-    other_flow: if is_exchange { Flow { writes: in_a, reads: flow.writes } } else { Flow {} },
+    other_flow: if kind.is_exchange() {
+      Flow { writes: in_a, reads: flow.writes }
+    } else {
+      Flow {}
+    },
     hop,
     other_hop: if kind is :halt | :jump { hop } else { 1 },
   }
@@ -122,15 +125,21 @@ pub simd fn tidy(program: Short, takes_y: Bool) -> Short {
   short
 }
 
-// A register that starts as 0 and is never written might as well be the number 0.
+// A register that starts as 0 and is never written might as well be the number 0. This uses `|` and
+// `&` on Bools, since `or` and `and` would branch.
 inline fn without_zero_registers(bytes: Row, takes_y: Bool) -> Row {
   claim every k in 0..lane_count {
-    result[k]
-      == zeroed(bytes[k], not takes_y and never_writes(bytes, 0xfb), never_writes(bytes, 0xfc))
+    result[k] == zeroed(
+      bytes[k],
+      not takes_y and never_writes(bytes, store_y, exchange_y),
+      never_writes(bytes, store_z, exchange_z),
+    )
   }
 
-  writes_y = lanes_where(k => (bytes[k] == 0xfb) | (bytes[k] == 0xfe)) != 0
-  writes_z = lanes_where(k => (bytes[k] == 0xfc) | (bytes[k] == 0xff)) != 0
+  writes_y = lanes_where(k => (bytes[k] == store_y) | (bytes[k] == exchange_y)) != 0
+  writes_z = lanes_where(k => (bytes[k] == store_z) | (bytes[k] == exchange_z)) != 0
+
+  // These are the operands to replace with 0. Replacing 0 itself does nothing, so that means none.
   zero_y = if takes_y | writes_y { 0 } else { register_y }
   zero_z = if writes_z { 0 } else { register_z }
   row(k => {

@@ -118,8 +118,14 @@ spec fn own_part(instruction: u8, a: u8, value: u8) -> u8 {
 
 spec fn scaled_part(instruction: u8, a: u8, value: u8) -> u8 {
   amount = value | (a & mask(operand(instruction) == register_a))
-  if instruction < 0x90 { return a *% amount }
-  if amount >= 8 { 0 } else if instruction < 0xa0 { a <<% amount } else { a >> amount }
+  if instruction < instructions.first_shift_left { return a *% amount }
+  if amount >= 8 {
+    0
+  } else if instruction < instructions.first_shift_right {
+    a <<% amount
+  } else {
+    a >> amount
+  }
 }
 
 proof fn tables_are_right(instruction: u8) {

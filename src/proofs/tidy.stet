@@ -42,8 +42,8 @@ proof fn set_grows(sets: [RegisterSet], at: Int, now: RegisterSet, changes: u8) 
 }
 
 // A register that's never written stays 0.
-spec fn never_writes(bytes: Row, store: u8) -> Bool {
-  every k in 0..lane_count { bytes[k] != store and bytes[k] != store + 3 }
+spec fn never_writes(bytes: Row, store: u8, exchange: u8) -> Bool {
+  every k in 0..lane_count { bytes[k] != store and bytes[k] != exchange }
 }
 
 spec fn zeroed(instruction: u8, y_is_zero: Bool, z_is_zero: Bool) -> u8 {
@@ -62,8 +62,13 @@ proof fn zeroing_keeps_effect(
   y_is_zero: Bool,
   z_is_zero: Bool,
 ) {
-  require if y_is_zero { was.y == 0 and instruction != 0xfb and instruction != 0xfe }
-  require if z_is_zero { was.z == 0 and instruction != 0xfc and instruction != 0xff }
+  require if y_is_zero {
+    was.y == 0 and instruction != store_y and instruction != exchange_y
+  }
+
+  require if z_is_zero {
+    was.z == 0 and instruction != store_z and instruction != exchange_z
+  }
 
   spec other = zeroed(instruction, y_is_zero, z_is_zero)
   spec now = was.after(instruction)
@@ -87,8 +92,8 @@ proof fn zeroing_keeps_answer(
   require one.size == other.size, not y_is_zero or was.y == 0, not z_is_zero or was.z == 0
   require every k, byte in one {
     other[k] == zeroed(byte, y_is_zero, z_is_zero)
-      and not (y_is_zero and byte is 0xfb | 0xfe)
-      and not (z_is_zero and byte is 0xfc | 0xff)
+      and not (y_is_zero and (byte == store_y or byte == exchange_y))
+      and not (z_is_zero and (byte == store_z or byte == exchange_z))
   }
 
   claim answer_from(one, was, at, laps) == answer_from(other, was, at, laps)
@@ -495,8 +500,8 @@ proof fn packing_keeps_answer(
 }
 
 proof fn tidying_keeps_answers(program: Short, takes_y: Bool, plan: Plan) {
-  spec y_is_zero = not takes_y and never_writes(program.bytes, 0xfb)
-  spec z_is_zero = never_writes(program.bytes, 0xfc)
+  spec y_is_zero = not takes_y and never_writes(program.bytes, store_y, exchange_y)
+  spec z_is_zero = never_writes(program.bytes, store_z, exchange_z)
 
   require plan.is_sound(), plan.size == program.size
   require every k in 0..lane_count {
