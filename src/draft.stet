@@ -53,9 +53,13 @@ const recipes: [[Recipe; 2]; 16] = tables.array(choice => {
   [recipe_of(mutation_pool[choice], false), recipe_of(mutation_pool[choice], true)]
 })
 
-// The spare bytes that a mutation needs if it's to be one splice. A swap or a move never is.
+// No draft has this many spare bytes, since a Size is at most this.
+const more_than_any_room: Size = 1 << 56
+
+// The spare bytes that a mutation needs if it's to be one splice. A swap or a move never is, and
+// asking for too much room lets one branch pick out all three of the unusual cases.
 const room_needed: [Size; 16] = tables.array(choice => match mutation_pool[choice] {
-  :swap | :move => 1 << 56
+  :swap | :move => more_than_any_room
   :insert => 1
   else => 0
 })
@@ -201,8 +205,7 @@ inline fn Draft.vary_in_head<n>(
       } else {
         // An insertion that has no room deletes something first, as a move does.
         gap = try quick_below(dice.peek(place, 3), size)
-        for k in 0..n { @head[k] = bytes[k] }
-        if mutation_pool[choice] is :move { instruction = @head[at] }
+        if mutation_pool[choice] is :move { instruction = bytes[at] }
         bytes = splices.apply(splices.apply(bytes, :delete, at, 0), :insert, gap, instruction)
       }
 
