@@ -241,9 +241,12 @@ simd fn Checker.wrong_bits_after(
   (so_far, is_finished) = laps.first_score(u8(short.size), swept, @first_answers)
   var wrong = so_far
   if not is_finished {
-    may_be_long = max_laps == machine.max_laps  // Only then does tidying pay.
-    wrong = laps.finish(program, swept, edit @rows, @first_answers, max_laps, limit, may_be_long)
-      else return @wrong_bits_once_tidied(short, limit)
+    wrong = if max_laps == machine.max_laps {  // Only then does tidying pay.
+      laps.try_one_stride(program, swept, edit @rows, @first_answers, max_laps, limit)
+        else return @wrong_bits_once_tidied(short, limit)
+    } else {
+      laps.finish(program, swept, edit @rows, @first_answers, max_laps, limit)
+    }
   }
 
   @with_later_batches(wrong, program, max_laps, limit)

@@ -2,7 +2,7 @@
 part proofs/laps
 
 import ./instructions { distance, is_jump }
-import ./lanes { Lane, Row, lane_count, lanes_where, mask, row }
+import ./lanes { Lane, LaneSet, Row, lane_count, lanes_where, mask, row }
 import ./machine { answer_from }
 import ./sweep { Rows, Snapshot, Solo, Sweep, are_intact, is_mask, wrong_bits }
 import ./tables
@@ -50,9 +50,25 @@ const late_stride: u8 = 16
 // Each stride has a lap, so a lane that's still looping after this many has run out of them.
 const max_strides = 256
 
+// A lane that leaps this many laps is probably near its end, so the next stride is scored.
+const far_leap = 16
+
+// A sample is a lane that leaps only so that its answer is known early, when running all the lanes
+// side by side would otherwise be quicker. That pays if the loop is long and the limit is low.
+const min_sampled_leap = 48
+const low_limit = 32
+const wrong_bits_per_sample = 2  // This is a cautious guess.
+
 // The part of a program from the first place that it jumps back to, to its last jump back. It's
 // empty if there's none.
 data Body { start: u8, end: u8 }
+
+// A program that loops, and the answers that it should give. For the proof, `fates` has those that
+// it does give.
+data Course { program: [u8], body: Body, answers: Row, fates: ProofOnly<List<u8?>> }
+
+// How far the lanes have got. Between laps, the sweep stands at the start of the body.
+data Stage { state: Snapshot, laps_left: Row }
 
 const backward_distances: [u8; 256] = tables.array(byte => {
   if is_jump(u8(byte)) and distance(u8(byte)) < 0 {
@@ -94,7 +110,7 @@ pub inline fn score(
   proof first_score_is_right(program, swept.snapshot(rows), answers, max_laps)
   (wrong, is_finished) = first_score(u8(program.size), swept, answers)
   if is_finished or wrong > limit { return wrong }
-  finish(program, swept, edit rows, answers, max_laps, limit) else panic("it isn't a brief try")
+  finish(program, swept, edit rows, answers, max_laps, limit)
 }
 
 // Counts the wrong bits in the lanes that the first sweep finished, and says if that's all of them.
@@ -105,8 +121,8 @@ pub inline fn first_score(size: u8, swept: Sweep, answers: Row) -> (Int, Bool) {
   (wrong_bits(swept.a, answers, finished), lanes_where(k => finished[k] >= 0x80) == u32.max_value())
 }
 
-// Goes on from a first sweep that left some lanes unfinished. A brief try returns none if one
-// stride isn't enough.
+// Goes on from a first sweep that left some lanes unfinished, for as long as it takes to score
+// them.
 pub simd fn finish(
   program: [u8],
   swept: Sweep,
@@ -114,155 +130,252 @@ pub simd fn finish(
   answers: Row,
   max_laps: u8,
   limit: Int,
-  is_brief: Bool = false,
+) -> Int {
+  proved require program.size <= sweep.max_size and are_intact(rows) and is_mask(swept.carry)
+  proved require has_landed(program, swept.snapshot(rows))
+  claim never panics
+  claim terminates
+  claim are_intact(rows) and result >= 0
+  claim stands_for(result, score_from(program, swept.snapshot(old rows), answers, max_laps), limit)
+
+  (course, first) = set_out(program, swept.snapshot(rows), answers, max_laps)
+  var now = first, landmark = first, has_leapt_far = false
+  may_leap = max_laps > late_stride  // So few laps are quicker to run.
+  for count in 1..=max_strides {
+    invariant are_intact(rows) and is_mask(now.state.sweep.carry) and course.leads(landmark, now)
+    invariant every k in 0..lane_count {
+      if course.is_looping(now, k) { now.laps_left[k] + count <= max_strides }
+    }
+
+    before = now
+    stride = strides.get(count - 1) else late_stride
+    proof leads_to_itself(course, landmark, before)
+    if not course.run_stride(edit now, stride, edit rows) { return cut_off_score }
+    proof leads_through(course, landmark, before, now)
+    if course.is_circling(now, before, landmark) { return cut_off_score }
+
+    // The landmark moves less and less often, so that a circle of any length comes back to it.
+    proof leads_to_itself(course, before, now)
+    if count.is_power_of_two() { landmark = now }
+
+    unfinished = course.unfinished(now)
+    if unfinished == 0 or has_leapt_far or count.is_power_of_two() {
+      wrong = course.score_ending(now, edit rows)
+      if unfinished == 0 or wrong > limit { return wrong }
+    }
+
+    prove has_bit32(unfinished, unfinished.trailing_zeros()) and count < max_strides
+    has_leapt_far = false
+    if may_leap and 1 < count <= strides.size {
+      spec strode = now
+      leaps = course.leap_lanes(edit now, before, stride, samples_for(limit), edit rows)
+      if leaps is :cut_off { return cut_off_score }
+      proof leads_through(course, landmark, strode, now)
+      has_leapt_far = leaps is :far
+    }
+  }
+
+  cut_off_score
+}
+
+// Returns what `finish` would if its first stride is enough, and otherwise none.
+pub simd fn try_one_stride(
+  program: [u8],
+  swept: Sweep,
+  edit rows: Rows,
+  answers: Row,
+  max_laps: u8,
+  limit: Int,
 ) -> Int? {
   proved require program.size <= sweep.max_size and are_intact(rows) and is_mask(swept.carry)
   proved require has_landed(program, swept.snapshot(rows))
   claim never panics
   claim terminates
   claim are_intact(rows)
-  claim match result {
-    some(wrong) => wrong >= 0
+  claim if result is some(wrong) {
+    wrong >= 0
       and stands_for(wrong, score_from(program, swept.snapshot(old rows), answers, max_laps), limit)
-    none => is_brief
   }
 
-  size = u8(program.size)
+  (course, first) = set_out(program, swept.snapshot(rows), answers, max_laps)
+  var now = copy first
+  if not course.run_stride(edit now, strides[0], edit rows) { return cut_off_score }
+  if course.is_circling(now, first, first) { return cut_off_score }
+  proof leads_to_itself(course, first, now)
+  wrong = course.score_ending(now, edit rows)
+  if course.unfinished(now) == 0 or wrong > limit { wrong } else { none }
+}
+
+inline fn set_out(program: [u8], swept: Snapshot, answers: Row, max_laps: u8) -> (Course, Stage) {
+  proved require program.size <= sweep.max_size and has_landed(program, swept)
+  claim result.0.is_sound() and result.0.leads(result.1, result.1)
+  claim result.0.score() == score_from(program, swept, answers, max_laps)
+  claim result.1.state.sweep.carry == swept.sweep.carry
+
   body = body_of(program)
-  (looping, ending) = (program[body.start..body.end], program[body.end..])
-
-  // Between laps, the sweep stands at the start of the body.
-  var state = swept.rewound(size - body.start), laps_left = [max_laps; lane_count]
-  var landmark = state.snapshot(rows), unfinished = state.within(looping)
-  may_leap = max_laps > late_stride  // So few laps are quicker to run.
-  var has_leapt = false
-  spec course = Course { program, body, fates: fates_of(program, swept.snapshot(rows), max_laps) }
-  spec var at_landmark = Stage { state: landmark, laps_left }
-  proof sets_out(course, swept.snapshot(rows), at_landmark, max_laps)
-  for count in 1..=max_strides {
-    invariant are_intact(rows) and is_mask(state.carry) and at_landmark.state == landmark
-    invariant course.leads(at_landmark, Stage { state: state.snapshot(rows), laps_left })
-    invariant every k in 0..lane_count {
-      has_bit32(unfinished, k) == (state.wait[k] < looping.size)
-    }
-
-    invariant every k in 0..lane_count {
-      if has_bit32(unfinished, k) { laps_left[k] + count <= max_strides }
-    }
-
-    before = state.snapshot(rows)
-    stride = strides.get(count - 1) else late_stride
-    spec at_before = Stage { state: before, laps_left }
-    proof leads_to_itself(course, at_landmark, at_before)
-    for _done in 0..stride {
-      invariant are_intact(rows) and is_mask(state.carry)
-      invariant course.leads(at_before, Stage { state: state.snapshot(rows), laps_left })
-      invariant every k in 0..lane_count {
-        has_bit32(unfinished, k) == (state.wait[k] < looping.size)
-      }
-
-      invariant every k in 0..lane_count {
-        if has_bit32(unfinished, k) {
-          laps_left[k] + _done <= at_before.laps_left[k]
-            and laps_left[k] + count + _done <= max_strides
-        }
-      }
-
-      spec earlier = Stage { state: state.snapshot(rows), laps_left }
-      spent = unfinished & lanes_where(k => laps_left[k] == 0)
-      if spent != 0 {
-        proof runs_out(course, at_before, earlier, spent.trailing_zeros(), 0, answers)
-        return cut_off_score
-      }
-
-      state.lap(looping, edit rows)
-      laps_left = row(k => laps_left[k] -% 1)
-      unfinished = state.within(looping)
-      proof lap_leads_on(course, at_before, earlier, Stage {
-        state: state.snapshot(rows),
-        laps_left,
-      })
-
-      if unfinished == 0 { break }
-    }
-
-    // A lane that's back where it once was will never finish.
-    var now = state.snapshot(rows)
-    spec at_now = Stage { state: now, laps_left }
-    proof leads_through(course, at_landmark, at_before, at_now)
-    circling = unfinished & (now.lanes_same_as(before) | now.lanes_same_as(landmark))
-    if circling != 0 {
-      proof goes_round(course, at_landmark, at_before, at_now, circling.trailing_zeros(), answers)
-      return cut_off_score
-    }
-
-    if count.is_power_of_two() {
-      landmark = now
-      proof leads_to_itself(course, at_before, at_now)
-      spec at_landmark = at_now
-    }
-
-    if unfinished == 0 or has_leapt or count.is_power_of_two() {
-      var last = state.rewound(body.start -% body.end)
-      last.run(ending, edit rows)
-      finished = row(k => mask(state.wait[k] >= body.end -% body.start))
-      wrong = wrong_bits(last.a, answers, finished)
-      proof ends_are_right(course, at_before, at_now, last.a, finished, answers)
-      if unfinished == 0 or wrong > limit { return wrong }
-    }
-
-    if is_brief { return none }
-
-    prove has_bit32(unfinished, unfinished.trailing_zeros()) and count < max_strides
-    has_leapt = false
-    var steady = unfinished & lanes_where(
-      k => (state.carry[k] ^ before.sweep.carry[k]) | (state.wait[k] ^ before.sweep.wait[k]) == 0
-    )
-    var samples = if limit < 32 { 1 + limit / 2 } else { 0 }
-    while steady != 0 and may_leap and 1 < count <= strides.size {
-      invariant are_intact(rows) and now.sweep.carry == state.carry and now.sweep.wait == state.wait
-      invariant course.leads(at_landmark, Stage { state: now, laps_left })
-      invariant every k in 0..lane_count { laps_left[k] <= at_now.laps_left[k] }
-      invariant every k in 0..lane_count {
-        if has_bit32(steady, k) {
-          has_bit32(unfinished, k)
-            and state.carry[k] == before.sweep.carry[k]
-            and state.wait[k] == before.sweep.wait[k]
-        }
-      }
-
-      lane = steady.trailing_zeros()
-      steady &= steady - 1
-      spec earlier = Stage { state: now, laps_left }
-      gained = leap(looping, edit now, before, stride, lane, laps_left[lane], edit rows)
-      if gained >= laps_left[lane] {
-        proof runs_out(course, at_landmark, earlier, lane, gained, answers)
-        return cut_off_score
-      }
-
-      laps_left = row(k => laps_left[k] -% (u8(gained) & mask(u8(k) == u8(lane))))
-      proof leap_leads_on(
-        course,
-        at_landmark,
-        earlier,
-        Stage { state: now, laps_left },
-        lane,
-        gained,
-      )
-      has_leapt = has_leapt or gained >= 16
-
-      // If many lanes are left, it's quicker to run them side by side. But if that would take
-      // long, the answers of a few may be enough to go over the limit.
-      laps_spent = stride + gained / lane_count + 1
-      if gained >= laps_spent * steady.count_ones() { continue }
-      if gained < 48 or samples == 0 { break }
-      samples -= 1
-    }
-
-    state = now.resume(edit rows)
+  course = Course { program, body, answers, fates: proof_only(fates_of(program, swept, max_laps)) }
+  first = Stage {
+    state: Snapshot { ..swept, sweep: swept.sweep.rewound(u8(program.size) - body.start) },
+    laps_left: [max_laps; lane_count],
   }
 
-  cut_off_score
+  proof sets_out(course, swept, first, max_laps)
+  (course, first)
+}
+
+inline fn Course.looping(self) -> [u8] {
+  proved require @body.covers(@program)
+
+  @program[@body.start..@body.end]
+}
+
+inline fn Course.unfinished(self, now: Stage) -> LaneSet {
+  proved require @is_sound()
+  claim every k in 0..lane_count { has_bit32(result, k) == @is_looping(now, k) }
+
+  now.state.sweep.within(@looping())
+}
+
+// Runs this many laps, or until every lane has finished. Returns false if a lane is cut off.
+inline fn Course.run_stride(self, edit now: Stage, stride: u8, edit rows: Rows) -> Bool {
+  proved require @is_sound() and @leads(now, now) and stride > 0
+  proved require are_intact(rows) and is_mask(now.state.sweep.carry)
+  claim are_intact(rows) and is_mask(now.state.sweep.carry)
+  claim if result { @leads(old now, now) and @has_lapped(old now, now) } else { @is_cut_off() }
+
+  var state = now.state.resume(edit rows), laps_left = now.laps_left, unfinished = @unfinished(now)
+  for _done in 0..stride {
+    invariant are_intact(rows) and is_mask(state.carry)
+    invariant @leads(now, Stage { state: state.snapshot(rows), laps_left })
+    invariant every k in 0..lane_count {
+      has_bit32(unfinished, k) == (state.wait[k] < @looping().size)
+    }
+
+    invariant every k in 0..lane_count {
+      if has_bit32(unfinished, k) {
+        @is_looping(now, k) and laps_left[k] + _done <= now.laps_left[k]
+      }
+    }
+
+    spec was = Stage { state: state.snapshot(rows), laps_left }
+    spent = unfinished & lanes_where(k => laps_left[k] == 0)
+    if spent != 0 {
+      proof runs_out(self, now, was, spent.trailing_zeros(), 0)
+      return false
+    }
+
+    state.lap(@looping(), edit rows)
+    laps_left = row(k => laps_left[k] -% 1)
+    unfinished = state.within(@looping())
+    proof lap_leads_on(self, now, was, Stage { state: state.snapshot(rows), laps_left })
+    if unfinished == 0 { break }
+  }
+
+  now = Stage { state: state.snapshot(rows), laps_left }
+  true
+}
+
+// A lane that's back where it once was will never finish.
+inline fn Course.is_circling(self, now: Stage, before: Stage, landmark: Stage) -> Bool {
+  proved require @is_sound() and @has_lapped(before, now)
+  proved require @leads(landmark, before) and @leads(before, now) and @leads(landmark, now)
+  claim if result { @is_cut_off() }
+
+  returned = now.state.lanes_same_as(before.state) | now.state.lanes_same_as(landmark.state)
+  circling = @unfinished(now) & returned
+  proof if circling != 0 {
+    goes_round(self, landmark, before, now, circling.trailing_zeros())
+  }
+
+  circling != 0
+}
+
+// Runs what comes after the body, and counts the wrong bits in the lanes that have left that.
+inline fn Course.score_ending(self, now: Stage, edit rows: Rows) -> Int {
+  proved require @is_sound() and @leads(now, now)
+  proved require are_intact(rows) and is_mask(now.state.sweep.carry)
+  claim are_intact(rows) and 0 <= result <= @score()
+  claim if every k in 0..lane_count { not @is_looping(now, k) } { result == @score() }
+
+  var last = now.state.resume(edit rows).rewound(@body.start -% @body.end)
+  last.run(@program[@body.end..], edit rows)
+  finished = row(k => mask(now.state.sweep.wait[k] >= @body.end -% @body.start))
+  proof ends_are_right(self, now, last.a, finished)
+  wrong_bits(last.a, @answers, finished)
+}
+
+// Returns the lanes that a stride has left with the same carry, at the same instruction.
+inline fn steady_lanes(now: Sweep, before: Sweep) -> LaneSet {
+  claim every k in 0..lane_count {
+    if has_bit32(result, k) {
+      now.carry[k] == before.carry[k] and now.wait[k] == before.wait[k]
+    }
+  }
+
+  lanes_where(k => (now.carry[k] ^ before.carry[k]) | (now.wait[k] ^ before.wait[k]) == 0)
+}
+
+// How many samples should be enough to take a wrong program over the limit.
+inline fn samples_for(limit: Int) -> Int {
+  if limit < low_limit { 1 + limit / wrong_bits_per_sample } else { 0 }
+}
+
+// Whether a lane was cut off, or else whether any made a far leap.
+type Leaps = cut_off | far | not_far
+
+// Has the steady lanes leap, one at a time, for as long as that pays.
+inline fn Course.leap_lanes(
+  self,
+  edit now: Stage,
+  before: Stage,
+  stride: u8,
+  samples: Int,
+  edit rows: Rows,
+) -> Leaps {
+  proved require @is_sound() and @leads(now, now) and stride > 0
+  proved require are_intact(rows) and is_mask(now.state.sweep.carry)
+  claim are_intact(rows) and is_mask(now.state.sweep.carry)
+  claim if result is :cut_off { @is_cut_off() } else { @leads(old now, now) }
+  claim now.state.sweep.wait == old now.state.sweep.wait
+  claim every k in 0..lane_count { now.laps_left[k] <= (old now).laps_left[k] }
+
+  var steady = @unfinished(now) & steady_lanes(now.state.sweep, before.state.sweep)
+  var is_far = false, samples_left = samples
+  while steady != 0 {
+    invariant are_intact(rows) and @leads(old now, now)
+    invariant now.state.sweep.carry == old now.state.sweep.carry
+    invariant now.state.sweep.wait == old now.state.sweep.wait
+    invariant every k in 0..lane_count { now.laps_left[k] <= (old now).laps_left[k] }
+    invariant every k in 0..lane_count {
+      if has_bit32(steady, k) {
+        @is_looping(now, k)
+          and now.state.sweep.carry[k] == before.state.sweep.carry[k]
+          and now.state.sweep.wait[k] == before.state.sweep.wait[k]
+      }
+    }
+
+    lane = steady.trailing_zeros()
+    steady &= steady - 1
+    spec was = now
+    laps_left = now.laps_left[lane]
+    gained = leap(@looping(), edit now.state, before.state, stride, lane, laps_left, edit rows)
+    if gained >= laps_left {
+      proof runs_out(self, old now, was, lane, gained)
+      return :cut_off
+    }
+
+    now.laps_left = row(k => now.laps_left[k] -% (u8(gained) & mask(u8(k) == u8(lane))))
+    proof leap_leads_on(self, old now, was, now, lane, gained)
+    is_far = is_far or gained >= far_leap
+
+    // If many lanes are left, it's quicker to run them side by side, apart from a few samples.
+    laps_spent = stride + gained / lane_count + 1
+    if gained >= laps_spent * steady.count_ones() { continue }
+    if gained < min_sampled_leap or samples_left <= 0 { break }
+    samples_left -= 1
+  }
+
+  if is_far { :far } else { :not_far }
 }
 
 // Moves one lane on by many laps at once, and returns how many. It's then still looping.

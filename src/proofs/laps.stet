@@ -282,14 +282,32 @@ pub proof fn first_score_is_right(program: [u8], swept: Snapshot, answers: Row, 
   part_of_score(fates_of(program, swept, max_laps), swept.sweep.a, finished, answers)
 }
 
-// What `finish` has to work out, and how far it has got.
-spec data Course { program: List<u8>, body: Body, fates: List<u8?> }
-spec data Stage { state: Snapshot, laps_left: Row }
+spec fn Course.is_sound(self) -> Bool { @body.covers(@program) and @fates.size == lane_count }
 
-spec fn Course.looping(self) -> [u8] {
-  require @body.covers(@program)
+// What `finish` has to work out.
+spec fn Course.score(self) -> Int {
+  require @fates.size == lane_count
 
-  @program[@body.start..@body.end]
+  score_of(@fates, @answers)
+}
+
+spec fn Course.is_cut_off(self) -> Bool {
+  require @fates.size == lane_count
+
+  @score() == cut_off_score
+}
+
+spec fn Course.is_looping(self, stage: Stage, k: Int) -> Bool {
+  require 0 <= k < lane_count
+
+  @body.holds(stage.state.solo(k))
+}
+
+// Each lane that's still looping has spent a lap or more since the earlier stage.
+spec fn Course.has_lapped(self, from: Stage, to: Stage) -> Bool {
+  every k in 0..lane_count {
+    if @is_looping(to, k) { @is_looping(from, k) and to.laps_left[k] < from.laps_left[k] }
+  }
 }
 
 // The lane still has its fate. If it's looping, it has got here from the earlier stage by the laps
@@ -395,29 +413,19 @@ proof fn leap_leads_on(
   leads_through(course, from, was, now)
 }
 
-proof fn runs_out(course: Course, from: Stage, now: Stage, lane: Lane, laps: Int, answers: Row) {
-  require course.body.covers(course.program),
-    course.fates.size == lane_count,
-    course.leads(from, now),
-    laps >= now.laps_left[lane]
+proof fn runs_out(course: Course, from: Stage, now: Stage, lane: Lane, laps: Int) {
+  require course.is_sound(), course.leads(from, now), laps >= now.laps_left[lane]
 
   spec later = after_laps(course.looping(), now.state.solo(lane), laps)
 
   require course.body.holds(later)
 
-  claim score_of(course.fates, answers) == cut_off_score
+  claim course.is_cut_off()
 
   laps_are_paid(course.program, course.body, now.state.solo(lane), laps, now.laps_left[lane])
 }
 
-proof fn goes_round(
-  course: Course,
-  landmark: Stage,
-  before: Stage,
-  now: Stage,
-  lane: Lane,
-  answers: Row,
-) {
+proof fn goes_round(course: Course, landmark: Stage, before: Stage, now: Stage, lane: Lane) {
   spec solo = now.state.solo(lane)
 
   require course.fates.size == lane_count,
@@ -427,7 +435,7 @@ proof fn goes_round(
   require course.body.holds(solo), now.laps_left[lane] < before.laps_left[lane]
   require solo == before.state.solo(lane) or solo == landmark.state.solo(lane)
 
-  claim score_of(course.fates, answers) == cut_off_score
+  claim course.is_cut_off()
 
   then = if solo == before.state.solo(lane) { before } else { landmark }
   circle_never_ends(
@@ -439,27 +447,16 @@ proof fn goes_round(
   )
 }
 
-proof fn ends_are_right(
-  course: Course,
-  from: Stage,
-  now: Stage,
-  given: Row,
-  counted: Row,
-  answers: Row,
-) {
-  require course.body.covers(course.program),
-    course.fates.size == lane_count,
-    course.leads(from, now)
+proof fn ends_are_right(course: Course, now: Stage, given: Row, counted: Row) {
+  require course.is_sound(), course.leads(now, now)
   require every k in 0..lane_count {
     given[k] == last_answer(course.program, course.body, now.state.solo(k))
       and counted[k] == mask(not course.body.holds(now.state.solo(k)))
   }
 
-  spec found = sweep.bits_in_first(lane_count, given, answers, counted)
-  claim found <= score_of(course.fates, answers)
-  claim if every k in 0..lane_count { counted[k] == 0xff } {
-    found == score_of(course.fates, answers)
-  }
+  spec found = sweep.bits_in_first(lane_count, given, course.answers, counted)
+  claim found <= course.score()
+  claim if every k in 0..lane_count { counted[k] == 0xff } { found == course.score() }
 
-  part_of_score(course.fates, given, counted, answers)
+  part_of_score(course.fates, given, counted, course.answers)
 }
