@@ -1,5 +1,5 @@
 // Tries candidates against a challenge: first on a few quick tests, and then on every input.
-part proofs/checker
+part scoring, proofs/checker
 
 import random { Rng }
 import ./draft { Draft, Shared }
@@ -19,13 +19,16 @@ type Batch { x: Row, y: Row, answers: Row }
 
 const blank_batch = Batch { x: [0; lane_count], y: [0; lane_count], answers: [0; lane_count] }
 
+// The scores of tidied programs, with every lap allowed.
+type TidyScores = Memo<512>
+
 // The first `count` lanes of the batches are the quick tests. The lanes after them hold random
 // tests until a failing input takes their place, so a batch that's partly in use is run whole.
 pub type Checker {
   rows: Rows,
   trail: [Snapshot; trail_size],  // The first batch, at each step of the program that's followed.
   first_answers: Row,
-  tidy_scores: Memo<512>,  // These are with every lap allowed.
+  tidy_scores: TidyScores,
   pub readonly takes_y: Bool,
   runner: Runner,
   batches: List<Batch>,
@@ -133,205 +136,6 @@ pub inline fn Checker.follow(edit self, program: [u8], shared: Shared) {
   }
 
   @followed = proof_only(program)
-}
-
-// Counts the wrong output bits in the quick tests, and may stop early once they're over `limit`. If
-// a test is cut off, every bit of its batch counts as wrong. The draft's first `shared` bytes have
-// to be those of the program that's followed.
-pub inline fn Checker.wrong_bits(
-  edit self,
-  draft: Draft,
-  max_laps: u8,
-  limit: Int,
-  shared: Shared = 0,
-) -> Int {
-  proved require draft.is_in_step()
-  proved require @can_resume(draft.program(), shared) and draft.size <= @capacity() and limit >= 0
-  claim never panics
-  claim terminates
-  claim 0 <= result <= 1 << 20
-  claim stands_for(result, @plain_score(draft.program(), max_laps), limit)
-
-  if draft.size > lane_count {
-    return @wrong_bits_of_long(draft.program(), max_laps, limit, shared)
-  }
-
-  var state = @trail[shared].resume(edit @rows)
-  state.run(draft.head[shared..draft.size], edit @rows)
-  spec program = draft.program()
-  proof sweep_goes_on(
-    program,
-    shared,
-    draft.size,
-    @batches[0],
-    @trail[shared],
-    state.snapshot(@rows),
-  )
-  proof first_sweep_scores(program, @batches[0], state.snapshot(@rows), max_laps)
-
-  (wrong, is_finished) = laps.first_score(u8(draft.size), state, @first_answers)
-  if wrong > limit { return wrong }
-  if is_finished and @count <= lane_count { return wrong }
-  @wrong_bits_after(Short { bytes: draft.head, size: draft.size }, state, max_laps, limit)
-}
-
-simd fn Checker.wrong_bits_of_long(
-  edit self,
-  program: [u8],
-  max_laps: u8,
-  limit: Int,
-  shared: Shared,
-) -> Int {
-  proved require @can_resume(program, shared) and program.size <= @capacity() and limit >= 0
-  claim never panics
-  claim terminates
-  claim 0 <= result <= 1 << 20
-  claim stands_for(result, @plain_score(program, max_laps), limit)
-
-  if program.size > sweep.max_size { return @wrong_bits_from(0, program, max_laps, limit) }
-
-  // So much of a long program is unchanged that the branches of the shortcuts are predicted.
-  var state = @trail[shared].resume(edit @rows)
-  state.run_by_shortcuts(program[shared..], edit @rows)
-  proof first_sweep_scores(program, @batches[0], state.snapshot(@rows), max_laps)
-  wrong = laps.score(program, state, edit @rows, @first_answers, max_laps, limit)
-  @with_later_batches(wrong, program, max_laps, limit)
-}
-
-inline fn Checker.with_later_batches(
-  edit self,
-  first: Int,
-  program: [u8],
-  max_laps: u8,
-  limit: Int,
-) -> Int {
-  proved require program.size <= sweep.max_size and limit >= 0
-  proved require stands_for(first, @batches[0].plain_score(program, max_laps), limit)
-  claim never panics
-  claim terminates
-  claim 0 <= result <= 1 << 20
-  claim stands_for(result, @plain_score(program, max_laps), limit)
-
-  if first > limit or @count <= lane_count { return first }
-  first + @wrong_bits_from(1, program, max_laps, limit - first)
-}
-
-// Goes on from the first batch's first sweep.
-simd fn Checker.wrong_bits_after(
-  edit self,
-  short: Short,
-  swept: Sweep,
-  max_laps: u8,
-  limit: Int,
-) -> Int {
-  proved require limit >= 0 and sweep.is_mask(swept.carry) and ends_at(short.bytes, short.size)
-  proved require is_first_sweep(
-    short.bytes[..short.size],
-    @batches[0].x,
-    @batches[0].y,
-    swept.snapshot(@rows),
-  )
-  claim never panics
-  claim terminates
-  claim 0 <= result <= 1 << 20
-  claim stands_for(result, @plain_score(short.bytes[..short.size], max_laps), limit)
-
-  program = short.bytes[..short.size]
-  proof first_sweep_scores(program, @batches[0], swept.snapshot(@rows), max_laps)
-  (so_far, is_finished) = laps.first_score(u8(short.size), swept, @first_answers)
-  var wrong = so_far
-  if not is_finished {
-    wrong = if max_laps == machine.max_laps {  // Only then does tidying pay.
-      laps.try_one_stride(program, swept, edit @rows, @first_answers, max_laps, limit)
-        else return @wrong_bits_once_tidied(short, limit)
-    } else {
-      laps.finish(program, swept, edit @rows, @first_answers, max_laps, limit)
-    }
-  }
-
-  @with_later_batches(wrong, program, max_laps, limit)
-}
-
-simd fn Checker.wrong_bits_once_tidied(edit self, untidy: Short, limit: Int) -> Int {
-  proved require limit >= 0 and ends_at(untidy.bytes, untidy.size)
-  claim never panics
-  claim terminates
-  claim 0 <= result <= 1 << 20
-  claim stands_for(result, @plain_score(untidy.program(), machine.max_laps), limit)
-
-  short = tidy(untidy, @takes_y)
-  key = memo.key(short.bytes)
-  is_short = short.size <= memo.max_size
-  spec tests = @batches[..@count.ceil_div(lane_count)]
-  proof scores_alike(tests, short.program(), untidy.program(), @takes_y)
-  proof if is_short { recalls_rightly(@tidy_scores, tests, short, limit) }
-  if is_short and @tidy_scores.get(key, limit) is some(known) { return known }
-  wrong = @wrong_bits_from(0, short.bytes[..short.size], machine.max_laps, limit)
-  if is_short {
-    spec earlier = @tidy_scores
-    @tidy_scores.put(key, wrong, wrong <= limit)
-    proof stays_right(earlier, @tidy_scores, tests, short, wrong, wrong <= limit)
-  }
-
-  wrong
-}
-
-simd fn Checker.wrong_bits_from(
-  edit self,
-  first_batch: Size,
-  program: [u8],
-  max_laps: u8,
-  limit: Int,
-) -> Int {
-  proved require first_batch <= 1 and limit >= 0
-  proved require program.size <= max(@capacity(), sweep.max_size)
-  claim never panics
-  claim terminates
-  claim 0 <= result <= 8 * most_tests
-  claim stands_for(
-    result,
-    plain_total(@batches[first_batch..@count.ceil_div(lane_count)], program, max_laps),
-    limit,
-  )
-
-  var wrong = 0
-  spec tests = @batches[first_batch..@count.ceil_div(lane_count)]
-  for _done, batch in @batches[first_batch..@count.ceil_div(lane_count)] {
-    invariant wrong <= min(limit, laps.cut_off_score * _done)
-      and wrong == plain_total(tests[.._done], program, max_laps)
-
-    wrong += wrong_bits_in(batch, program, max_laps, limit - wrong, edit @rows, edit @runner)
-    if wrong > limit { break }
-  }
-
-  wrong
-}
-
-inline fn wrong_bits_in(
-  batch: Batch,
-  program: [u8],
-  max_laps: u8,
-  limit: Int,
-  edit rows: Rows,
-  edit runner: Runner,
-) -> Int {
-  proved require sweep.are_intact(rows)
-  claim sweep.are_intact(rows)
-  claim stands_for(result, batch.plain_score(program, max_laps), limit)
-
-  if program.size <= sweep.max_size {
-    var state = sweep.start(batch.x, batch.y).resume(edit rows)
-    state.run(program, edit rows)
-    proof first_sweep_scores(program, batch, state.snapshot(rows), max_laps)
-    return laps.score(program, state, edit rows, batch.answers, max_laps, limit)
-  }
-
-  outcome = runner.run(program, batch.x, batch.y, max_laps)
-  proof run_scores(program, batch, outcome, max_laps)
-  match outcome {
-    :answers(answers) => sweep.wrong_bits(answers, batch.answers)
-    :cut_off(_) => laps.cut_off_score
-  }
 }
 
 // Says that there's no room for another quick test.

@@ -85,7 +85,7 @@ spec fn Batch.has_no_y(self) -> Bool {
 }
 
 // Every score that the memo would give is right for these tests.
-spec fn is_right(scores: Memo<512>, tests: [Batch]) -> Bool {
+spec fn is_right(scores: TidyScores, tests: [Batch]) -> Bool {
   opaque
 
   every head: Row, limit: Int {
@@ -151,7 +151,7 @@ proof fn padding_keeps_score(tests: [Batch], short: Short) {
   }
 }
 
-proof fn recalls_rightly(scores: Memo<512>, tests: [Batch], short: Short, limit: Int) {
+proof fn recalls_rightly(scores: TidyScores, tests: [Batch], short: Short, limit: Int) {
   require is_right(scores, tests),
     short.size <= memo.max_size,
     ends_at(short.bytes, short.size),
@@ -164,8 +164,8 @@ proof fn recalls_rightly(scores: Memo<512>, tests: [Batch], short: Short, limit:
 }
 
 proof fn stays_right(
-  was: Memo<512>,
-  now: Memo<512>,
+  was: TidyScores,
+  now: TidyScores,
   tests: [Batch],
   short: Short,
   score: Int,
