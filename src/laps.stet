@@ -243,35 +243,36 @@ inline fn Course.run_stride(self, edit now: Stage, stride: u8, edit rows: Rows) 
   claim are_intact(rows) and is_mask(now.state.sweep.carry)
   claim if result { @leads(old now, now) and @has_lapped(old now, now) } else { @is_cut_off() }
 
-  var state = now.state.resume(edit rows), laps_left = now.laps_left, unfinished = @unfinished(now)
+  // `now.laps_left` is counted down in place, since a local would crowd the laps' registers.
+  var state = now.state.resume(edit rows), unfinished = @unfinished(now)
   for _done in 0..stride {
     invariant are_intact(rows) and is_mask(state.carry)
-    invariant @leads(now, Stage { state: state.snapshot(rows), laps_left })
+    invariant @leads(old now, Stage { ..now, state: state.snapshot(rows) })
     invariant every k in 0..lane_count {
       has_bit32(unfinished, k) == (state.wait[k] < @looping().size)
     }
 
     invariant every k in 0..lane_count {
       if has_bit32(unfinished, k) {
-        @is_looping(now, k) and laps_left[k] + _done <= now.laps_left[k]
+        @is_looping(old now, k) and now.laps_left[k] + _done <= (old now).laps_left[k]
       }
     }
 
-    spec was = Stage { state: state.snapshot(rows), laps_left }
-    spent = unfinished & lanes_where(k => laps_left[k] == 0)
+    spec was = Stage { ..now, state: state.snapshot(rows) }
+    spent = unfinished & lanes_where(k => now.laps_left[k] == 0)
     if spent != 0 {
-      proof runs_out(self, now, was, spent.trailing_zeros(), 0)
+      proof runs_out(self, old now, was, spent.trailing_zeros(), 0)
       return false
     }
 
     state.lap(@looping(), edit rows)
-    laps_left = row(k => laps_left[k] -% 1)
+    now.laps_left = row(k => now.laps_left[k] -% 1)
     unfinished = state.within(@looping())
-    proof lap_leads_on(self, now, was, Stage { state: state.snapshot(rows), laps_left })
+    proof lap_leads_on(self, old now, was, Stage { ..now, state: state.snapshot(rows) })
     if unfinished == 0 { break }
   }
 
-  now = Stage { state: state.snapshot(rows), laps_left }
+  now.state = state.snapshot(rows)
   true
 }
 
