@@ -50,6 +50,7 @@ inline fn Checker.score_short(
   claim stands_for(result, @plain_score(draft.program(), max_laps), limit)
 
   program = draft.head[..draft.size]
+  prove program == draft.program()
   var state = @trail[shared].resume(edit @rows)
   state.run(draft.head[shared..draft.size], edit @rows)
   spec swept = state.snapshot(@rows)
@@ -69,6 +70,7 @@ inline fn Checker.score_short(
       else return @recall_or_run(Short { bytes: draft.head, size: draft.size }, limit)
   }
 
+  proof total_splits(@batches, @count.ceil_div(lane_count), draft.program(), max_laps)
   if first > limit or @count <= lane_count { return first }
   first + @run_batches(1, program, max_laps, limit - first)
 }

@@ -22,6 +22,12 @@ spec fn plain_total(batches: [Batch], program: [u8], max_laps: u8) -> Int {
   batches.sum(batch => batch.plain_score(program, max_laps))
 }
 
+proof fn total_splits(batches: [Batch], count: Int, program: [u8], max_laps: u8) {
+  require 1 <= count <= batches.size
+  claim plain_total(batches[..count], program, max_laps)
+    == batches[0].plain_score(program, max_laps) + plain_total(batches[1..count], program, max_laps)
+}
+
 spec fn is_trail(trail: [Snapshot; trail_size], program: [u8], steps: Int, batch: Batch) -> Bool {
   every at in 0..=min(min(steps, program.size), lane_count) {
     is_first_sweep(program[..at], batch.x, batch.y, trail[at])
