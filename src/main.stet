@@ -114,18 +114,20 @@ fn play(program: [u8], earlier: List<u8>?, options: Beat) -> Text {
       :cut_off(input) =>
         referee.is_possible(input, options.inputs) and machine.run(program, input) is none
       :earlier_mismatch(input) => referee.is_possible(input, options.inputs)
-        and earlier is some(rival)
-        and machine.run(rival, input) != machine.run(program, input)
+        and earlier is some(earlier_program)
+        and machine.run(earlier_program, input) != machine.run(program, input)
       else => false
     }
   }
 
   challenge = Challenge.new(program, options.inputs) catch e { fail Failure.cut_off(e.input) }
-  head_start = earlier.map(rival => challenge.restated_as(rival)) catch e {
+  earlier_challenge = earlier.map(
+    earlier_program => challenge.restated_as(earlier_program)
+  ) catch e {
     fail Failure.earlier_mismatch(e.input)
   }
 
-  outcome = search.search(challenge, options.seed, options.budget, head_start)
+  outcome = search.search(challenge, options.seed, options.budget, earlier_challenge)
   yours = listing.listing("Yours", program)
   effort = "I tried {outcome.tried.with_noun("candidate")} with seed {options.seed}"
   victory = outcome.victory else {

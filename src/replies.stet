@@ -23,14 +23,14 @@ spec fn is_given_by(earlier: List<u8>?, from: Text?) -> Bool {
 }
 
 spec fn has_played(text: [u8], program: [u8], earlier: List<u8>?, options: Beat) -> Bool {
-  any search.search(challenge, seed, budget, head_start) returned outcome {
+  any search.search(challenge, seed, budget, earlier_challenge) returned outcome {
     challenge.program == program
       and challenge.arity == options.inputs
       and seed == options.seed
       and budget == options.budget
-      and head_start?.program == earlier
+      and earlier_challenge?.program == earlier
       and is_verdict(text, program, options, outcome)
-      and if earlier is some(rival) { keeps_ground(outcome, program, rival) }
+      and if earlier is some(earlier_program) { keeps_ground(outcome, program, earlier_program) }
   }
 }
 

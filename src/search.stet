@@ -20,14 +20,15 @@ const max_stretch = 32
 pub data Outcome { victory: Victory?, tried: Budget }
 
 // Given an earlier winner that's shorter than the golfer's program, it hunts from that, and only
-// judges the result by the golfer's. Any other earlier winner is set aside.
+// judges the result by the golfer's. Any other earlier winner is set aside. It comes as the same
+// challenge, restated with the earlier winner as its program.
 pub fn search(
   challenge: Challenge,
   seed: u64,
   budget: Budget,
   earlier: Challenge? = none,
 ) -> Outcome uses nothing {
-  proved require if earlier is some(start) { start.restates(challenge) }
+  proved require if earlier is some(earlier_challenge) { earlier_challenge.restates(challenge) }
   claim if result.victory is some(victory) {
     victory.loser == challenge.program and victory.arity == challenge.arity
   }
@@ -42,29 +43,31 @@ pub fn search(
     or (result.victory is some(victory) and victory.winner.is_empty())
 
   // It never loses ground, and only concedes if the earlier winner is no shorter than the golfer's.
-  claim if earlier is some(start) {
+  claim if earlier is some(earlier_challenge) {
     match result.victory {
-      some(victory) => victory.winner.size <= start.program.size
-      none => start.program.size >= challenge.program.size
+      some(victory) => victory.winner.size <= earlier_challenge.program.size
+      none => earlier_challenge.program.size >= challenge.program.size
     }
   }
 
   // It reports the hunters' own count and their best, and only concedes if that's no shorter.
-  claim any shortest(start, its_seed, its_budget, its_round_size) returned found {
-    is_caught_up = earlier is some(rival) and rival.program.size >= challenge.program.size
-    start == (if is_caught_up { challenge } else { earlier else challenge })
+  claim any shortest(its_challenge, its_seed, its_budget, its_round_size) returned found {
+    is_caught_up = earlier is some(earlier_challenge)
+      and earlier_challenge.program.size >= challenge.program.size
+    its_challenge == (if is_caught_up { challenge } else { earlier else challenge })
       and (its_seed, its_budget, its_round_size) == (seed, budget, round_size)
       and found.1 == result.tried
       and (result.victory is none) == (found.0.size >= challenge.program.size)
       and if result.victory is some(victory) { victory.winner == found.0 }
   }
 
-  origin = match earlier {
-    some(rival) if rival.program.size < challenge.program.size => rival
+  to_beat = match earlier {
+    some(earlier_challenge) if earlier_challenge.program.size < challenge.program.size =>
+      earlier_challenge
     else => challenge
   }
 
-  (best, tried) = shortest(origin, seed, budget, round_size)
+  (best, tried) = shortest(to_beat, seed, budget, round_size)
   if best.size >= challenge.program.size { return Outcome { victory: none, tried } }
 
   // The full check is proved to agree with the referee, so this panic is never reached.
@@ -72,7 +75,7 @@ pub fn search(
   Outcome { victory, tried }
 }
 
-pub proof fn head_start_does_no_harm(
+pub proof fn earlier_winner_does_no_harm(
   challenge: Challenge,
   seed: u64,
   budget: Budget,

@@ -60,8 +60,8 @@ test "carrying on finds what the plain search does from the earlier winner, if t
   (padding, is_shorter) = each((0, true), (1, true), (2, false), (4, false))
   earlier = padded_parity + List.filled(padding, u8(0x10))
   (challenge, seed) = (Challenge.new(padded_parity + [0x0c, 0x0c], 1), u64(each(0..2)))
-  start = if is_shorter { Challenge.new(earlier, 1) } else { challenge }
-  (best, tried) = plain.search(start, seed, 2003, round_size)
+  to_beat = if is_shorter { Challenge.new(earlier, 1) } else { challenge }
+  (best, tried) = plain.search(to_beat, seed, 2003, round_size)
   outcome = search(challenge, seed, 2003, challenge.restated_as(earlier))
   expect outcome.victory?.winner == best and outcome.tried == tried
   expect outcome.victory?.loser == challenge.program

@@ -24,18 +24,18 @@ spec fn total(of: fn(Int) -> Int) -> Int {
 spec fn Player.tried(self) -> Int { @hunter.tried.count }
 
 // The hunter's best is right, and it has tried its share of each round that it has marked, on top
-// of `earlier` candidates.
+// of `tried_before` candidates.
 spec fn Player.has_played(
   self,
   challenge: Challenge,
   stretch: Stretch,
   index: Int,
-  earlier: Int,
+  tried_before: Int,
 ) -> Bool {
   challenge.is_matched_by(@hunter.best.program())
     and 0 < @marks.size <= stretch.rounds
-    and @hunter.tried.count == earlier + stretch.share_of_first(@marks.size, index)
+    and @hunter.tried.count == tried_before + stretch.share_of_first(@marks.size, index)
     and every at, mark in @marks {
-      mark.tried.count == earlier + stretch.share_of_first(at + 1, index)
+      mark.tried.count == tried_before + stretch.share_of_first(at + 1, index)
     }
 }
