@@ -9,7 +9,9 @@ pub type Budget = Int where it >= 0, "can't be negative"
 
 // This isn't the number of cores, so that every computer gives the same result.
 const hunter_count = 8
-const round_size = hunter_count * 50_000
+
+// How many candidates the hunters try in a round, between them. Only tests play smaller rounds.
+const full_round_size = hunter_count * 50_000
 
 // Patient rounds are slower. The hunters all take theirs together, so that none holds up the rest.
 const rounds_per_patient_round = 8
@@ -55,7 +57,7 @@ pub fn search(
     is_caught_up = earlier is some(earlier_challenge)
       and earlier_challenge.program.size >= challenge.program.size
     its_challenge == (if is_caught_up { challenge } else { earlier else challenge })
-      and (its_seed, its_budget, its_round_size) == (seed, budget, round_size)
+      and (its_seed, its_budget, its_round_size) == (seed, budget, full_round_size)
       and found.1 == result.tried
       and (result.victory is none) == (found.0.size >= challenge.program.size)
       and if result.victory is some(victory) { victory.winner == found.0 }
@@ -67,7 +69,7 @@ pub fn search(
     else => challenge
   }
 
-  (best, tried) = shortest(to_beat, seed, budget, round_size)
+  (best, tried) = shortest(to_beat, seed, budget, full_round_size)
   if best.size >= challenge.program.size { return Outcome { victory: none, tried } }
 
   // The full check is proved to agree with the referee, so this panic is never reached.
@@ -99,7 +101,7 @@ data Stretch { rounds_before: Budget, rounds: Rounds, round_size: RoundSize, bud
   where rounds_before + rounds <= Int.max_value()
 
 type Rounds = Int where 1 <= it <= max_stretch
-type RoundSize = Int where 1 <= it <= round_size
+type RoundSize = Int where 1 <= it <= full_round_size
 
 fn Stretch.tries_in_first(self, rounds: Int) -> Budget {
   require 0 <= rounds <= max_stretch
@@ -147,7 +149,7 @@ fn shortest(
   challenge: Challenge,
   seed: u64,
   budget: Budget,
-  tries_per_round: RoundSize,
+  round_size: RoundSize,
 ) -> (List<u8>, Budget) {
   claim never panics
   claim terminates
@@ -166,11 +168,11 @@ fn shortest(
     invariant tried == total(index => players[index].tried())
     decreases budget - tried
 
-    rounds_left = (budget - tried - 1) / tries_per_round + 1
+    rounds_left = (budget - tried - 1) / round_size + 1
     stretch = Stretch {
       rounds_before: rounds,
       rounds: min(1 + (rounds - last_find) / 3, min(max_stretch, rounds_left)),
-      round_size: tries_per_round,
+      round_size,
       budget: budget - tried,
     }
 

@@ -25,7 +25,7 @@ test "it finds nothing where there's nothing to find" {
 
 test "it stops after the round that reaches the empty program" {
   outcome = search(Challenge.new([0xf1, 0xf1], 1), 1, Int.max_value())
-  expect outcome.victory?.winner == [] and outcome.tried == round_size
+  expect outcome.victory?.winner == [] and outcome.tried == full_round_size
 }
 
 test "the seed and the budget decide the result" {
@@ -51,7 +51,7 @@ test "whatever the program, a winner is shorter and has the same answers" (
 }
 
 test "it finds what the plain search does" {
-  (best, _) = plain.search(Challenge.new(padded_parity, 1), 5, 4003, round_size)
+  (best, _) = plain.search(Challenge.new(padded_parity, 1), 5, 4003, full_round_size)
   expect winner(padded_parity, 1, 5, 4003) == best
 }
 
@@ -61,7 +61,7 @@ test "carrying on finds what the plain search does from the earlier winner, if t
   earlier = padded_parity + List.filled(padding, u8(0x10))
   (challenge, seed) = (Challenge.new(padded_parity + [0x0c, 0x0c], 1), u64(each(0..2)))
   to_beat = if is_shorter { Challenge.new(earlier, 1) } else { challenge }
-  (best, tried) = plain.search(to_beat, seed, 2003, round_size)
+  (best, tried) = plain.search(to_beat, seed, 2003, full_round_size)
   outcome = search(challenge, seed, 2003, challenge.restated_as(earlier))
   expect outcome.victory?.winner == best and outcome.tried == tried
   expect outcome.victory?.loser == challenge.program
@@ -84,8 +84,8 @@ test "rounds that are played ahead and undone leave no trace" {
 }
 
 test "any budget is spent to the last candidate, however it divides into rounds" {
-  (budget, tries_per_round) = (each(0, 1, 7, 8, 9, 23, 24, 25, 1001), each(1, 5, 24))
-  expect shortest(Challenge.new([0xf2], 1), 1, budget, tries_per_round) == ([0xf2], budget)
+  (budget, round_size) = (each(0, 1, 7, 8, 9, 23, 24, 25, 1001), each(1, 5, 24))
+  expect shortest(Challenge.new([0xf2], 1), 1, budget, round_size) == ([0xf2], budget)
 }
 
 test "the same rounds take the same memory, however many candidates they have" {
