@@ -68,7 +68,10 @@ Beat is cli.Cli {
 Run is cli.Cli { x as "-x", y as "-y" }
 
 type Failure =
-  | bad_program(Text)
+  | not_one_program
+  | bad_hex
+  | bad_earlier_hex
+  | unreadable(io.Error)
   | faulty_source(List<assembler.Fault>)
   | cut_off(machine.Input)
   | earlier_mismatch(machine.Input)
@@ -80,28 +83,26 @@ fn read_program(hex: Text?, file: cli.FileOrDash?, asm: cli.FileOrDash?) -> List
   }
 
   match (hex, file, asm) {
-    (some(digits), none, none) =>
-      listing.parse_hex(digits) else fail Failure.bad_program("write each byte as two hex digits")
+    (some(digits), none, none) => listing.parse_hex(digits) else fail Failure.bad_hex
     (none, some(named), none) => read_all(named.path())
     (none, none, some(named)) => {
       source = read_all(named.path())
       assembler.assemble(source) catch e { fail Failure.faulty_source(e.faults) }
     }
-    else => fail Failure.bad_program("give one program: as HEX, by --file or by --asm")
+    else => fail Failure.not_one_program
   }
 }
 
 // Reads standard input if there's no path.
 fn read_all(path: Path?) -> List<u8> {
-  io.reader_or_stdin(path).read_all() catch e { fail Failure.bad_program("{e}") }
+  io.reader_or_stdin(path).read_all() catch e { fail Failure.unreadable(e) }
 }
 
 fn read_earlier(from: Text?) -> List<u8>? {
   claim if succeeds { is_given_by(result, from) }
 
   digits = try from
-  earlier = listing.parse_hex(digits)
-    else fail Failure.bad_program("--from: write each byte as two hex digits")
+  earlier = listing.parse_hex(digits) else fail Failure.bad_earlier_hex
   earlier
 }
 
@@ -177,7 +178,10 @@ fn report(failure: Failure) -> u8 {
   claim never panics
 
   match failure {
-    :bad_program(message) => io.report(2, "smug: {system.unquoted_line(message)}")
+    :not_one_program => io.report(2, "smug: give one program: as HEX, by --file or by --asm")
+    :bad_hex => io.report(2, "smug: write each byte as two hex digits")
+    :bad_earlier_hex => io.report(2, "smug: --from: write each byte as two hex digits")
+    :unreadable(error) => io.report(2, "smug: {system.unquoted_line("{error}")}")
     :faulty_source(faults) => {
       messages = faults.map(fault => "smug: line {fault.line}: {reasons.reason(fault.problem)}")
       io.print_error(messages.join("\n"))
