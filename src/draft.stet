@@ -147,7 +147,9 @@ pub simd fn Draft.vary(edit self, original: Draft, edit dice: Dice) {
     return dice.go_to(place)
   }
 
-  @set(original.program())
+  // This isn't `set`, since the head needn't be updated until the edits are made.
+  @buffer[..original.size].copy_from(original.program())
+  @size = original.size
   for _ in 0..max_edits {
     @mutate(edit dice)
     if dice.bits(repeat_bits) != 0 { break }
