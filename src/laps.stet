@@ -121,8 +121,7 @@ pub inline fn first_score(size: u8, swept: Sweep, answers: Row) -> (Int, Bool) {
   (wrong_bits(swept.a, answers, finished), lanes_where(k => finished[k] >= 0x80) == u32.max_value())
 }
 
-// Goes on from a first sweep that left some lanes unfinished, for as long as it takes to score
-// them.
+// Goes on from a first sweep that left some lanes unfinished, until it knows the score.
 pub simd fn finish(
   program: [u8],
   swept: Sweep,
@@ -158,6 +157,7 @@ pub simd fn finish(
     proof leads_to_itself(course, before, now)
     if count.is_power_of_two() { landmark = now }
 
+    // The lanes that have finished may already be over the limit, but it costs time to ask.
     unfinished = course.unfinished(now)
     if unfinished == 0 or has_leapt_far or count.is_power_of_two() {
       wrong = course.score_ending(now, edit rows)
@@ -178,7 +178,8 @@ pub simd fn finish(
   cut_off_score
 }
 
-// Returns what `finish` would if its first stride is enough, and otherwise none.
+// Returns what `finish` would if its first stride is enough, and otherwise none, for a caller that
+// has a better way to score a long loop.
 pub simd fn try_one_stride(
   program: [u8],
   swept: Sweep,
