@@ -33,4 +33,5 @@
   that comes before a comment makes its line count as one byte, and one before a label spoils it.
 - If a line has several faults, its one message is about a lone CR first, then a repeated label,
   then the instruction, and then its hex digits.
-- A message quotes source in lower case, with unprintable bytes escaped, and cuts it off at 40 bytes.
+- A message quotes source in lower case, with unprintable bytes escaped, and cuts it off at 40
+  bytes.
