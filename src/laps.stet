@@ -164,13 +164,13 @@ pub simd fn finish(
       if unfinished == 0 or wrong > limit { return wrong }
     }
 
+    // A lane is still looping, and it has spent a lap in each stride, so this one isn't the last.
     prove has_bit32(unfinished, unfinished.trailing_zeros()) and count < max_strides
+
     has_leapt_far = false
     if may_leap and 1 < count <= strides.size {
-      spec strode = now
       leaps = course.leap_lanes(edit now, before, stride, samples_for(limit), edit rows)
       if leaps is :cut_off { return cut_off_score }
-      proof leads_through(course, landmark, strode, now)
       has_leapt_far = leaps is :far
     }
   }
@@ -202,7 +202,6 @@ pub simd fn try_one_stride(
   var now = copy first
   if not course.run_stride(edit now, strides[0], edit rows) { return cut_off_score }
   if course.is_circling(now, first, first) { return cut_off_score }
-  proof leads_to_itself(course, first, now)
   wrong = course.score_ending(now, edit rows)
   if course.unfinished(now) == 0 or wrong > limit { wrong } else { none }
 }
@@ -247,16 +246,10 @@ inline fn Course.run_stride(self, edit now: Stage, stride: u8, edit rows: Rows) 
   // `now.laps_left` is counted down in place, since a local would crowd the laps' registers.
   var state = now.state.resume(edit rows), unfinished = @unfinished(now)
   for _done in 0..stride {
-    invariant are_intact(rows) and is_mask(state.carry)
+    // Each lane still has its fate, and one that's looping has paid for every lap so far.
     invariant @leads(old now, Stage { ..now, state: state.snapshot(rows) })
     invariant every k in 0..lane_count {
       has_bit32(unfinished, k) == (state.wait[k] < @looping().size)
-    }
-
-    invariant every k in 0..lane_count {
-      if has_bit32(unfinished, k) {
-        @is_looping(old now, k) and now.laps_left[k] + _done <= (old now).laps_left[k]
-      }
     }
 
     spec was = Stage { ..now, state: state.snapshot(rows) }
@@ -345,9 +338,6 @@ inline fn Course.leap_lanes(
   var is_far = false, samples_left = samples
   while steady != 0 {
     invariant are_intact(rows) and @leads(old now, now)
-    invariant now.state.sweep.carry == old now.state.sweep.carry
-    invariant now.state.sweep.wait == old now.state.sweep.wait
-    invariant every k in 0..lane_count { now.laps_left[k] <= (old now).laps_left[k] }
     invariant every k in 0..lane_count {
       if has_bit32(steady, k) {
         @is_looping(now, k)

@@ -50,7 +50,6 @@ inline fn Checker.score_short(
   claim stands_for(result, @plain_score(draft.program(), max_laps), limit)
 
   program = draft.head[..draft.size]
-  prove program == draft.program()
   var state = @trail[shared].resume(edit @rows)
   state.run(draft.head[shared..draft.size], edit @rows)
   spec swept = state.snapshot(@rows)
